@@ -1,0 +1,52 @@
+fn expanded(written: Str) -> Text { expand(written).map(number => "{number}").join(", ") }
+
+test "a number has one standard spelling" {
+  expect expanded(each("JE 100a", "je100A", " JE  100 a ", "JE\u{a0}١٠٠a\u{200f}")) == "JE 100a"
+  expect expanded("tr 14.6.24.12") == "TR 14.6.24.12"
+  expect expanded("SR 4/11234") == "SR 4/11234"
+  expect expanded("سجل ٤٥") == "سجل 45"
+  expect expanded("0045") == "0045"
+}
+
+test "a range of serials may be shortened" {
+  written = each("JE 1209-1211", "JE 1209-11", "JE 1209 – JE 1211", "je 1209 TO 1211")
+  expect expanded(written) == "JE 1209, JE 1210, JE 1211"
+  expect expanded("JE 99-101") == "JE 99, JE 100, JE 101"
+  expect expanded("TR 2.6.24.9-10") == "TR 2.6.24.9, TR 2.6.24.10"
+  expect expanded("F 009-10") == "F 009, F 010"
+}
+
+test "a range of letters goes on past z" {
+  expect expanded(each("JE 7a-c", "JE 7A-7C", "JE 7a to JE 7c")) == "JE 7a, JE 7b, JE 7c"
+  expect expanded("JE 7y-ab") == "JE 7y, JE 7z, JE 7aa, JE 7ab"
+  expect expand_letters("ZZ - aab") == ["zz", "aaa", "aab"]
+  expect expand_letters(" B ") == ["b"]
+}
+
+test "a hyphen can be part of a number" {
+  expect expanded("KV-62") == "KV-62"
+  expect expanded("KV-62-63") == "KV-62, KV-63"
+  expect expanded("14-3-22") == "14-3-22"
+  expect expanded("14-3-22 to 23") == "14-3-22, 14-3-23"
+}
+
+test "what isn't a number or a range is refused" {
+  expect expand(each("", "JE", "JE 100?", "JE 1,200", "JE 5-", "JE 5.")) fails :not_a_number
+  expect expand(each("JE 5-CG 9", "JE 5a-6b", "JE 5-c", "JE 5a-6")) fails :mixed_range
+  expect expand(each("JE 9-5", "JE 5-5", "JE 1298-03", "JE 5c-a")) fails :backward
+  expect expand(each("1-100001", "5a-zzzz", "5a-zzzzzzzzzzzzzzzzzzzz")) fails :too_long
+  expect expand_letters(each("", "1", "a-", "a-3")) fails :not_letters
+}
+
+test "the longest range is expanded" { expect expand("1-100000").size == 100_000 }
+
+test "numbers sort as people count" {
+  written = ["CG 50", "JE 9", "JE 9b", "JE 9z", "JE 9aa", "JE 10", "TR 2.9.1", "TR 2.10.1"]
+  in_order = written.map(text => expand(text)[0])
+  expect in_order.reversed().sorted_by(number => number.sort_key()) == in_order
+}
+
+test "a number that's written out reads back as itself" (written: Text) {
+  found = expand(written) catch _ { return }
+  for number in found.first_items(3) { expect expand("{number}") == [number] }
+}
