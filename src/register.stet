@@ -1,0 +1,48 @@
+// The register, which says what each number stood for when it was first written down.
+import unicode
+import ./numbers { Number }
+import ./sheet { BadRow, Columns }
+
+// A count of fragments. A whole statue counts as one.
+pub type Count = Int where it >= 1
+
+// Two boxes are the same if they have the same key, which ignores case and spacing.
+pub type StorageBox { pub readonly name: Text, pub readonly key: Text }
+
+// One number in the register. A row with a range has an entry for each of its numbers.
+pub data Entry { row: Int, number: Number, fragments: Count, box: StorageBox, description: Text }
+
+pub fn StorageBox.new(written: Str) -> StorageBox {
+  StorageBox {
+    name: unicode.words(written).join(" "),
+    key: unicode.name_key(numbers.tidy(written)),
+  }
+}
+
+pub fn read_count(written: Str) -> Count {
+  Count.of(numbers.tidy(written).to_int() else fail bad_count(written)) else fail bad_count(written)
+}
+
+fn bad_count(written: Str) -> BadRow {
+  BadRow { message: "\"{unicode.trim(written)}\" isn't a count of one or more fragments" }
+}
+
+pub fn parse(text: Str) -> List<Entry> {
+  columns = Columns { required: ["number", "fragments", "box", "description"], optional: none }
+  var entries = List<Entry>(), total = 0
+  sheet.read_rows(text, columns, row => {
+    expanded = sheet.read_numbers(row.required_cell("number"))
+    fragments = read_count(row.required_cell("fragments"))
+    box = StorageBox(row.required_cell("box"))
+    description = row.cell("description")
+
+    // Every later sum of fragments is part of this total, so none of them can overflow.
+    total = fragments.checked_mul(expanded.size)?.checked_add(total)
+      else fail BadRow { message: "the register's fragments are too many to add up" }
+    for number in expanded {
+      entries.push(Entry { row: row.position, number, fragments, box, description })
+    }
+  })
+
+  entries
+}

@@ -1,0 +1,46 @@
+const headings = "number,fragments,box,description\n"
+
+fn summary(text: Str) -> List<Text> {
+  entries = parse(text) catch e { return e.mistakes.map(m => "row {m.row}: {m.message}") }
+  entries.map(e => "{e.row}|{e.number}|{e.fragments}|{e.box.name}|{e.description}")
+}
+
+test "each number of a range gets the row's count and box" {
+  expect summary(headings + "JE 1,1,Bay 1,Statue\n\n,,,\nJE 8-9,40,Box  2,\"Sherds, red\"\n")
+    == ["2|JE 1|1|Bay 1|Statue", "5|JE 8|40|Box 2|Sherds, red", "5|JE 9|40|Box 2|Sherds, red"]
+}
+
+test "a spreadsheet's export is read, with its own order of columns and others beside them" {
+  expect summary("\u{feff}Box;Site; Number ;Fragments;Description\r\nصندوق ٣;Giza;JE 1;٤٠\r\n")
+    == ["2|JE 1|40|صندوق ٣|"]
+}
+
+test "boxes are compared without case, spacing or the script of their digits" {
+  expect StorageBox("Box 3").key == StorageBox(" BOX  ٣").key
+  expect StorageBox("Box 3").key != StorageBox("Box 30").key
+}
+
+test "every row with a mistake is reported" {
+  rows = "JE,1,A,\nJE 2,,A,\nJE 3,0,A,\nJE 4,c. 40,A,\nJE 5,1,,\nJE 6,1,A,Jar, red\nJE 7,1,A,\"Jar"
+  expect summary(headings + rows) == [
+    `row 2: "JE" isn't a number such as JE 100 or JE 100a, or a range such as JE 100-104`,
+    "row 3: the fragments column is blank",
+    `row 4: "0" isn't a count of one or more fragments`,
+    `row 5: "c. 40" isn't a count of one or more fragments`,
+    "row 6: the box column is blank",
+    `row 7: " red" is in a column with no heading`,
+    "row 8: a quote isn't closed",
+  ]
+}
+
+test "the headings are checked" {
+  expect summary("") == ["row 1: there are no column headings"]
+  expect summary("number,box,description\n") == ["row 1: there's no column called fragments"]
+  expect summary("Box," + headings) == ["row 1: two columns are called box"]
+  expect summary(headings) == []
+}
+
+test "counts that can't be added up are refused" {
+  expect summary(headings + "JE 1,9223372036854775807,A,\nJE 2,1,A,\n")
+    == ["row 3: the register's fragments are too many to add up"]
+}

@@ -1,0 +1,100 @@
+// Reads a CSV file that people keep in a spreadsheet, and gathers the mistakes in all its rows.
+import csv
+import unicode
+import ./numbers { Flaw, Number }
+
+// Rows are numbered as in a spreadsheet, so the headings are in row 1.
+pub data Mistake { row: Int, message: Text }
+pub data Unreadable { mistakes: List<Mistake> }
+
+// What's wrong with the row that's being read.
+pub data BadRow { message: Text }
+
+// `optional` is none if the sheet may have any other columns.
+pub data Columns { required: List<Text>, optional: List<Text>? }
+
+pub type Row { pub readonly position: Int, headings: [Text], cells: [Text] }
+
+// A column that the sheet or the row leaves off is blank.
+pub fn Row.cell(self, column: Str) -> Str {
+  at = @headings.find_where(heading => heading == column) else return ""
+  unicode.trim(@cells.get(at) else "")
+}
+
+pub fn Row.required_cell(self, column: Str) -> Str {
+  cell = @cell(column)
+  if cell.is_empty() { fail BadRow { message: "the {column} column is blank" } }
+  cell
+}
+
+// Calls `read_row` for each row that isn't blank. If any has a mistake, fails with all of them.
+pub fn read_rows(text: Str, columns: Columns, read_row: fn(Row) fails BadRow) {
+  var reader = csv.reader(text, csv.guess_separator(text))
+  var headings: List<Text>? = none, mistakes = List<Mistake>()
+  loop {
+    has_row = reader.next() catch e {
+      mistakes.push(Mistake { row: reader.row_number, message: "{e.kind.message()}" })
+      break
+    }
+
+    if not has_row { break }
+    if reader.row.all(is_blank) { continue }
+    row = reader.row_number
+    if headings is some(names) {
+      {
+        check_width(names, reader.row)
+        read_row(Row { position: row, headings: names, cells: reader.row })
+      } catch e {
+        mistakes.push(Mistake { row, message: e.message })
+      }
+    } else {
+      names = reader.row.map(unicode.name_key)
+      check_headings(names, columns) catch e {
+        fail Unreadable { mistakes: [Mistake { row, message: e.message }] }
+      }
+
+      headings = names
+    }
+  }
+
+  if headings is none and mistakes.is_empty() {
+    mistakes.push(Mistake { row: 1, message: "there are no column headings" })
+  }
+
+  if not mistakes.is_empty() { fail Unreadable { mistakes } }
+}
+
+fn is_blank(cell: Text) -> Bool { unicode.trim(cell).is_empty() }
+
+fn check_headings(headings: [Text], columns: Columns) {
+  for name in columns.required {
+    if not headings.has(name) { fail BadRow { message: "there's no column called {name}" } }
+  }
+
+  for at, name in headings {
+    if name.is_empty() { continue }
+    if headings[..at].has(name) { fail BadRow { message: "two columns are called {name}" } }
+    optional = columns.optional else continue
+    known = columns.required + optional
+    if not known.has(name) {
+      fail BadRow { message: "the column \"{name}\" isn't one of {known.join(", ")}" }
+    }
+  }
+}
+
+// A cell with no heading usually comes from a stray comma, which has shifted the cells before it.
+fn check_width(headings: [Text], cells: [Text]) {
+  for at, cell in cells {
+    if (at >= headings.size or headings[at].is_empty()) and not is_blank(cell) {
+      fail BadRow { message: "\"{cell}\" is in a column with no heading" }
+    }
+  }
+}
+
+pub fn flawed(written: Str, flaw: Flaw) -> BadRow {
+  BadRow { message: "\"{unicode.trim(written)}\" {flaw.message}" }
+}
+
+pub fn read_numbers(written: Str) -> List<Number> {
+  numbers.expand(written) catch flaw { fail flawed(written, flaw) }
+}
