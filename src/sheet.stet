@@ -71,14 +71,14 @@ fn check_headings(headings: [Text], columns: Columns) {
     if not headings.has(name) { fail BadRow { message: "there's no column called {name}" } }
   }
 
-  for at, name in headings {
-    if name.is_empty() { continue }
-    if headings[..at].has(name) { fail BadRow { message: "two columns are called {name}" } }
-    optional = columns.optional else continue
-    known = columns.required + optional
-    if not known.has(name) {
-      fail BadRow { message: "the column \"{name}\" isn't one of {known.join(", ")}" }
-    }
+  named = headings.filter(name => not name.is_empty())
+  for at, name in named {
+    if named[..at].has(name) { fail BadRow { message: "two columns are called {name}" } }
+  }
+
+  known = columns.required + (columns.optional else return)
+  if named.first_where(name => not known.has(name)) is some(name) {
+    fail BadRow { message: "the column \"{name}\" isn't one of {known.join(", ")}" }
   }
 }
 

@@ -1,0 +1,181 @@
+// A lot is the fragments that one number was given to, by the register or by a division. Lots are
+// never removed, so an old number can always be followed down to the present ones.
+import ./notes { Part }
+import ./numbers { Number }
+import ./register { Count, Entry }
+
+// A position in `Lots.all`.
+pub type LotId = Size
+
+pub data Lot {
+  number: Number,
+  fragments: Count,
+  entry: Size,  // the position of the register entry that its fragments came from
+  parent: LotId? = none,
+  // If it's been divided, its parts are the lots in first_part..parts_end.
+  first_part: LotId = 0,
+  parts_end: LotId = 0,
+}
+
+pub fn Lot.is_present(self) -> Bool { @parts_end == 0 }
+
+pub spec fn Lot.present_fragments(self) -> Int {
+  if @parts_end == 0 { @fragments } else { 0 }
+}
+
+// Whether `id` is `ancestor` itself, or was divided from it in any number of steps.
+pub spec fn descends(all: [Lot], id: Int, ancestor: Int) -> Bool {
+  decreases id
+
+  if id == ancestor { return true }
+  0 <= id < all.size and all[id].parent is some(up) and up < id and descends(all, up, ancestor)
+}
+
+pub type Lots {
+  pub readonly all: List<Lot>,
+  pub readonly registered: Int,  // the register's total of fragments
+}
+  // No fragment is lost or invented, either in total or from any one number.
+  claim @all.sum(lot => lot.present_fragments()) == @registered
+  claim every id, lot in @all {
+    if not lot.is_present() {
+      id < lot.first_part < lot.parts_end <= @all.size
+        and @all[lot.first_part..lot.parts_end].sum(part => part.fragments) == lot.fragments
+    }
+  }
+  // A lot and its parts agree that they belong together.
+  claim every id, lot in @all {
+    every part in lot.first_part..lot.parts_end { part < @all.size and @all[part].parent == id }
+  }
+  claim every id, lot in @all {
+    if lot.parent is some(up) { up < id and @all[up].first_part <= id < @all[up].parts_end }
+  }
+
+// Each entry's lot has the same position as the entry.
+pub fn Lots.new(entries: [Entry]) -> Lots {
+  claim result.registered == entries.sum(entry => entry.fragments)
+  claim result.all.size == entries.size
+  claim every at, entry in entries {
+    result.all[at] == Lot { number: entry.number, fragments: entry.fragments, entry: at }
+  }
+
+  all = List.filled_by(entries.size, at => {
+    Lot { number: entries[at].number, fragments: entries[at].fragments, entry: at }
+  })
+
+  Lots { all, registered: entries.sum(entry => entry.fragments) }
+}
+
+// The new lots go at the end of `all`.
+pub fn Lots.divide(edit self, id: LotId, parts: [Part]) {
+  proved require id < @all.size and @all[id].is_present()
+  proved require parts.sum(part => part.fragments) == @all[id].fragments
+  claim @registered == old @registered
+  claim @all.size == (old @all).size + parts.size
+  claim every at, was in old @all {
+    @all[at]
+      == if at != id {
+        was
+      } else {
+        Lot { ..was, first_part: (old @all).size, parts_end: @all.size }
+      }
+  }
+
+  claim every at, part in parts {
+    lot = @all[(old @all).size + at]
+    lot.fragments == part.fragments and lot.parent == id and lot.is_present()
+  }
+
+  whole = copy @all[id]
+  first_part = @all.size
+  @all.append(parts.map(part => Lot {
+    number: whole.number.with_letters(part.letters),
+    fragments: part.fragments,
+    entry: whole.entry,
+    parent: id,
+  }))
+
+  @all[id] = Lot { ..whole, first_part, parts_end: @all.size }
+}
+
+// Returns the undivided lots that hold this lot's fragments today.
+pub fn Lots.present(self, id: LotId) -> List<LotId> {
+  require id < @all.size
+  claim every found in result { found < @all.size }
+  claim every other, lot in @all {
+    result.has(other) == (lot.is_present() and descends(@all, other, id))
+  }
+
+  claim result.sum(found => @all[found].fragments) == @all[id].fragments
+
+  var family: List<LotId> = [id], found = List<LotId>(), done = 0
+  while done < family.size {
+    invariant 0 <= done <= family.size and family[0] == id
+    invariant every member in family { member < @all.size and descends(@all, member, id) }
+    invariant every other in found { family.has(other) and @all[other].is_present() }
+    invariant every member in family[..done] {
+      if @all[member].is_present() { found.has(member) }
+    }
+
+    invariant every other, lot in @all {
+      if lot.parent is some(up) and family[..done].has(up) { family.has(other) }
+    }
+
+    invariant found.sum(each => @all[each].fragments)
+        + family[done..].sum(each => @all[each].fragments)
+      == @all[id].fragments
+
+    next = family[done]
+    if @all[next].is_present() { found.push(next) } else { family.append(@parts_of(next)) }
+    done += 1
+  }
+
+  prove every other in 0..@all.size {
+    if descends(@all, other, id) { family.has(other) }
+  } by {
+    holds_descendants(@all, family, other, id)
+  }
+
+  found
+}
+
+fn Lots.parts_of(self, id: LotId) -> List<LotId> {
+  proved require id < @all.size and not @all[id].is_present()
+  claim every part in result { part < @all.size and @all[part].parent == id }
+  claim every other, lot in @all {
+    if lot.parent == id { result.has(other) }
+  }
+
+  claim result.sum(part => @all[part].fragments) == @all[id].fragments
+
+  lot = @all[id]
+  var parts = List<LotId>()
+  for part in lot.first_part..lot.parts_end {
+    invariant parts.sum(each => @all[each].fragments)
+      == @all[lot.first_part..part].sum(each => each.fragments)
+    invariant every other in lot.first_part..part { parts.has(other) }
+    invariant every other in parts { lot.first_part <= other < part }
+
+    parts.push(part)
+  }
+
+  parts
+}
+
+// A list that holds a lot, and the parts of each of its members, holds all that lot's descendants.
+proof fn holds_descendants(all: [Lot], family: [LotId], id: Int, ancestor: LotId) {
+  require family.has(ancestor)
+  require every other, lot in all {
+    if lot.parent is some(up) and family.has(up) { family.has(other) }
+  }
+
+  claim if descends(all, id, ancestor) {
+    any member in family { member == id }
+  }
+
+  decreases id
+
+  if 0 <= id < all.size and all[id].parent is some(up) and up < id {
+    holds_descendants(all, family, up, ancestor)
+  }
+}
