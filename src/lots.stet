@@ -34,6 +34,9 @@ pub spec fn descends(all: [Lot], id: Int, ancestor: Int) -> Bool {
 pub type Lots {
   pub readonly all: List<Lot>,
   pub readonly registered: Int,  // the register's total of fragments
+  // The lots that each number was given to. A number has several if it was entered twice, or if
+  // the register lists its lettered parts.
+  pub readonly by_number: Map<Number, List<LotId>>,
 }
   // No fragment is lost or invented, either in total or from any one number.
   claim @all.sum(lot => lot.present_fragments()) == @registered
@@ -50,6 +53,15 @@ pub type Lots {
   claim every id, lot in @all {
     if lot.parent is some(up) { up < id and @all[up].first_part <= id < @all[up].parts_end }
   }
+  // No number that was ever given is forgotten.
+  claim is_indexed(@all, @by_number)
+
+spec fn is_indexed(all: [Lot], by_number: Map<Number, List<LotId>>) -> Bool {
+  (every id, lot in all { by_number.get(lot.number) is some(ids) and ids.has(id) })
+    and every _, ids in by_number {
+      every id in ids { id < all.size }
+    }
+}
 
 // Each entry's lot has the same position as the entry.
 pub fn Lots.new(entries: [Entry]) -> Lots {
@@ -63,7 +75,19 @@ pub fn Lots.new(entries: [Entry]) -> Lots {
     Lot { number: entries[at].number, fragments: entries[at].fragments, entry: at }
   })
 
-  Lots { all, registered: entries.sum(entry => entry.fragments) }
+  var by_number = Map<Number, List<LotId>>()
+  for id, lot in all {
+    invariant is_indexed(all[..id], by_number)
+
+    file_under(edit by_number, lot.number, id)
+    if not lot.number.letters.is_empty() { file_under(edit by_number, lot.number.stem(), id) }
+  }
+
+  Lots { all, registered: entries.sum(entry => entry.fragments), by_number }
+}
+
+fn file_under(edit by_number: Map<Number, List<LotId>>, number: Number, id: LotId) {
+  by_number.get_or_insert(number, []).push(id)
 }
 
 // The new lots go at the end of `all`.
@@ -96,6 +120,46 @@ pub fn Lots.divide(edit self, id: LotId, parts: [Part]) {
   }))
 
   @all[id] = Lot { ..whole, first_part, parts_end: @all.size }
+  for part in first_part..@all.size {
+    invariant is_indexed(@all[..part], @by_number)
+
+    file_under(edit @by_number, @all[part].number, part)
+  }
+}
+
+// Whether the register gives this number twice, or both as a whole and as lettered parts.
+pub fn Lots.is_ambiguous(self, number: Number) -> Bool {
+  ids = @by_number.get(number) else return false
+  ids.size > 1 and ids.any(id => @all[id].number == number)
+}
+
+// Returns the undivided lots that a number leads to today.
+pub fn Lots.follow(self, number: Number) -> List<LotId> {
+  claim every found in result { found < @all.size and @all[found].is_present() }
+
+  // Every old number leads to all that's left of whatever it was given to.
+  claim every id, given in @all {
+    every other, lot in @all {
+      if given.number == number and lot.is_present() and descends(@all, other, id) {
+        result.has(other)
+      }
+    }
+  }
+
+  ids = @by_number.get(number) else return []
+  var found = List<LotId>()
+  for at, id in ids {
+    invariant every each in found { each < @all.size and @all[each].is_present() }
+    invariant every done in ids[..at] {
+      every other, lot in @all {
+        if lot.is_present() and descends(@all, other, done) { found.has(other) }
+      }
+    }
+
+    found.append(@present(id))
+  }
+
+  found
 }
 
 // Returns the undivided lots that hold this lot's fragments today.

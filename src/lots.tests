@@ -1,14 +1,35 @@
 fn part(letters: Str, fragments: Count) -> Part { Part { letters, fragments } }
 
-fn shown(lots: Lots, id: LotId) -> List<Text> {
-  lots.present(id).map(found => "{lots.all[found].number}={lots.all[found].fragments}")
+fn lots_of(rows: Str) -> Lots {
+  Lots(register.parse("number,fragments,box,description\n{rows}"))
+}
+
+fn number(written: Str) -> Number { numbers.expand(written)[0] }
+
+fn shown(lots: Lots, written: Str) -> List<Text> {
+  lots.follow(number(written)).map(id => "{lots.all[id].number}={lots.all[id].fragments}")
 }
 
 test "a number is followed through two divisions" {
-  var lots = Lots(register.parse("number,fragments,box,description\nJE 1-2,40,A,Sherds"))
+  var lots = lots_of("JE 1-2,40,A")
   lots.divide(0, [part("a", 10), part("b", 30)])
   lots.divide(2, [part("c", 9), part("d", 1)])
-  expect shown(lots, 0) == ["JE 1b=30", "JE 1c=9", "JE 1d=1"]
-  expect shown(lots, 2) == ["JE 1c=9", "JE 1d=1"]
-  expect shown(lots, 1) == ["JE 2=40"]
+  expect shown(lots, "JE 1") == ["JE 1b=30", "JE 1c=9", "JE 1d=1"]
+  expect shown(lots, "JE 1a") == ["JE 1c=9", "JE 1d=1"]
+  expect shown(lots, "JE 2") == ["JE 2=40"]
+  expect shown(lots, "JE 3") == []
+}
+
+test "a number leads to the lettered parts that the register lists" {
+  lots = lots_of("JE 1a-b,2,A")
+  expect shown(lots, "JE 1") == ["JE 1a=2", "JE 1b=2"]
+  expect not lots.is_ambiguous(number("JE 1"))
+}
+
+test "a number that's entered twice leads to both finds" {
+  lots = lots_of("JE 1,2,A\nJE 1,3,A\nJE 2a,4,A\nJE 2,5,A")
+  expect shown(lots, "JE 1") == ["JE 1=2", "JE 1=3"]
+  expect shown(lots, "JE 2") == ["JE 2a=4", "JE 2=5"]
+  expect lots.is_ambiguous(number(each("JE 1", "JE 2")))
+  expect not lots.is_ambiguous(number("JE 2a"))
 }
