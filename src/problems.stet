@@ -1,0 +1,60 @@
+// The ways in which the register and its notes can contradict each other.
+import ./numbers { Number }
+
+const max_listed = 10
+
+// Why a note was set aside. Such a note changes nothing.
+pub type Refusal =
+  | unknown_number(numbers: List<Number>)
+  | ambiguous_number(number: Number)
+  | already_divided(number: Number)
+  | count_mismatch(number: Number, fragments: Int, in_parts: i128)
+  | letter_in_use(number: Number)
+  | parts_apart(number: Number, apart: Apart)
+
+pub table Apart | words: Str {
+  boxes         | "in different boxes"
+}
+
+// What's odd about a note that was applied.
+pub type Doubt =
+  | not_in_box(number: Number, expected: Text, recorded: Text)
+  | uncertain_order(number: Number, other_row: Int)
+
+// Returns the kind of contradiction, and a sentence about it.
+pub fn Refusal.explain(self) -> (Str, Text) {
+  match self {
+    :unknown_number(unknown) =>
+      ("unknown number", "By then, nothing had been numbered {listed(unknown)}.")
+    :ambiguous_number(number) => (
+      "ambiguous number",
+      "{number} is in the register more than once, so it's not clear which is meant.",
+    )
+    :already_divided(number) => ("already divided", "{number} was already in lettered parts.")
+    :count_mismatch(number, fragments, in_parts) => (
+      "counts differ",
+      "{number} has {fragments.with_noun("fragment", "fragments")}, but its parts add up to {in_parts}.",
+    )
+    :letter_in_use(number) => ("letter in use", "{number} had already been given to something.")
+    :parts_apart(number, apart) =>
+      ("parts apart", "The parts of {number} were {apart.words}. Name the parts that are meant.")
+  }
+}
+
+pub fn Doubt.explain(self) -> (Str, Text) {
+  match self {
+    :not_in_box(number, expected, recorded) => (
+      "not in that box",
+      "{number} was moved from {expected}, but was last recorded in {recorded}.",
+    )
+    :uncertain_order(number, other_row) => (
+      "uncertain order",
+      "Row {other_row} puts {number} in another box, and the dates don't say which came last. This row was taken as the later. Fill in its from column to confirm that.",
+    )
+  }
+}
+
+pub fn listed<T: Shown>(items: [T]) -> Text {
+  first = items.first_items(max_listed).map(item => "{item}").join(", ")
+  if items.size > max_listed { "{first} and {items.size - max_listed} more" } else { first }
+}

@@ -1,0 +1,94 @@
+const finds = """
+  number,fragments,box,description
+  1,40,A,Sherds
+  2-3,1,A,Jar
+  4,1,B,Head
+  8a-b,1,B,Jar and lid
+  9,1,B,Bead
+  9,2,C,Scarabs
+  """
+
+// The storeroom after some notes, and what was said about each one that wasn't plain.
+data Outcome { room: Storeroom, remarks: List<Text> }
+
+// Each row has the columns date, action, numbers, parts, from, to and remark.
+fn after(rows: [Str]) -> Outcome {
+  var room = Storeroom(register.parse(finds)), remarks = List<Text>()
+  for note in notes.parse("date,action,numbers,parts,from,to,remark\n{rows.join("\n")}") {
+    doubts = room.apply(note) catch refusal {
+      remarks.push(refusal.explain().1)
+      continue
+    }
+
+    remarks.append(doubts.map(doubt => doubt.explain().1))
+  }
+
+  Outcome { room, remarks }
+}
+
+fn Outcome.lots(self, written: Str) -> List<LotId> {
+  numbers.expand(written).flat_map(number => @room.lots.follow(number))
+}
+
+fn Outcome.boxes(self, written: Str) -> Text {
+  @lots(written).map(lot => @room.box_of(lot).name).join(" ")
+}
+
+const divided = "1930,divide,1,a=10;b=30"
+
+test "parts start in the bag's box, and move separately" {
+  outcome = after(["1929,move,1,,A,C", divided, "1930,move,1b,,,D"])
+  expect outcome.boxes("1") == "C D" and outcome.remarks == []
+}
+
+test "a division has to account for every fragment" {
+  (parts, total) = each(("a=10;b=29", 39), ("a=10;b=31", 41))
+  outcome = after(["1930,divide,1,{parts}"])
+  expect outcome.remarks == ["1 has 40 fragments, but its parts add up to {total}."]
+  expect outcome.boxes("1") == "A"
+}
+
+test "parts that are too many for an Int don't add up either" {
+  expect after(["1930,divide,2,a-b=9223372036854775807"]).remarks
+    == ["2 has 1 fragment, but its parts add up to 18446744073709551614."]
+}
+
+test "a number is divided once, and a letter is given once" {
+  expect after([divided, "1931,divide,1,c-d=20"]).remarks == ["1 was already in lettered parts."]
+  expect after(["1931,divide,8,c-d=1"]).remarks == ["8 was already in lettered parts."]
+  expect after([divided, "1931,divide,1b,b-c=15"]).remarks
+    == ["1b had already been given to something."]
+}
+
+test "a note with an unknown or ambiguous number moves nothing" {
+  outcome = after(["1930,move,2-6,,,D", "1930,move,2+9,,,D", "1930,move,20-31,,,D"])
+  expect outcome.boxes("2-4") == "A A B"
+  expect outcome.remarks == [
+    "By then, nothing had been numbered 5, 6.",
+    "9 is in the register more than once, so it's not clear which is meant.",
+    "By then, nothing had been numbered 20, 21, 22, 23, 24, 25, 26, 27, 28, 29 and 2 more.",
+  ]
+}
+
+test "an old number moves its parts only while they share a box" {
+  expect after([divided, "1931,move,1,,,C"]).boxes("1") == "C C"
+  outcome = after([divided, "1931,move,1a,,,B", "1932,move,1,,,C"])
+  expect outcome.boxes("1") == "B A"
+  expect outcome.remarks
+    == ["The parts of 1 were in different boxes. Name the parts that are meant."]
+}
+
+test "a move from the wrong box is made, and reported" {
+  outcome = after(["1930,move,3-4,,a,C"])
+  expect outcome.boxes("3-4") == "C C"
+  expect outcome.remarks == ["4 was moved from a, but was last recorded in B."]
+}
+
+test "moves whose dates overlap are reported, unless the later says where it started" {
+  first = "{each("1930", "1930-05", "1930-05-17")},move,2,,,B"
+  outcome = after([first, "1930-05-17,move,2,,,C"])
+  expect outcome.boxes("2") == "C" and outcome.remarks[0].starts_with("Row 2 puts 2 in another box")
+  expect after([first, "1930-05-17,move,2,,B,C"]).remarks == []
+  expect after([first, "1930-05-17,move,2,,,B"]).remarks == []
+  expect after([first, "1931,move,2,,,C"]).remarks == []
+}
