@@ -29,6 +29,7 @@ table Verb      | word: Str       | columns: [Str] {
 }
 
 const list_separators = ascii_set(",;+")
+const words_of_doubt: [Str] = ["possible", "possibly", "probable", "probably", "perhaps", "maybe"]
 
 pub fn parse(text: Str) -> List<Note> {
   // Other columns are refused, since one such as "certainty" could change what a note means.
@@ -40,6 +41,14 @@ pub fn parse(text: Str) -> List<Note> {
   var notes = List<Note>()
   sheet.read_rows(text, columns, row => notes.push(read_note(row)))
   notes
+}
+
+// Whether the action says "join", but the remark isn't so sure.
+pub fn Note.is_doubted_join(self) -> Bool {
+  words = unicode.split_where(@remark.lower_ascii(), char => not unicode.is_letter(char))
+  @action is :join
+    and (@remark.chars.any(char => char is '?' | '؟')
+      or words.any(word => words_of_doubt.has(word)))
 }
 
 // A month or a year counts as its first day, and notes of the same day keep their order.

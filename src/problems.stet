@@ -14,12 +14,14 @@ pub type Refusal =
 
 pub table Apart | words: Str {
   boxes         | "in different boxes"
+  objects       | "in different objects"
 }
 
 // What's odd about a note that was applied.
 pub type Doubt =
   | not_in_box(number: Number, expected: Text, recorded: Text)
   | uncertain_order(number: Number, other_row: Int)
+  | doubted_join
 
 // Returns the kind of contradiction, and a sentence about it.
 pub fn Refusal.explain(self) -> (Str, Text) {
@@ -47,6 +49,8 @@ pub fn Doubt.explain(self) -> (Str, Text) {
       "not in that box",
       "{number} was moved from {expected}, but was last recorded in {recorded}.",
     )
+    :doubted_join =>
+      ("doubted join", "The remark doubts this join, so it's kept as a possible one.")
     :uncertain_order(number, other_row) => (
       "uncertain order",
       "Row {other_row} puts {number} in another box, and the dates don't say which came last. This row was taken as the later. Fill in its from column to confirm that.",

@@ -1,5 +1,7 @@
-// The storeroom on one day: its lots, and where each is. A note takes it to the next state.
+// The storeroom on one day: its lots, the objects that they make up, and where each is.
+// A note takes it to the next state.
 import time { Date }
+import ./groups { Groups }
 import ./lots { LotId, Lots }
 import ./notes { Note, Part }
 import ./numbers { Number }
@@ -14,13 +16,17 @@ data Place { box: StorageBox, placing: Placing? = none }
 // A number in a note, and the present lots that it stands for.
 data Named { number: Number, lots: List<LotId> }
 
-pub type Storeroom { pub readonly lots: Lots, places: List<Place> }
-  claim @places.size == @lots.all.size
+pub type Storeroom { pub readonly lots: Lots, pub readonly objects: Groups, places: List<Place> }
+  claim @places.size == @lots.all.size and @objects.leaders.size == @lots.all.size
 
 pub fn Storeroom.new(entries: [Entry]) -> Storeroom {
   claim result.lots.registered == entries.sum(entry => entry.fragments)
 
-  Storeroom { lots: Lots(entries), places: entries.map(entry => Place { box: entry.box }) }
+  Storeroom {
+    lots: Lots(entries),
+    objects: Groups(entries.size),
+    places: entries.map(entry => Place { box: entry.box }),
+  }
 }
 
 pub fn Storeroom.box_of(self, lot: LotId) -> read StorageBox { @places[lot].box }
@@ -30,12 +36,17 @@ pub fn Storeroom.apply(edit self, note: Note) -> List<Doubt> {
   claim if fails { identical(self, old self) }
   claim @lots.registered == old @lots.registered
 
+  // A possible join merges nothing.
+  claim if note.action is :possible_join or note.is_doubted_join() { identical(self, old self) }
+
   named = @look_up(note.numbers)
   match note.action {
     :divide(parts) => @divide(named[0], parts)
     :move(from, to) =>
       return @move(named, from, Place { box: to, placing: placing(note) }, note.date.first)
-    :mend(_) | :join | :possible_join => {}
+    :join if note.is_doubted_join() => return [:doubted_join]
+    :join => @join(named)
+    :mend(_) | :possible_join => {}
   }
 
   []
@@ -72,8 +83,26 @@ fn Storeroom.divide(edit self, named: Named, parts: [Part]) {
   }
 
   place = Place { box: @box_of(id) }
+  first_part = @lots.all.size
   @lots.divide(id, parts)
   @places.grow_by(parts.size, place)
+  @objects.add(parts.size)
+
+  // A join was about the whole lot, so it holds for each of its parts.
+  if not @objects.is_alone(id) {
+    for part in first_part..@lots.all.size { @objects.merge(id, part) }
+  }
+}
+
+fn Storeroom.join(edit self, named: [Named]) {
+  claim if fails { identical(self, old self) }
+  claim identical(@lots, old @lots)
+
+  for each in named {
+    if not @objects.are_together(each.lots) { fail Refusal.parts_apart(each.number, :objects) }
+  }
+
+  for each in named { @objects.merge(named[0].lots[0], each.lots[0]) }
 }
 
 fn Storeroom.move(

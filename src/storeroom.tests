@@ -34,6 +34,8 @@ fn Outcome.boxes(self, written: Str) -> Text {
   @lots(written).map(lot => @room.box_of(lot).name).join(" ")
 }
 
+fn Outcome.is_one_object(self, written: Str) -> Bool { @room.objects.are_together(@lots(written)) }
+
 const divided = "1930,divide,1,a=10;b=30"
 
 test "parts start in the bag's box, and move separately" {
@@ -91,4 +93,40 @@ test "moves whose dates overlap are reported, unless the later says where it sta
   expect after([first, "1930-05-17,move,2,,B,C"]).remarks == []
   expect after([first, "1930-05-17,move,2,,,B"]).remarks == []
   expect after([first, "1931,move,2,,,C"]).remarks == []
+}
+
+test "joined pieces are one object, and stay in their own boxes" {
+  outcome = after(["1930,join,2+4", "1931,join,3+4", "1932,move,3,,,C"])
+  expect outcome.is_one_object("2-4") and not outcome.is_one_object("1-2")
+  expect outcome.boxes("2-4") == "A C B" and outcome.remarks == []
+}
+
+test "a possible join merges nothing" {
+  outcome = after(["1930,{each("possible join", "join?")},2+3"])
+  expect not outcome.is_one_object("2-3") and outcome.remarks == []
+}
+
+test "a join whose remark doubts it merges nothing" {
+  outcome = after(["1930,join,2+3,,,,{each("Possibly joins.", "same jar?", "نفس الإناء؟")}"])
+  expect not outcome.is_one_object("2-3")
+  expect outcome.remarks == ["The remark doubts this join, so it's kept as a possible one."]
+  expect after(["1930,join,2+3,,,,impossible to glue"]).is_one_object("2-3")
+}
+
+test "two jars don't become one by taking sherds from the same bag" {
+  outcome = after([divided, "1931,join,1a+2", "1931,join,1b+3"])
+  expect not outcome.is_one_object("2-3") and outcome.remarks == []
+}
+
+test "the parts of a joined number stay in its object" {
+  outcome = after(["1929,join,1+2", divided, "1931,divide,1a,c-d=5"])
+  expect outcome.is_one_object("1-2") and outcome.boxes("1") == "A A A"
+}
+
+test "an old number can be joined only while its parts are one object" {
+  outcome = after([divided, "1931,join,2+1"])
+  expect not outcome.is_one_object("1")
+  expect outcome.remarks
+    == ["The parts of 1 were in different objects. Name the parts that are meant."]
+  expect after([divided, "1931,join,1a-b", "1931,join,2+1"]).is_one_object("1-2")
 }

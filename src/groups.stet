@@ -1,0 +1,66 @@
+// Puts each of the numbers 0..size in exactly one group. Unlike graph.UnionFind, it can be asked
+// without being edited, so checking a note plainly changes nothing.
+
+// A group is known by one of its members, its leader. Only a leader has a list of members.
+pub type Groups { pub readonly leaders: List<Size>, members: List<List<Size>> }
+  claim @members.size == @leaders.size
+  claim every item, leader in @leaders {
+    leader < @leaders.size and @leaders[leader] == leader and @members[leader].has(item)
+  }
+  claim every leader, group in @members {
+    every item in group { item < @leaders.size and @leaders[item] == leader }
+  }
+
+pub fn Groups.new(size: Size) -> Groups {
+  claim result.leaders.size == size
+  claim every item, leader in result.leaders { leader == item }
+
+  var groups = Groups { leaders: [], members: [] }
+  groups.add(size)
+  groups
+}
+
+// Adds this many items, each in a group of its own.
+pub fn Groups.add(edit self, count: Size) {
+  claim @leaders.size == (old @leaders).size + count
+  claim every item, leader in @leaders {
+    leader == if item < (old @leaders).size { (old @leaders)[item] } else { item }
+  }
+
+  first = @leaders.size
+  @leaders.append(List.filled_by(count, offset => Size(first + offset)))
+  @members.append(List.filled_by(count, offset => List.filled(1, Size(first + offset))))
+}
+
+pub fn Groups.is_alone(self, item: Size) -> Bool { @members[@leaders[item]].size == 1 }
+
+pub fn Groups.are_together(self, items: [Size]) -> Bool {
+  items.all(item => @leaders[item] == @leaders[items[0]])
+}
+
+// Merges the groups of a and b, and leaves all others as they are.
+pub fn Groups.merge(edit self, a: Size, b: Size) {
+  require a < @leaders.size, b < @leaders.size
+  claim @leaders.size == (old @leaders).size
+  claim @leaders[a] == (old @leaders)[a] or @leaders[a] == (old @leaders)[b]
+  claim every item, was in old @leaders {
+    is_merged = was == (old @leaders)[a] or was == (old @leaders)[b]
+    @leaders[item] == if is_merged { @leaders[a] } else { was }
+  }
+
+  // Relabeling the smaller group means that no item is relabeled more than log n times.
+  var kept = @leaders[a], lost = @leaders[b]
+  if kept == lost { return }
+  if @members[kept].size < @members[lost].size { swap(edit kept, edit lost) }
+  moved = replace(edit @members[lost], [])
+  for at, item in moved {
+    invariant @leaders.size == (old @leaders).size
+    invariant every other, was in old @leaders {
+      @leaders[other] == if moved[..at].has(other) { kept } else { was }
+    }
+
+    @leaders[item] = kept
+  }
+
+  @members[kept].append(moved)
+}
