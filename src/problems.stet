@@ -11,10 +11,13 @@ pub type Refusal =
   | count_mismatch(number: Number, fragments: Int, in_parts: i128)
   | letter_in_use(number: Number)
   | parts_apart(number: Number, apart: Apart)
+  | divides_mended(number: Number, mend_row: Int)
+  | mend_has_no_box(boxes: List<Text>)
 
 pub table Apart | words: Str {
   boxes         | "in different boxes"
   objects       | "in different objects"
+  pieces        | "separate pieces"
 }
 
 // What's odd about a note that was applied.
@@ -38,6 +41,14 @@ pub fn Refusal.explain(self) -> (Str, Text) {
       "{number} has {fragments.with_noun("fragment", "fragments")}, but its parts add up to {in_parts}.",
     )
     :letter_in_use(number) => ("letter in use", "{number} had already been given to something.")
+    :divides_mended(number, mend_row) => (
+      "already mended",
+      "{number} can't be divided, since row {mend_row} mended it into one piece.",
+    )
+    :mend_has_no_box(boxes) => (
+      "mend has no box",
+      "The pieces were in different boxes ({listed(boxes)}). Say in the to column where the mended piece went.",
+    )
     :parts_apart(number, apart) =>
       ("parts apart", "The parts of {number} were {apart.words}. Name the parts that are meant.")
   }

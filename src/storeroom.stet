@@ -1,5 +1,5 @@
-// The storeroom on one day: its lots, the objects that they make up, and where each is.
-// A note takes it to the next state.
+// The storeroom on one day: its lots, the components and objects that they make up, and where each
+// component is. A note takes it to the next state.
 import time { Date }
 import ./groups { Groups }
 import ./lots { LotId, Lots }
@@ -11,25 +11,45 @@ import ./register { Entry, StorageBox }
 // The note that put something in its box, and the last day on which that can have happened.
 data Placing { row: Int, latest: Date }
 
-data Place { box: StorageBox, placing: Placing? = none }
+// A thing that's stored and moved as one: a lot, or several that have been mended together.
+data Component { box: StorageBox, placing: Placing? = none, mend_row: Int? = none }
 
 // A number in a note, and the present lots that it stands for.
 data Named { number: Number, lots: List<LotId> }
 
-pub type Storeroom { pub readonly lots: Lots, pub readonly objects: Groups, places: List<Place> }
-  claim @places.size == @lots.all.size and @objects.leaders.size == @lots.all.size
+pub type Storeroom {
+  pub readonly lots: Lots,
+  pub readonly components: Groups,
+  pub readonly objects: Groups,
+  // By lot, but only the one at a component's leader is current. So a component has just one box.
+  details: List<Component>,
+}
+  claim @details.size == @lots.all.size
+  claim @components.leaders.size == @lots.all.size and @objects.leaders.size == @lots.all.size
+  // No component is shared between two objects.
+  claim nests(@components, @objects)
+
+spec fn nests(components: Groups, objects: Groups) -> Bool {
+  components.leaders.size == objects.leaders.size
+    and every lot, leader in components.leaders { objects.leaders[lot] == objects.leaders[leader] }
+}
 
 pub fn Storeroom.new(entries: [Entry]) -> Storeroom {
   claim result.lots.registered == entries.sum(entry => entry.fragments)
 
   Storeroom {
     lots: Lots(entries),
+    components: Groups(entries.size),
     objects: Groups(entries.size),
-    places: entries.map(entry => Place { box: entry.box }),
+    details: entries.map(entry => Component { box: entry.box }),
   }
 }
 
-pub fn Storeroom.box_of(self, lot: LotId) -> read StorageBox { @places[lot].box }
+fn Storeroom.component_of(self, lot: LotId) -> read Component { @details[@components.leaders[lot]] }
+
+pub fn Storeroom.box_of(self, lot: LotId) -> read StorageBox { @component_of(lot).box }
+
+pub fn Storeroom.is_mended(self, lot: LotId) -> Bool { @component_of(lot).mend_row is not none }
 
 // Applies the whole of a note, or fails with a Refusal.
 pub fn Storeroom.apply(edit self, note: Note) -> List<Doubt> {
@@ -42,11 +62,11 @@ pub fn Storeroom.apply(edit self, note: Note) -> List<Doubt> {
   named = @look_up(note.numbers)
   match note.action {
     :divide(parts) => @divide(named[0], parts)
-    :move(from, to) =>
-      return @move(named, from, Place { box: to, placing: placing(note) }, note.date.first)
+    :move(from, to) => return @move(named, from, to, note)
+    :mend(to) => @mend(named, to, note)
     :join if note.is_doubted_join() => return [:doubted_join]
     :join => @join(named)
-    :mend(_) | :possible_join => {}
+    :possible_join => {}
   }
 
   []
@@ -72,6 +92,7 @@ fn Storeroom.divide(edit self, named: Named, parts: [Part]) {
   id = lots[0]
   whole = @lots.all[id]
   if not whole.is_present() or whole.number != number { fail Refusal.already_divided(number) }
+  if @component_of(id).mend_row is some(row) { fail Refusal.divides_mended(number, row) }
   in_parts = parts.sum(part => i128(part.fragments))
   if in_parts != whole.fragments {
     fail Refusal.count_mismatch(number, whole.fragments, in_parts)
@@ -82,15 +103,20 @@ fn Storeroom.divide(edit self, named: Named, parts: [Part]) {
     if @lots.by_number.has(lettered) { fail Refusal.letter_in_use(lettered) }
   }
 
-  place = Place { box: @box_of(id) }
+  component = Component { box: @box_of(id) }
   first_part = @lots.all.size
   @lots.divide(id, parts)
-  @places.grow_by(parts.size, place)
+  @details.grow_by(parts.size, component)
+  @components.add(parts.size)
   @objects.add(parts.size)
 
   // A join was about the whole lot, so it holds for each of its parts.
   if not @objects.is_alone(id) {
-    for part in first_part..@lots.all.size { @objects.merge(id, part) }
+    for part in first_part..@lots.all.size {
+      invariant nests(@components, @objects)
+
+      @objects.merge(id, part)
+    }
   }
 }
 
@@ -102,25 +128,73 @@ fn Storeroom.join(edit self, named: [Named]) {
     if not @objects.are_together(each.lots) { fail Refusal.parts_apart(each.number, :objects) }
   }
 
-  for each in named { @objects.merge(named[0].lots[0], each.lots[0]) }
+  for each in named {
+    invariant nests(@components, @objects)
+
+    @objects.merge(named[0].lots[0], each.lots[0])
+  }
+}
+
+fn Storeroom.mend(edit self, named: [Named], to: StorageBox?, note: Note) {
+  claim if fails { identical(self, old self) }
+  claim identical(@lots, old @lots)
+
+  for each in named {
+    if not @components.are_together(each.lots) { fail Refusal.parts_apart(each.number, :pieces) }
+  }
+
+  pieces = named.map(each => each.lots[0])
+  mended = @mended_from(pieces, to, note)
+  first = pieces[0]
+  for piece in pieces {
+    invariant nests(@components, @objects)
+
+    @objects.merge(first, piece)
+    @components.merge(first, piece)
+  }
+
+  @details[@components.leaders[first]] = mended
+}
+
+// With no box of its own, a mended piece stays where all its pieces were.
+fn Storeroom.mended_from(self, pieces: [LotId], to: StorageBox?, note: Note) -> Component {
+  if to is some(box) {
+    return Component { box, placing: placing(note), mend_row: note.row }
+  }
+
+  if not @share_a_box(pieces) {
+    fail Refusal.mend_has_no_box(Set.of(pieces.map(piece => copy @box_of(piece).name)).keys())
+  }
+
+  placings = pieces.filter_map(piece => @component_of(piece).placing)
+  Component {
+    box: @box_of(pieces[0]),
+    placing: placings.max_by(each => each.latest),
+    mend_row: note.row,
+  }
 }
 
 fn Storeroom.move(
   edit self,
   named: [Named],
   from: StorageBox?,
-  to: Place,
-  earliest: Date,
+  to: StorageBox,
+  note: Note,
 ) -> List<Doubt> {
   claim if fails { identical(self, old self) }
-  claim identical(@lots, old @lots)
+  claim identical(self, Storeroom { ..old self, details: @details })
 
   for each in named {
     if not @share_a_box(each.lots) { fail Refusal.parts_apart(each.number, :boxes) }
   }
 
-  doubts = named.filter_map(each => @doubt_about_move(each, from, to.box, earliest))
-  for lot in named.flat_map(each => each.lots) { @places[lot] = to }
+  doubts = named.filter_map(each => @doubt_about_move(each, from, to, note.date.first))
+  for lot in named.flat_map(each => each.lots) {
+    edit component = @details[@components.leaders[lot]]
+    component.box = to
+    component.placing = placing(note)
+  }
+
   doubts
 }
 
@@ -144,7 +218,7 @@ fn Storeroom.doubt_about_move(
 
   if to.key == recorded.key { return none }
   for lot in named.lots {
-    if @places[lot].placing is some(other) and other.latest >= earliest {
+    if @component_of(lot).placing is some(other) and other.latest >= earliest {
       return :uncertain_order(named.number, other.row)
     }
   }

@@ -130,3 +130,36 @@ test "an old number can be joined only while its parts are one object" {
     == ["The parts of 1 were in different objects. Name the parts that are meant."]
   expect after([divided, "1931,join,1a-b", "1931,join,2+1"]).is_one_object("1-2")
 }
+
+test "a mended piece is one object, and moves as one under any of its numbers" {
+  outcome =
+    after([divided, "1931,mend,1a+2", "1932,mend,2+4,,,C", "1933,move,{each("1a", "2", "4")},,C,D"])
+  expect outcome.boxes("1-4") == "D A D A D" and outcome.remarks == []
+  expect outcome.room.objects.are_together(outcome.lots("1a") + outcome.lots("4"))
+  expect not outcome.is_one_object("1")
+}
+
+test "pieces from different boxes are mended only if the note says where they went" {
+  outcome = after(["1930,mend,2-4"])
+  expect outcome.boxes("2-4") == "A A B" and not outcome.is_one_object("2-3")
+  expect outcome.remarks == [
+    "The pieces were in different boxes (A, B). Say in the to column where the mended piece went.",
+  ]
+}
+
+test "a bag can be mended into one piece, which can't then be divided" {
+  outcome = after(["1929,mend,1", divided])
+  expect outcome.room.is_mended(0) and not outcome.room.is_mended(1)
+  expect outcome.remarks == ["1 can't be divided, since row 2 mended it into one piece."]
+}
+
+test "an old number can be mended only once its parts are one piece" {
+  expect after([divided, "1931,mend,1+2"]).remarks
+    == ["The parts of 1 were separate pieces. Name the parts that are meant."]
+  expect after([divided, "1931,mend,1a-b", "1931,mend,1+2"]).is_one_object("1-2")
+}
+
+test "a mend doesn't hide that two moves may be in either order" {
+  outcome = after(["1930,move,4,,,A", "1930-02,mend,2+4", "1930-03,move,2,,,C"])
+  expect outcome.remarks[0].starts_with("Row 2 puts 2 in another box")
+}
