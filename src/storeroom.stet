@@ -59,6 +59,12 @@ pub fn Storeroom.apply(edit self, note: Note) -> List<Doubt> {
   // A possible join merges nothing.
   claim if note.action is :possible_join or note.is_doubted_join() { identical(self, old self) }
 
+  // Nor does sorting a bag or moving a box.
+  claim if note.action is :divide(_) | :move(_, _) { keeps_objects(old @objects, @objects) }
+
+  // Only a move or a mend changes where anything is.
+  claim if note.action is not :move(_, _) | :mend(_) { keeps_boxes(old self, self) }
+
   named = @look_up(note.numbers)
   match note.action {
     :divide(parts) => @divide(named[0], parts)
@@ -70,6 +76,21 @@ pub fn Storeroom.apply(edit self, note: Note) -> List<Doubt> {
   }
 
   []
+}
+
+// Two lots that were there before are one object now only if they were then, and the reverse.
+spec fn keeps_objects(was: Groups, now: Groups) -> Bool {
+  every a in 0..was.leaders.size {
+    every b in 0..was.leaders.size {
+      (now.leaders[a] == now.leaders[b]) == (was.leaders[a] == was.leaders[b])
+    }
+  }
+}
+
+spec fn keeps_boxes(was: Storeroom, now: Storeroom) -> Bool {
+  every lot, leader in was.components.leaders {
+    now.components.leaders[lot] == leader and now.details[leader].box == was.details[leader].box
+  }
 }
 
 fn placing(note: Note) -> Placing { Placing { row: note.row, latest: note.date.last } }
@@ -87,6 +108,7 @@ fn Storeroom.look_up(self, wanted: [Number]) -> List<Named> {
 fn Storeroom.divide(edit self, named: Named, parts: [Part]) {
   claim if fails { identical(self, old self) }
   claim @lots.registered == old @lots.registered
+  claim keeps_objects(old @objects, @objects) and keeps_boxes(old self, self)
 
   Named { number, lots } = named
   id = lots[0]
@@ -113,7 +135,10 @@ fn Storeroom.divide(edit self, named: Named, parts: [Part]) {
   // A join was about the whole lot, so it holds for each of its parts.
   if not @objects.is_alone(id) {
     for part in first_part..@lots.all.size {
-      invariant nests(@components, @objects)
+      invariant nests(@components, @objects) and keeps_objects(old @objects, @objects)
+      invariant every other, leader in @objects.leaders {
+        if other >= part or leader >= part { leader == other }
+      }
 
       @objects.merge(id, part)
     }
@@ -184,12 +209,30 @@ fn Storeroom.move(
   claim if fails { identical(self, old self) }
   claim identical(self, Storeroom { ..old self, details: @details })
 
+  // Each named piece ends up in the box, with whatever is mended to it, and nothing else moves.
+  claim if succeeds {
+    every lot, leader in @components.leaders {
+      is_named = any other in named.flat_map(each => each.lots) {
+        @components.leaders[other] == leader
+      }
+
+      @box_of(lot) == if is_named { to } else { (old self).box_of(lot) }
+    }
+  }
+
   for each in named {
     if not @share_a_box(each.lots) { fail Refusal.parts_apart(each.number, :boxes) }
   }
 
   doubts = named.filter_map(each => @doubt_about_move(each, from, to, note.date.first))
-  for lot in named.flat_map(each => each.lots) {
+  moved = named.flat_map(each => each.lots)
+  for at, lot in moved {
+    invariant @details.size == (old @details).size
+    invariant every leader, component in @details {
+      is_moved = any other in moved[..at] { @components.leaders[other] == leader }
+      component.box == if is_moved { to } else { (old @details)[leader].box }
+    }
+
     edit component = @details[@components.leaders[lot]]
     component.box = to
     component.placing = placing(note)
