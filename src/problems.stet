@@ -6,6 +6,7 @@ const max_listed = 10
 // Why a note was set aside. Such a note changes nothing.
 pub type Refusal =
   | unknown_number(numbers: List<Number>)
+  | numbered_later(numbers: List<Number>)
   | ambiguous_number(number: Number)
   | already_divided(number: Number)
   | count_mismatch(number: Number, fragments: Int, in_parts: i128)
@@ -27,10 +28,11 @@ pub type Doubt =
   | doubted_join
 
 // Returns the kind of contradiction, and a sentence about it.
-pub fn Refusal.explain(self) -> (Str, Text) {
+pub fn Refusal.explain(self) -> (Text, Text) {
   match self {
-    :unknown_number(unknown) =>
-      ("unknown number", "By then, nothing had been numbered {listed(unknown)}.")
+    :unknown_number(unknown) => ("unknown number", "Nothing had been numbered {listed(unknown)}.")
+    :numbered_later(early) =>
+      ("too early", "This note comes before the division that made {listed(early)}.")
     :ambiguous_number(number) => (
       "ambiguous number",
       "{number} is in the register more than once, so it's not clear which is meant.",
@@ -54,7 +56,7 @@ pub fn Refusal.explain(self) -> (Str, Text) {
   }
 }
 
-pub fn Doubt.explain(self) -> (Str, Text) {
+pub fn Doubt.explain(self) -> (Text, Text) {
   match self {
     :not_in_box(number, expected, recorded) => (
       "not in that box",

@@ -66,9 +66,9 @@ test "a note with an unknown or ambiguous number moves nothing" {
   outcome = after(["1930,move,2-6,,,D", "1930,move,2+9,,,D", "1930,move,20-31,,,D"])
   expect outcome.boxes("2-4") == "A A B"
   expect outcome.remarks == [
-    "By then, nothing had been numbered 5, 6.",
+    "Nothing had been numbered 5, 6.",
     "9 is in the register more than once, so it's not clear which is meant.",
-    "By then, nothing had been numbered 20, 21, 22, 23, 24, 25, 26, 27, 28, 29 and 2 more.",
+    "Nothing had been numbered 20, 21, 22, 23, 24, 25, 26, 27, 28, 29 and 2 more.",
   ]
 }
 
