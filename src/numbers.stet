@@ -25,13 +25,21 @@ pub fn Number.with_letters(self, letters: Str) -> Number { Number { ..self, lett
 pub fn Number.stem(self) -> Number { @with_letters("") }
 
 // Sorts as people do: JE 9 comes before JE 10, and JE 9z before JE 9aa.
-pub fn Number.sort_key(self) -> (List<(Int, Text)>, Int, Text) {
-  stem = @series + @serial
-  runs = stem.bytes.chunks_by(byte => byte.is_digit()).map(run => {
-    (if run[0].is_digit() { run.size } else { 0 }, run.utf8_lossy())
-  })
+pub fn Number.sort_key(self) -> Text {
+  "{natural_key(@series + @serial)}\t{@letters.size.zero_pad(2)}{@letters}"
+}
 
-  (runs, @letters.size, @letters)
+// Puts the length before each run of digits, so that a shorter number sorts first.
+pub fn natural_key(text: Str) -> Text {
+  var key = "", rest = text
+  while not rest.is_empty() {
+    (words, after_words) = unicode.split_prefix_where(rest, char => not char.is_digit())
+    (digits, after_digits) = unicode.split_prefix_where(after_words, char => char.is_digit())
+    key.add("{words}{digits.size.zero_pad(2)}{digits}")
+    rest = after_digits
+  }
+
+  key
 }
 
 // Reads one number or one range, and returns each number that it stands for.
