@@ -1,11 +1,12 @@
 // Replays the notes over the register, from the earliest to the latest.
+import csv { Csv }
 import ./lots { Lots }
 import ./notes { Note }
 import ./problems { Doubt, Refusal }
 import ./register { Entry }
 import ./storeroom { Storeroom }
 
-pub data Contradiction {
+pub data Contradiction is Csv {
   sheet: Text,
   row: Int,
   date: Text,

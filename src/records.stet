@@ -1,12 +1,19 @@
 // The tables that a collections system imports, and the finding list. Each field is a column.
+import csv { Csv }
 import ./history { Contradiction, History }
 import ./lots { LotId, Lots }
 import ./numbers { Number }
 import ./register { Entry }
 
-pub data Object { object: Text, components: Int, fragments: Int, boxes: Text, description: Text }
+pub data Object is Csv {
+  object: Text,
+  components: Int,
+  fragments: Int,
+  boxes: Text,
+  description: Text,
+}
 
-pub data Component {
+pub data Component is Csv {
   component: Text,
   object: Text,
   box: Text,
@@ -16,10 +23,10 @@ pub data Component {
   description: Text,
 }
 
-pub data Location { box: Text, components: Int, fragments: Int }
+pub data Location is Csv { box: Text, components: Int, fragments: Int }
 
 // Some of an old number's fragments, and where they are now.
-pub data Finding {
+pub data Finding is Csv {
   old_number: Text,
   register_row: Int,
   fragments: Int,
@@ -30,7 +37,7 @@ pub data Finding {
 }
 
 // One side of a possible join. The sides of a note share its row.
-pub data PossibleJoin {
+pub data PossibleJoin is Csv {
   note_row: Int,
   date: Text,
   number: Text,
