@@ -2,6 +2,7 @@
 import cli
 import io
 import system
+import ./audit
 import ./history
 import ./notes
 import ./output
@@ -22,6 +23,9 @@ data Options {
 Options is cli.Cli {
   register as "REGISTER", notes as "NOTES", out as "-o --out FOLDER"
 }
+
+// No records are saved unless they've passed the audit.
+claim before output.save(_, saved) { audit.passes(_, saved) returned true }
 
 const program = "remodel"
 
@@ -68,6 +72,8 @@ fn main() -> u8 {
   (some(entries), some(all_notes)) = (loaded_entries, loaded_notes) else return 2
 
   all = records.build(entries, history.replay(entries, all_notes))
+  if not audit.passes(entries, all) { panic("the records don't add up to the register") }
+
   folder = options.out.path()
   var inputs: List<Path> = [options.register.path()]
   if options.notes is some(file) { inputs.push(file.path()) }
