@@ -100,11 +100,17 @@ fn range_ends(text: Str) -> (Str, Str)? {
 }
 
 fn parse(text: Str) -> Number {
-  if not text.chars.all(is_allowed) { fail Flaw.not_a_number }
+  if not text.chars.all(is_allowed) or looks_like_several(text) { fail Flaw.not_a_number }
   (before_letters, letters) = unicode.split_suffix_where(text, is_latin_letter)
   (series, serial) = unicode.split_suffix_where(before_letters.trim_end(), char => char.is_digit())
   if serial.is_empty() { fail Flaw.not_a_number }
   Number { series: standard_series(series), serial, letters: letters.lower_ascii() }
+}
+
+// Taking "JE 1 and 2" or "JE 1--3" for one odd number would leave the real ones leading nowhere.
+fn looks_like_several(text: Str) -> Bool {
+  lower = text.lower_ascii()
+  [" and ", " or ", " to ", "--", " -", "- "].any(sign => lower.contains(sign))
 }
 
 // "je100" and "JE 100" are the same number.

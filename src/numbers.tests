@@ -38,6 +38,11 @@ test "what isn't a number or a range is refused" {
   expect expand_letters(each("", "1", "a-", "a-3")) fails :not_letters
 }
 
+test "several numbers aren't taken for one" {
+  written = each("JE 1 and 2", "JE 1 or JE 2", "JE 1--3", "14-3-22 - 14-3-25", "1 to 2 to 3")
+  expect expand(written) fails :not_a_number
+}
+
 test "the longest range is expanded" { expect expand("1-100000").size == 100_000 }
 
 test "numbers sort as people count" {
