@@ -54,7 +54,6 @@ pub fn Groups.merge(edit self, a: Size, b: Size) {
   if @members[kept].size < @members[lost].size { swap(edit kept, edit lost) }
   moved = replace(edit @members[lost], [])
   for at, item in moved {
-    invariant @leaders.size == (old @leaders).size
     invariant every other, was in old @leaders {
       @leaders[other] == if moved[..at].has(other) { kept } else { was }
     }

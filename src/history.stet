@@ -31,8 +31,6 @@ pub fn replay(entries: [Entry], all_notes: [Note]) -> History {
   var room = Storeroom(entries), possible_joins = List<Note>()
   var objections = List<(Int, Text, Objection)>()
   for note in take notes.in_date_order(all_notes) {
-    invariant room.lots.registered == entries.sum(entry => entry.fragments)
-
     doubts = room.apply(note) catch refusal {
       objections.push((note.row, note.date.written, :refused(refusal)))
       continue

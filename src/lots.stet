@@ -149,7 +149,6 @@ pub fn Lots.follow(self, number: Number) -> List<LotId> {
   ids = @by_number.get(number) else return []
   var found = List<LotId>()
   for at, id in ids {
-    invariant every each in found { each < @all.size and @all[each].is_present() }
     invariant every done in ids[..at] {
       every other, lot in @all {
         if lot.is_present() and descends(@all, other, done) { found.has(other) }
@@ -174,7 +173,6 @@ pub fn Lots.present(self, id: LotId) -> List<LotId> {
 
   var family: List<LotId> = [id], found = List<LotId>(), done = 0
   while done < family.size {
-    invariant 0 <= done <= family.size and family[0] == id
     invariant every member in family { member < @all.size and descends(@all, member, id) }
     invariant every other in found { family.has(other) and @all[other].is_present() }
     invariant every member in family[..done] {
@@ -214,14 +212,7 @@ fn Lots.parts_of(self, id: LotId) -> List<LotId> {
 
   lot = @all[id]
   var parts = List<LotId>()
-  for part in lot.first_part..lot.parts_end {
-    invariant parts.sum(each => @all[each].fragments)
-      == @all[lot.first_part..part].sum(each => each.fragments)
-    invariant every other in lot.first_part..part { parts.has(other) }
-    invariant every other in parts { lot.first_part <= other < part }
-
-    parts.push(part)
-  }
+  for part in lot.first_part..lot.parts_end { parts.push(part) }
 
   parts
 }

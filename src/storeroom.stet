@@ -153,11 +153,7 @@ fn Storeroom.join(edit self, named: [Named]) {
     if not @objects.are_together(each.lots) { fail Refusal.parts_apart(each.number, :objects) }
   }
 
-  for each in named {
-    invariant nests(@components, @objects)
-
-    @objects.merge(named[0].lots[0], each.lots[0])
-  }
+  for each in named { @objects.merge(named[0].lots[0], each.lots[0]) }
 }
 
 fn Storeroom.mend(edit self, named: [Named], to: StorageBox?, note: Note) {
@@ -172,8 +168,6 @@ fn Storeroom.mend(edit self, named: [Named], to: StorageBox?, note: Note) {
   mended = @mended_from(pieces, to, note)
   first = pieces[0]
   for piece in pieces {
-    invariant nests(@components, @objects)
-
     @objects.merge(first, piece)
     @components.merge(first, piece)
   }
@@ -227,7 +221,6 @@ fn Storeroom.move(
   doubts = named.filter_map(each => @doubt_about_move(each, from, to, note.date.first))
   moved = named.flat_map(each => each.lots)
   for at, lot in moved {
-    invariant @details.size == (old @details).size
     invariant every leader, component in @details {
       is_moved = any other in moved[..at] { @components.leaders[other] == leader }
       component.box == if is_moved { to } else { (old @details)[leader].box }
