@@ -20,3 +20,39 @@ missed join is easier to put right than a false one.
 4. Every old number leads to all its present pieces, and to no others.
 5. Notes take effect in date order. One that can't be followed changes nothing, and is reported.
 6. A run never leaves a mix of old and new records, and never removes a file that it didn't write.
+
+## Other rules
+Numbers and boxes
+- Case, extra spaces and the script of the digits don't matter in a number or a box. Leading zeros
+  and dots do, so `JE 045`, `JE 45` and `J.E. 45` are three numbers.
+- One hyphen after the first digit makes a range, so `14-30` is always a range. `KV-62` and
+  `14-3-22` are single numbers, and a range of the latter is written `14-3-22 to 25`.
+- A range has to rise, and spans at most 100,000 numbers, so that a slip can't fill memory.
+- In a list, each number has its own series. `JE 5 + 6` names `JE 5` and `6`.
+- Latin letters at the end of a number are always a part's, even `bis`. After z come aa and ab.
+- A register row needs a box. Write something like `unlocated` if none is known.
+- A number that's entered twice, or both whole and as lettered parts, is reported. All its entries
+  are kept and it leads to all of them, but a note that names it is set aside.
+
+Notes
+- A month or a year counts as its first day. Notes of the same day go in the order of their rows.
+- The notes may have no other columns, since one such as `certainty` could change their meaning.
+- A note that names a number which doesn't exist on its date is set aside.
+- A division needs at least two parts, with new letters, that add up to the whole. They start in its
+  box. Parts of `JE 5b` take further letters of `JE 5`, such as `JE 5d` and `JE 5e`.
+- What's been mended, or already divided, can't be divided. Nothing undoes a mend or a join.
+- A mend takes all the fragments of each number. To mend part of a bag, divide it first.
+- A note may name a divided number only while its parts are together: in one box for a move, one
+  object for a join, or one component for a mend. A possible join may always name it.
+- A move is made but reported if its `from` isn't the recorded box. So is a move with no `from`,
+  if its date overlaps that of the last note to put the piece in another box.
+- A `join` whose remark has a question mark, or the word possible, possibly, probable, probably,
+  perhaps or maybe, is kept as a possible join and reported. No other remark is interpreted.
+
+Records
+- An object or a component is named after its lowest present number, with its register row added if
+  that number was entered twice. Its description lists those of the entries that it came from.
+- The output folder is replaced whole, so it's refused if it holds an input, or anything but the six
+  tables. The folder above it has to exist.
+- The finding list and the contradictions are meant for a spreadsheet. They start with a byte-order
+  mark, and a `'` guards a formula, or a number such as `14-3-22` that would become a date.
