@@ -107,7 +107,10 @@ pub fn Lots.divide(edit self, id: LotId, parts: [Part]) {
 
   claim every at, part in parts {
     lot = @all[(old @all).size + at]
-    lot.fragments == part.fragments and lot.parent == id and lot.is_present()
+    lot.fragments == part.fragments
+      and lot.parent == id
+      and lot.is_present()
+      and lot.number == @all[id].number.with_letters(part.letters)
   }
 
   whole = copy @all[id]
