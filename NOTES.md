@@ -53,6 +53,8 @@ Records
 - An object or a component is named after its lowest present number, with its register row added if
   that number was entered twice. Its description lists those of the entries that it came from.
 - The output folder is replaced whole, so it's refused if it holds an input, or anything but the six
-  tables. The folder above it has to exist.
+  tables as a run wrote them. They're known by the checksums that each run leaves beside them in
+  `.remodel-checksums`, so a table that's been edited, or has no checksum, has to be moved away
+  first. The folder above it has to exist.
 - The finding list and the contradictions are meant for a spreadsheet. They start with a byte-order
   mark, and a `'` guards a formula, or a number such as `14-3-22` that would become a date.

@@ -43,6 +43,9 @@ with `+`, `;` or `,`.
 | finding_list.csv | old number and present part of it, with its component, object and box |
 | contradictions.csv | contradiction, with its row and what was done about it |
 
+The folder also gets `.remodel-checksums`, by which the next run knows its own tables. If you've
+edited one, or put anything else there, that run replaces nothing and exits with 3.
+
 A note that can't be followed is *set aside* whole. [NOTES.md](NOTES.md) says when.
 
 ## How far it can be trusted
@@ -65,6 +68,8 @@ box and object, and the fragments of the objects and of the boxes add up.
 that a join or a mend merges just what it names, and where a mended piece goes; that a number leads
 to no other number's pieces; that a plain number leads to lettered parts that the register lists;
 and the rest of the tables. Random histories are compared with a model that follows each fragment.
-Saving is tested under simulated kills, power cuts and a second run at the same time.
+Saving is tested under simulated kills, power cuts and a second run at the same time. The folder is
+checked for other people's files once the new tables are written, so one that another program saves
+there between that check and the swap would still be lost.
 
 200,000 numbers with 300,000 notes take about 3 seconds and 700 MB.

@@ -25,7 +25,8 @@ Options is cli.Cli {
 }
 
 // No records are saved unless they've passed the audit.
-claim before output.save(_, saved) { audit.passes(_, saved) returned true }
+claim before output.save(_, saved, _) { audit.passes(_, saved) returned true }
+claim never uses files except [files.read, output.save]
 
 const program = "remodel"
 
@@ -77,10 +78,7 @@ fn main() -> u8 {
   folder = options.out.path()
   var inputs: List<Path> = [options.register.path()]
   if options.notes is some(file) { inputs.push(file.path()) }
-  {
-    output.check_replaceable(folder, inputs)
-    output.save(folder, all)
-  } catch e {
+  output.save(folder, all, inputs) catch e {
     return match e {
       output.NotOurs(other) => report(
         3,

@@ -1,7 +1,8 @@
 // These tests run the real main on a simulated machine.
+import sim
 import server/scenarios {
-  CommandResult, check_all_or_nothing, check_concurrent, read_file, read_file_bytes, run_command,
-  write_file,
+  CommandResult, check_all_or_nothing, check_concurrent, main_host, read_file, read_file_bytes,
+  remove_file, run_command, write_file,
 }
 
 const example_register: [u8] = embed "../example/register.csv"
@@ -106,12 +107,87 @@ test "someone else's file in the folder is never lost" with scenarios {
   name = each("letter.txt", "objects.csv/letter.txt")
   with_tool(() => {
     write_file("records/{name}", "Dear Dr. Hassan")
-    expect run_command(with_notes) == CommandResult {
-      exit_code: 3,
-      stderr: "remodel: records holds {name.cut('/').0}, which would be lost. Give the records a folder of their own.\n",
-    }
-
+    expect run_command(with_notes) == would_lose(name.cut('/').0)
     expect read_file("records/{name}") == "Dear Dr. Hassan"
+  })
+}
+
+fn would_lose(name: Str) -> CommandResult {
+  CommandResult {
+    exit_code: 3,
+    stderr: "remodel: records holds {name}, which would be lost. Give the records a folder of their own.\n",
+  }
+}
+
+const table_names: [Str] = [
+  "objects.csv", "components.csv", "boxes.csv", "possible_joins.csv", "finding_list.csv",
+  "contradictions.csv",
+]
+
+test "someone else's file is kept, even if it has the name of one of ours" with scenarios {
+  name = each("objects.csv", ".remodel-checksums")
+  text = each("my own", "", "object,components,fragments,boxes,description\r\n")
+  with_tool(() => {
+    write_file("records/{name}", text)
+    expect run_command(with_notes) == would_lose(name)
+    expect read_file("records/{name}") == text
+  })
+}
+
+test "a file that's been edited since it was written is kept" with scenarios {
+  name = if each(true, false) { each(table_names) } else { ".remodel-checksums" }
+  with_tool(() => {
+    expect run_command(with_notes).exit_code == 1
+    edited = "{read_file("records/{name}") else ""}Ask Dr. Hassan\n"
+    write_file("records/{name}", edited)
+    expect run_command(with_notes) == would_lose(name)
+    expect read_file("records/{name}") == edited
+  })
+}
+
+// Whether the last of the new files has been begun, in the folder that will be swapped in.
+fn is_last_file_begun() -> Bool {
+  var copies = 0
+  main_host().edit_disk(disk => {
+    copies = disk.files.count((path, _) => path.ends_with(".remodel-checksums"))
+  })
+
+  copies > 1
+}
+
+test "a file that arrives while the tables are being written is kept" with scenarios {
+  name = each("letter.txt", "objects.csv")
+  operation = each(1..=60)
+  with_tool(() => {
+    expect run_command(with_notes).exit_code == 1
+    (outcome, was_put) = sim.pause_at_file_operation(
+      operation,
+      1m,
+      () => run_command(without_notes),
+      _ => {
+        if is_last_file_begun() { return false }
+        write_file("records/{name}", "Dear Dr. Hassan")
+        true
+      },
+    )
+
+    if operation == 1 { expect was_put == true }
+    if operation == 60 { expect was_put == false }  // So no operation was left out.
+    if was_put == true {
+      expect outcome == would_lose(name)
+      expect read_file("records/{name}") == "Dear Dr. Hassan"
+    }
+  })
+}
+
+test "a table that's been taken away is written again" with scenarios {
+  name = each(table_names)
+  with_tool(() => {
+    expect run_command(with_notes).exit_code == 1
+    written = lines("records/{name}")
+    remove_file("records/{name}")
+    expect run_command(with_notes).exit_code == 1
+    expect lines("records/{name}") == written
   })
 }
 

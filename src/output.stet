@@ -3,6 +3,7 @@ import csv { Csv }
 import file_trees
 import io
 import system
+import xxh
 import ./records { Records }
 
 table Table {
@@ -44,31 +45,76 @@ fn encode<T: Csv>(take writer: csv.Writer, rows: [T]) -> Text {
   writer.take_text()
 }
 
-// Saving replaces the whole folder, so it may hold nothing but an earlier run's tables.
-pub fn check_replaceable(folder: Path, inputs: [Path]) {
-  entries = io.list(folder) catch io.Error { reason: :missing, .. } { return }
+// Anyone's file may have a table's name, so each run leaves a list of just what it wrote.
+const checksums_name = ".remodel-checksums"
+const checksums_heading = "remodel replaces these files only while they have these checksums."
+
+fn checksum_line(name: Str, checksum: u64) -> Text { "{name} {checksum.hex(16)}" }
+
+pub data NotOurs { name: Text }
+
+// Returns the files in the folder, and fails if it holds one by a name that no run writes.
+fn files_in(folder: Path) -> List<Text> {
+  entries = io.list(folder) catch io.Error { reason: :missing, .. } { return [] }
   for entry in entries {
-    is_table = entry.stat.kind is :file and Table.all.any(each => each.file_name() == entry.name)
-    if not is_table { fail NotOurs { name: entry.name } }
-    for input in inputs {
-      if io.is_same_file(input, "{folder}/{entry.name}") { fail NotOurs { name: entry.name } }
+    is_known = entry.name == checksums_name or Table.all.any(each => each.file_name() == entry.name)
+    if entry.stat.kind is not :file or not is_known { fail NotOurs { name: entry.name } }
+  }
+
+  entries.map(entry => entry.name)
+}
+
+// Saving replaces the whole folder, so it may hold nothing but what an earlier run wrote.
+fn check_replaceable(folder: Path, inputs: [Path]) {
+  names = files_in(folder)
+  checksums = if names.has(checksums_name) { read_checksums(folder) } else { [] }
+  for name in names {
+    path: Path = "{folder}/{name}"
+    if inputs.any(input => io.is_same_file(input, path)) { fail NotOurs { name } }
+    if name != checksums_name and not checksums.has(checksum_line(name, checksum_of(path))) {
+      fail NotOurs { name }
     }
   }
 }
 
-pub data NotOurs { name: Text }
+fn read_checksums(folder: Path) -> List<Text> {
+  lines = io.read("{folder}/{checksums_name}").utf8_lossy().lines().map(line => copy line)
+  if lines.size != 1 + Table.all.size or lines[0] != checksums_heading {
+    fail NotOurs { name: checksums_name }
+  }
+
+  lines
+}
+
+fn checksum_of(path: Path) -> u64 {
+  var hash = xxh.Xxh64()
+  io.open(path).read_with(chunk => hash.add(chunk))
+  hash.digest()
+}
 
 // The folder holds all of the new tables or all of the old ones, even after a power cut.
-pub fn save(folder: Path, all: Records) {
+pub fn save(folder: Path, all: Records, inputs: [Path]) {
+  claim if succeeds { check_replaceable(folder: folder) returned _ }
+
   options = system.TreeOptions {
     max_total_bytes: Size.largest(),
     mode: 0o666,
     replace_target: true,
   }
 
+  // A folder that's plainly someone else's is refused before anything is written beside it.
+  _ = files_in(folder)
   file_trees.save_tree_with(folder, options, (edit tree) => {
+    var checksums = "{checksums_heading}\n"
     for each in Table.all {
-      tree.add_file(each.file_name(), add => add(each.contents(all)))
+      contents = each.contents(all)
+      tree.add_file(each.file_name(), add => add(contents))
+      checksums.add("{checksum_line(each.file_name(), xxh.xxh64(contents))}\n")
     }
+
+    tree.add_file(checksums_name, add => add(checksums))
+
+    // This is as near to the swap as it can be, and no other run can save meanwhile.
+    check_replaceable(folder, inputs)
   })
 }

@@ -40,6 +40,11 @@ expect_text err 'no such file or folder'
 expect_exit 3 "$PROGRAM" register.csv --out .
 expect_text err 'which would be lost'
 
+mkdir mine
+echo 'my own' > mine/objects.csv
+expect_exit 3 "$PROGRAM" register.csv --out mine
+expect_text mine/objects.csv 'my own'
+
 expect_exit 3 "$PROGRAM" register.csv --out notes.csv
 expect_text notes.csv '1930,divide'
 
