@@ -7,12 +7,14 @@ import ./notes
 import ./records { Records }
 import ./register
 
-const register_text = "number,fragments,box,description\n1,9,A\n2-3,4,B\n4,1,A\n5a-b,3,A\n"
-const boxes: [Str] = ["A", "B", "C"]
+const boxes: [Str] = ["A", "B", "C", "b"]  // The last is another spelling of B.
 
+// Numbers have one digit and at most one letter here, so they sort as text does.
 // `numbers` are all those that it has had, ending with its present one.
 data Fragment {
   numbers: List<Text>,
+  row: Int,
+  description: Text,
   box: Text,
   piece: Text,
   object: Text,
@@ -22,42 +24,68 @@ data Fragment {
 
 fn Fragment.number(self) -> Str { @numbers[@numbers.size - 1] }
 
-type Model { fragments: List<Fragment> }
+fn Fragment.box_key(self) -> Text { @box.upper_ascii() }
 
-fn Model.new() -> Model {
-  var fragments = List<Fragment>()
-  for (number, count, box) in [
-    ("1", 9, "A"),
-    ("2", 4, "B"),
-    ("3", 4, "B"),
-    ("4", 1, "A"),
-    ("5a", 3, "A"),
-    ("5b", 3, "A"),
-  ] {
-    fragments.grow_by(count, Fragment {
+// A possible join.
+data Suggestion { named: List<Text>, row: Int, date: Text, remark: Text }
+
+type Model {
+  fragments: List<Fragment> = [],
+  registered: List<(Text, Int)> = [],  // each number in the register, and its row
+  suggestions: List<Suggestion> = [],
+}
+
+// Enters a random row, and returns it. Rows often overlap.
+fn Model.random_entry(edit self, edit rng: random.Rng, row: Int) -> Text {
+  n = 1 + rng.below(8)
+  (written, expanded): (Text, List<Text>) = match rng.below(6) {
+    0 => ("{n}-{n + 1}", ["{n}", "{n + 1}"])
+    1 => ("{n}a-b", ["{n}a", "{n}b"])
+    2 => ("{n}b", ["{n}b"])
+    else => ("{n}", ["{n}"])
+  }
+
+  count = 1 + rng.below(9)
+  box = boxes[rng.below(boxes.size)]
+  description = ["Jar", "Lid", ""][rng.below(3)]
+  for number in expanded {
+    @registered.push((number, row))
+    @fragments.grow_by(count, Fragment {
       numbers: [number[..1], number],
+      row,
+      description,
       box,
-      piece: number,
-      object: number,
+      piece: "{number}/{row}",
+      object: "{number}/{row}",
     })
   }
 
-  Model { fragments }
+  "{written},{count},{box},{description}"
 }
 
 fn Model.numbers(self) -> List<Text> { Set.of(@fragments.flat_map(it => it.numbers)).keys() }
 
 fn Model.under(self, named: [Text]) -> List<Fragment> {
-  @fragments.filter(it => named.any(number => it.numbers.has(number)))
+  named.flat_map(number => @fragments.filter(it => it.numbers.has(number)))
 }
 
-// Whether each number exists, and its fragments agree on `key`.
+// The rows of a number that's entered twice, or both whole and as lettered parts.
+fn Model.rival_rows(self, number: Str) -> List<Int> {
+  if not @registered.any(it => it.0 == number) { return [] }
+  rows = Set.of(@registered.filter(it => it.0.starts_with(number)).map(it => it.1)).keys()
+  if rows.size > 1 { rows } else { [] }
+}
+
+// Whether each number exists and is clear, and its fragments agree on `key`.
 fn Model.agree(self, named: [Text], key: fn(Fragment) -> Text) -> Bool {
-  named.all(number => Set.of(@under([number]).map(key)).size == 1)
+  named.all(number => {
+    @rival_rows(number).is_empty() and Set.of(@under([number]).map(key)).size == 1
+  })
 }
 
 // Each of these returns whether the note could be followed.
 fn Model.divide(edit self, number: Text, parts: [(Text, Int)]) -> Bool {
+  if not @agree([number], _ => "") { return false }
   var new_numbers = parts.flat_map(((letter, count)) => List.filled(count, "{number[..1]}{letter}"))
   bag = @under([number])
   if bag.size != new_numbers.size or bag.any(it => it.is_mended or it.number() != number) {
@@ -89,10 +117,16 @@ fn Model.join(edit self, named: [Text]) -> Bool {
   true
 }
 
+fn Model.suggest(edit self, named: [Text], row: Int, date: Str, remark: Str) -> Bool {
+  if not @agree(named, _ => "") { return false }
+  @suggestions.push(Suggestion { named, row, date, remark })
+  true
+}
+
 fn Model.mend(edit self, named: [Text], to: Str?) -> Bool {
   if not @agree(named, it => it.piece) { return false }
   found = @under(named)
-  if to is none and found.any(it => it.box != found[0].box) { return false }
+  if to is none and found.any(it => it.box_key() != found[0].box_key()) { return false }
   for edit fragment in @fragments {
     if found.any(it => it.piece == fragment.piece) {
       fragment = Fragment {
@@ -108,7 +142,7 @@ fn Model.mend(edit self, named: [Text], to: Str?) -> Bool {
 }
 
 fn Model.move(edit self, named: [Text], to: Str) -> Bool {
-  if not @agree(named, it => it.box) { return false }
+  if not @agree(named, it => it.box_key()) { return false }
   found = @under(named)
   for edit fragment in @fragments {
     if found.any(it => it.piece == fragment.piece) { fragment.box = to }
@@ -117,31 +151,15 @@ fn Model.move(edit self, named: [Text], to: Str) -> Bool {
   true
 }
 
-fn Model.finding_list(self) -> List<Text> {
-  var lines = List<Text>()
-  for number in @numbers().sorted() {
-    for present in Set.of(@under([number]).map(it => copy it.number())).keys().sorted() {
-      found = @under([present])
-      first = found[0]
-      component =
-        @fragments.filter(it => it.piece == first.piece).map(it => copy it.number()).sorted()[0]
-      object =
-        @fragments.filter(it => it.object == first.object).map(it => copy it.number()).sorted()[0]
-      lines.push("{number} {found.size} {present} {component} {object} {first.box}")
-    }
-  }
-
-  lines
-}
-
 // Applies a random note, and returns its cells after the date, and whether it could be followed.
 // Most notes make sense, so that a history gets somewhere.
-fn Model.random_note(edit self, edit rng: random.Rng) -> (Text, Bool) {
-  known = @numbers() + ["1z"]
-  first = known[rng.below(known.size)]
-  others = known.filter(number => number != first)
-  named: List<Text> = [first, others[rng.below(others.size)]]
-  box = boxes[rng.below(3)]
+fn Model.random_note(edit self, edit rng: random.Rng, row: Int, date: Str) -> (Text, Bool) {
+  var known = @numbers()
+  if known.size < 3 or rng.below(8) == 0 { known.append(["1z", "2z"]) }
+  rng.shuffle(edit known)
+  named = known[..2 + rng.below(2)]
+  first = named[0]
+  box = boxes[rng.below(boxes.size)]
   match rng.below(8) {
     0..=2 => {
       taken = 1 + rng.below(3)
@@ -151,14 +169,106 @@ fn Model.random_note(edit self, edit rng: random.Rng) -> (Text, Bool) {
       ("divide,{first},{parts[0].0}={taken};{parts[1].0}={left}", @divide(first, parts))
     }
     3 => ("join,{named.join("+")}", @join(named))
-    4 => ("possible join,{named.join("+")}", @agree(named, _ => ""))
+    4 => ("possible join,{named.join("+")}", @suggest(named, row, date, ""))
     5 => {
       to: Str? = if rng.below(2) == 0 { box } else { none }
-      mended = named[..1 + rng.below(2)]
+      mended = named[..1 + rng.below(named.size)]
       ("mend,{mended.join("+")},,{to else ""}", @mend(mended, to))
     }
-    else => ("move,{named.join("+")},,{box}", @move(named, box))
+    else => {
+      moved = named[..1 + rng.below(named.size)]
+      ("move,{moved.join("+")},,{box}", @move(moved, box))
+    }
   }
+}
+
+// Splits the fragments by `key`. The groups and their fragments are in number order.
+fn grouped(fragments: [Fragment], key: fn(Fragment) -> Text) -> List<List<Fragment>> {
+  fragments.sorted_by(it => (copy it.number(), it.row)).group_by(key).values()
+}
+
+fn distinct(fragments: [Fragment], text: fn(Fragment) -> Text) -> List<Text> {
+  Set.of(fragments.map(text)).keys().filter(it => it != "")
+}
+
+// The lowest of the fragments that have the same `key` as this one.
+fn Model.lowest(self, like: Fragment, key: fn(Fragment) -> Text) -> Fragment {
+  grouped(@fragments.filter(it => key(it) == key(like)), key)[0][0]
+}
+
+fn Model.name(self, like: Fragment, key: fn(Fragment) -> Text) -> Text {
+  lowest = @lowest(like, key)
+  number = lowest.number()
+  if @rival_rows(number).is_empty() { number } else { "{number} (row {lowest.row})" }
+}
+
+fn Model.component(self, fragment: Fragment) -> Text { @name(fragment, it => it.piece) }
+
+fn Model.object(self, fragment: Fragment) -> Text { @name(fragment, it => it.object) }
+
+fn Model.box(self, fragment: Fragment) -> Text { @lowest(fragment, it => it.box_key()).box }
+
+fn Model.objects(self) -> List<records.Object> {
+  grouped(@fragments, it => it.object).map(found => records.Object {
+    object: @object(found[0]),
+    components: distinct(found, it => it.piece).size,
+    fragments: found.size,
+    boxes: grouped(found, it => it.box_key()).map(it => @box(it[0])).join("; "),
+    description: distinct(found, it => it.description).join("; "),
+  })
+}
+
+fn Model.components(self) -> List<records.Component> {
+  grouped(@fragments, it => it.piece).map(found => records.Component {
+    component: @component(found[0]),
+    object: @object(found[0]),
+    box: @box(found[0]),
+    fragments: found.size,
+    mended: found[0].is_mended,
+    numbers: distinct(found, it => it.number()).join("; "),
+    description: distinct(found, it => it.description).join("; "),
+  })
+}
+
+fn Model.boxes(self) -> List<records.Location> {
+  by_box = grouped(@fragments, it => it.box_key()).sorted_by(found => found[0].box_key())
+  by_box.map(found => records.Location {
+    box: @box(found[0]),
+    components: distinct(found, it => it.piece).size,
+    fragments: found.size,
+  })
+}
+
+fn Model.finding_list(self) -> List<records.Finding> {
+  @numbers().sorted().flat_map(number => {
+    grouped(@under([number]), it => "{it.number()}/{it.row}").map(found => records.Finding {
+      old_number: number,
+      register_row: found[0].row,
+      fragments: found.size,
+      present_number: found[0].number(),
+      component: @component(found[0]),
+      object: @object(found[0]),
+      box: @box(found[0]),
+    })
+  })
+}
+
+fn Model.possible_joins(self) -> List<records.PossibleJoin> {
+  @suggestions.flat_map(note => note.named.flat_map(number => {
+    grouped(@under([number]), it => it.object).map(found => records.PossibleJoin {
+      note_row: note.row,
+      date: note.date,
+      number,
+      object: @object(found[0]),
+      is_one_object: distinct(@under(note.named), it => it.object).size == 1,
+      remark: note.remark,
+    })
+  }))
+}
+
+fn Model.entered_twice(self) -> List<Text> {
+  rows = @numbers().filter_map(number => @rival_rows(number).get(1))
+  rows.sorted().map(row => "register {row}  all kept")
 }
 
 fn remodel(register_csv: Str, notes_csv: Str) -> Records {
@@ -168,27 +278,39 @@ fn remodel(register_csv: Str, notes_csv: Str) -> Records {
   all
 }
 
-fn with_rows(rows: [Text]) -> Records {
-  remodel(register_text, "date,action,numbers,parts,to\n{rows.join("\n")}")
+fn with_rows(entries: [Text], rows: [Text]) -> Records {
+  remodel(
+    "number,fragments,box,description\n{entries.join("\n")}",
+    "date,action,numbers,parts,to\n{rows.join("\n")}",
+  )
 }
 
 test "random histories match the model, in any order of rows" (seed: u32) {
-  var rng = random.new(seed), model = Model(), rows = List<Text>(), set_aside = List<Text>()
-  for year in 1900..1900 + rng.below(25) {
-    (cells, is_followed) = model.random_note(edit rng)
-    rows.push("{year},{cells}")
-    if not is_followed { set_aside.push("{year}") }
+  var rng = random.new(seed), model = Model {}
+  entries = List.filled_by(1 + rng.below(6), at => model.random_entry(edit rng, at + 2))
+  var order = List.filled_by(rng.below(25), at => at)
+  rng.shuffle(edit order)
+
+  var rows: List<Text> = List.filled(order.size, "")
+  var firm_rows = copy rows, reports = model.entered_twice()
+  for years, at in order {
+    date = "{1900 + years}"
+    (cells, is_followed) = model.random_note(edit rng, at + 2, date)
+    rows[at] = "{date},{cells}"
+    if not is_followed { reports.push("notes {at + 2} {date} set aside") }
+    if is_followed and not cells.contains("possible") { firm_rows[at] = rows[at] }
   }
 
-  rng.shuffle(edit rows)
-  all = with_rows(rows)
-  expect all.contradictions.map(it => it.date) == set_aside
-  expect all.finding_list.map(it => {
-    "{it.old_number} {it.fragments} {it.present_number} {it.component} {it.object} {it.box}"
-  }) == model.finding_list()
+  all = with_rows(entries, rows)
+  expect all.contradictions.map(it => "{it.sheet} {it.row} {it.date} {it.outcome}") == reports
+  expect all.finding_list == model.finding_list()
+  expect all.objects == model.objects()
+  expect all.components == model.components()
+  expect all.boxes == model.boxes()
+  expect all.possible_joins == model.possible_joins()
 
   // Neither a possible join nor a note that's set aside leaves any trace on the records.
-  firm = with_rows(rows.filter(row => not row.contains("possible") and not set_aside.has(row[..4])))
+  firm = with_rows(entries, firm_rows)
   expect firm.objects == all.objects and firm.components == all.components
 }
 
