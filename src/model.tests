@@ -9,6 +9,30 @@ import ./register
 
 const boxes: [Str] = ["A", "B", "C", "b"]  // The last is another spelling of B.
 
+// A date, and the first and last days that it can mean.
+data When { written: Str, first: Int, last: Int }
+
+// There are few, so that notes often tie or overlap.
+const dates: [When] = [
+  When { written: "1929-12-31", first: 1929_12_31, last: 1929_12_31 },
+  When { written: "1930", first: 1930_01_01, last: 1930_12_31 },
+  When { written: "1930-01-01", first: 1930_01_01, last: 1930_01_01 },
+  When { written: "1930-05", first: 1930_05_01, last: 1930_05_31 },
+  When { written: "1930-05-01", first: 1930_05_01, last: 1930_05_01 },
+  When { written: "1930-05-31", first: 1930_05_31, last: 1930_05_31 },
+  When { written: "1930-12-31", first: 1930_12_31, last: 1930_12_31 },
+  When { written: "1931", first: 1931_01_01, last: 1931_12_31 },
+  When { written: "1952-02", first: 1952_02_01, last: 1952_02_29 },
+  When { written: "9999", first: 9999_01_01, last: 9999_12_31 },
+]
+
+const plain_remarks: [Str] = ["", "the break matches", "impossible to glue", "improbably large"]
+
+const doubting_remarks: [Str] = [
+  "same jar?", "نفس الإناء؟", "a possible match", "Possibly.", "(probable)", "PROBABLY",
+  "perhaps its lid", "or maybe not",
+]
+
 // Numbers have one digit and at most one letter here, so they sort as text does.
 // `numbers` are all those that it has had, ending with its present one.
 data Fragment {
@@ -20,6 +44,7 @@ data Fragment {
   object: Text,
   is_mended: Bool = false,
   is_joined: Bool = false,
+  placed_by: Int = 0,  // the last day on which a note can have put it in its box
 }
 
 fn Fragment.number(self) -> Str { @numbers[@numbers.size - 1] }
@@ -123,7 +148,7 @@ fn Model.suggest(edit self, named: [Text], row: Int, date: Str, remark: Str) -> 
   true
 }
 
-fn Model.mend(edit self, named: [Text], to: Str?) -> Bool {
+fn Model.mend(edit self, named: [Text], to: Str?, date: When) -> Bool {
   if not @agree(named, it => it.piece) { return false }
   found = @under(named)
   if to is none and found.any(it => it.box_key() != found[0].box_key()) { return false }
@@ -134,6 +159,7 @@ fn Model.mend(edit self, named: [Text], to: Str?) -> Bool {
         piece: found[0].piece,
         box: to else found[0].box,
         is_mended: true,
+        placed_by: if to is none { fragment.placed_by } else { date.last },
       }
     }
   }
@@ -141,43 +167,80 @@ fn Model.mend(edit self, named: [Text], to: Str?) -> Bool {
   @join(named)
 }
 
-fn Model.move(edit self, named: [Text], to: Str) -> Bool {
+fn Model.move(edit self, named: [Text], to: Str, date: When) -> Bool {
   if not @agree(named, it => it.box_key()) { return false }
   found = @under(named)
   for edit fragment in @fragments {
-    if found.any(it => it.piece == fragment.piece) { fragment.box = to }
+    if found.any(it => it.piece == fragment.piece) {
+      fragment = Fragment { ..fragment, box: to, placed_by: date.last }
+    }
   }
 
   true
 }
 
-// Applies a random note, and returns its cells after the date, and whether it could be followed.
-// Most notes make sense, so that a history gets somewhere.
-fn Model.random_note(edit self, edit rng: random.Rng, row: Int, date: Str) -> (Text, Bool) {
+// The kind of contradiction in moving this number, if there is one.
+fn Model.doubt(self, number: Text, from: Str?, to: Str, date: When) -> Text? {
+  found = @under([number])
+  pieces = @fragments.filter(fragment => found.any(it => it.piece == fragment.piece))
+  if from is some(box) {
+    if pieces.any(it => it.box_key() != box.upper_ascii()) { return "not in that box" }
+  } else if pieces.any(it => it.box_key() != to.upper_ascii() and it.placed_by >= date.first) {
+    return "uncertain order"
+  }
+
+  none
+}
+
+// A note's cells after its date, and what should come of it.
+data Step { cells: Text, is_followed: Bool, is_firm: Bool = true, doubts: List<Text> = [] }
+
+// Applies a random note. Most make sense, so that a history gets somewhere.
+fn Model.random_note(edit self, edit rng: random.Rng, row: Int, date: When) -> Step {
   var known = @numbers()
   if known.size < 3 or rng.below(8) == 0 { known.append(["1z", "2z"]) }
   rng.shuffle(edit known)
-  named = known[..2 + rng.below(2)]
-  first = named[0]
+  several = known[..2 + rng.below(2)]
+  named = known[..1 + rng.below(2)]
   box = boxes[rng.below(boxes.size)]
-  match rng.below(8) {
+  other_box: Str? = if rng.below(2) == 0 { boxes[rng.below(boxes.size)] } else { none }
+  is_doubted = rng.below(3) == 0
+  remarks = if is_doubted { doubting_remarks } else { plain_remarks }
+  remark = remarks[rng.below(remarks.size)]
+  match rng.below(9) {
     0..=2 => {
       taken = 1 + rng.below(3)
-      left = max(@under([first]).size - taken, 1) + if rng.below(8) == 0 { 1 } else { 0 }
+      left = max(@under(named[..1]).size - taken, 1) + if rng.below(8) == 0 { 1 } else { 0 }
       letter = u8(rng.below(12))
       parts: List<(Text, Int)> = [("{Char('a' + letter)}", taken), ("{Char('m' + letter)}", left)]
-      ("divide,{first},{parts[0].0}={taken};{parts[1].0}={left}", @divide(first, parts))
+      Step {
+        cells: "divide,{named[0]},{parts[0].0}={taken};{parts[1].0}={left},,,{remark}",
+        is_followed: @divide(named[0], parts),
+      }
     }
-    3 => ("join,{named.join("+")}", @join(named))
-    4 => ("possible join,{named.join("+")}", @suggest(named, row, date, ""))
-    5 => {
-      to: Str? = if rng.below(2) == 0 { box } else { none }
-      mended = named[..1 + rng.below(named.size)]
-      ("mend,{mended.join("+")},,{to else ""}", @mend(mended, to))
+    3 if is_doubted => Step {
+      cells: "join,{several.join("+")},,,,{remark}",
+      is_followed: @suggest(several, row, date.written, remark),
+      is_firm: false,
+      doubts: ["kept as possible, doubted join"],
+    }
+    3 => Step { cells: "join,{several.join("+")},,,,{remark}", is_followed: @join(several) }
+    4 => Step {
+      cells: "possible join,{several.join("+")},,,,{remark}",
+      is_followed: @suggest(several, row, date.written, remark),
+      is_firm: false,
+    }
+    5 => Step {
+      cells: "mend,{named.join("+")},,,{other_box else ""},{remark}",
+      is_followed: @mend(named, other_box, date),
     }
     else => {
-      moved = named[..1 + rng.below(named.size)]
-      ("move,{moved.join("+")},,{box}", @move(moved, box))
+      doubts = named.filter_map(number => @doubt(number, other_box, box, date))
+      Step {
+        cells: "move,{named.join("+")},,{other_box else ""},{box},{remark}",
+        is_followed: @move(named, box, date),
+        doubts: doubts.map(kind => "applied, {kind}"),
+      }
     }
   }
 }
@@ -268,7 +331,7 @@ fn Model.possible_joins(self) -> List<records.PossibleJoin> {
 
 fn Model.entered_twice(self) -> List<Text> {
   rows = @numbers().filter_map(number => @rival_rows(number).get(1))
-  rows.sorted().map(row => "register {row}  all kept")
+  rows.sorted().map(row => "register {row}  all kept, entered twice")
 }
 
 fn remodel(register_csv: Str, notes_csv: Str) -> Records {
@@ -281,28 +344,33 @@ fn remodel(register_csv: Str, notes_csv: Str) -> Records {
 fn with_rows(entries: [Text], rows: [Text]) -> Records {
   remodel(
     "number,fragments,box,description\n{entries.join("\n")}",
-    "date,action,numbers,parts,to\n{rows.join("\n")}",
+    "date,action,numbers,parts,from,to,remark\n{rows.join("\n")}",
   )
 }
 
-test "random histories match the model, in any order of rows" (seed: u32) {
-  var rng = random.new(seed), model = Model {}
-  entries = List.filled_by(1 + rng.below(6), at => model.random_entry(edit rng, at + 2))
-  var order = List.filled_by(rng.below(25), at => at)
-  rng.shuffle(edit order)
+// Why a note is set aside is left to storeroom.tests, since it may have several faults.
+fn outline(it: history.Contradiction) -> Text {
+  kind = if it.outcome == "set aside" { "" } else { ", {it.kind}" }
+  "{it.sheet} {it.row} {it.date} {it.outcome}{kind}"
+}
 
-  var rows: List<Text> = List.filled(order.size, "")
+fn check_random_history(edit rng: random.Rng) {
+  var model = Model {}
+  entries = List.filled_by(1 + rng.below(6), at => model.random_entry(edit rng, at + 2))
+  dated = List.filled_by(rng.below(25), at => (at, dates[rng.below(dates.size)]))
+
+  var rows: List<Text> = List.filled(dated.size, "")
   var firm_rows = copy rows, reports = model.entered_twice()
-  for years, at in order {
-    date = "{1900 + years}"
-    (cells, is_followed) = model.random_note(edit rng, at + 2, date)
-    rows[at] = "{date},{cells}"
-    if not is_followed { reports.push("notes {at + 2} {date} set aside") }
-    if is_followed and not cells.contains("possible") { firm_rows[at] = rows[at] }
+  for (at, date) in dated.sorted_by(((at, date)) => (date.first, at)) {
+    step = model.random_note(edit rng, at + 2, date)
+    rows[at] = "{date.written},{step.cells}"
+    if step.is_followed and step.is_firm { firm_rows[at] = rows[at] }
+    outcomes: List<Text> = if step.is_followed { step.doubts } else { ["set aside"] }
+    reports.append(outcomes.map(outcome => "notes {at + 2} {date.written} {outcome}"))
   }
 
   all = with_rows(entries, rows)
-  expect all.contradictions.map(it => "{it.sheet} {it.row} {it.date} {it.outcome}") == reports
+  expect all.contradictions.map(outline) == reports
   expect all.finding_list == model.finding_list()
   expect all.objects == model.objects()
   expect all.components == model.components()
@@ -312,6 +380,11 @@ test "random histories match the model, in any order of rows" (seed: u32) {
   // Neither a possible join nor a note that's set aside leaves any trace on the records.
   firm = with_rows(entries, firm_rows)
   expect firm.objects == all.objects and firm.components == all.components
+}
+
+test "random histories match the model, in any order of rows" (seed: u32) {
+  var rng = random.new(seed)
+  for _ in 0..10 { check_random_history(edit rng) }
 }
 
 const example_register: [u8] = embed "../example/register.csv"

@@ -125,7 +125,7 @@ fn Storeroom.divide(edit self, named: Named, parts: [Part]) {
     if @lots.by_number.has(lettered) { fail Refusal.letter_in_use(lettered) }
   }
 
-  component = Component { box: @box_of(id) }
+  component = copy @component_of(id)
   first_part = @lots.all.size
   @lots.divide(id, parts)
   @details.grow_by(parts.size, component)

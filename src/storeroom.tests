@@ -163,3 +163,10 @@ test "a mend doesn't hide that two moves may be in either order" {
   outcome = after(["1930,move,4,,,A", "1930-02,mend,2+4", "1930-03,move,2,,,C"])
   expect outcome.remarks[0].starts_with("Row 2 puts 2 in another box")
 }
+
+test "a division doesn't hide that two moves may be in either order" {
+  moved = each("1", "1a")
+  outcome = after(["1930,move,1,,,B", "1930-02,divide,1,a=10;b=30", "1930-03,move,{moved},,,C"])
+  expect outcome.remarks.size == 1
+  expect outcome.remarks[0].starts_with("Row 2 puts {moved} in another box")
+}
