@@ -60,9 +60,10 @@ A note that can't be followed is *set aside* whole. [NOTES.md](NOTES.md) says wh
 - Each number that the register or a division gave leads to every present piece that came from it.
 - Sorting the notes by date loses none, and a note that's set aside changes nothing.
 
-**Checked on every run,** before anything is saved: each registered number's rows in the finding
-list add up to its count, each component is listed once and agrees with the finding list about its
-box and object, and the fragments of the objects and of the boxes add up.
+**Checked on every run,** before anything is saved: the finding list has one row for each present
+piece under each number that it has had, with its count, and no other rows. Each component is listed
+once and agrees with the finding list about its box and object, and the fragments of the objects and
+of the boxes add up.
 
 **Only tested:** reading the sheets, numbers and ranges; which notes are set aside or reported;
 that a join or a mend merges just what it names, and where a mended piece goes; that a number leads

@@ -1,10 +1,22 @@
-// A last check of the finished tables against the register. It reads only what will be written, and
-// shares no code with what built them, so it fails only if the program has a bug.
-import ./records { Records }
+// A last check of the finished tables against the two sheets. It doesn't see the storeroom that the
+// tables were built from, and it fails only if the program has a bug.
+import ./notes { Note, Part }
+import ./numbers { Number }
+import ./records { Finding, Records }
 import ./register { Entry }
 
-pub fn passes(entries: [Entry], all: Records) -> Bool {
-  every_entry_is_found(entries, all)
+// All that the audit needs of the notes. Keeping them whole would take a quarter more memory.
+pub data Division { row: Int, number: Number, parts: List<Part> }
+
+pub fn divisions_in(all_notes: [Note]) -> List<Division> {
+  all_notes.filter_map(note => {
+    :divide(parts) = note.action else return none
+    Division { row: note.row, number: note.numbers[0], parts }
+  })
+}
+
+pub fn passes(entries: [Entry], noted: [Division], all: Records) -> Bool {
+  every_number_is_found(entries, noted, all)
     and components_match_finding_list(all)
     and all.components.sum(each => each.fragments) == entries.sum(entry => entry.fragments)
     and are_totals(
@@ -17,14 +29,66 @@ pub fn passes(entries: [Entry], all: Records) -> Bool {
     )
 }
 
-// Each registered number leads to just as many fragments as it was entered with.
-fn every_entry_is_found(entries: [Entry], all: Records) -> Bool {
-  var found = Map<(Text, Int), Int>()
+// Some fragments, their number, and the numbers that they had before it.
+data Piece { number: Number, fragments: Int, earlier: List<Text> = [] }
+
+// The rows of the finding list, by old number, present number and register row.
+type Index { rows: Map<(Str, Str, Int), read Finding> }
+
+// The finding list has one row for each present piece under each number that it has had, and no
+// other rows.
+fn every_number_is_found(entries: [Entry], noted: [Division], all: Records) -> Bool {
+  var divisions = followed_divisions(noted, all) else return false
+  var index = Index { rows: Map() }, expected_rows = 0
+  index.rows.reserve(all.finding_list.size)
   for each in all.finding_list {
-    found.get_or_insert((each.old_number, each.register_row), 0) += each.fragments
+    index.rows[(each.old_number[..], each.present_number[..], each.register_row)] = each
   }
 
-  entries.all(entry => found.get(("{entry.number}", entry.row)) == entry.fragments)
+  for entry in entries {
+    var pieces: List<Piece> = [Piece { number: entry.number, fragments: entry.fragments }]
+    if not entry.number.letters.is_empty() { pieces[0].earlier.push("{entry.number.stem()}") }
+    while pieces.pop() is some(piece) {
+      if divisions.swap_remove(piece.number) is some(parts) {
+        if parts.sum(part => i128(part.fragments)) != piece.fragments { return false }
+        pieces.append(parts.map(part => Piece {
+          number: piece.number.with_letters(part.letters),
+          fragments: part.fragments,
+          earlier: piece.earlier + ["{piece.number}"],
+        }))
+      } else {
+        if not index.lists(piece, entry.row) { return false }
+        expected_rows += 1 + piece.earlier.size
+      }
+    }
+  }
+
+  divisions.is_empty() and all.finding_list.size == expected_rows
+}
+
+// Whether each of a present piece's numbers leads to all its fragments, in the same component.
+fn Index.lists(self, piece: Piece, register_row: Int) -> Bool {
+  number = "{piece.number}"
+  own = @rows.get((number, number, register_row)) else return false
+  own.fragments == piece.fragments and piece.earlier.all(old_number => {
+    other = @rows.get((old_number, number, register_row)) else return false
+    other.fragments == own.fragments and other.component == own.component
+  })
+}
+
+// The parts of each number whose division isn't reported as set aside, or none if a number has two.
+fn followed_divisions(noted: [Division], all: Records) -> Map<Number, [Part]>? {
+  var set_aside = Set<Int>(), divisions = Map<Number, [Part]>()
+  for each in all.contradictions {
+    if each.outcome == "set aside" { set_aside.add(each.row) }
+  }
+
+  for each in noted {
+    if set_aside.has(each.row) { continue }
+    if divisions.put(each.number, each.parts) is not none { return none }
+  }
+
+  divisions
 }
 
 // Each component is listed once, holds the fragments of its present numbers, and has the same box

@@ -1,5 +1,4 @@
 import ./history
-import ./notes
 
 const register_text: Str = embed "../example/register.csv"
 const notes_text: Str = embed "../example/notes.csv"
@@ -7,9 +6,9 @@ const notes_text: Str = embed "../example/notes.csv"
 type Slip = lost_finding | lost_component | wrong_count | wrong_box | wrong_object | repeated_box
 
 test "the example passes, and doesn't after any slip" {
-  entries = register.parse(register_text)
-  var all = records.build(entries, history.replay(entries, notes.parse(notes_text)))
-  expect passes(entries, all)
+  (entries, all_notes) = (register.parse(register_text), notes.parse(notes_text))
+  var all = records.build(entries, history.replay(entries, all_notes))
+  expect passes(entries, divisions_in(all_notes), all)
 
   match each(Slip.all) {
     :lost_finding => _ = all.finding_list.remove(1)
@@ -20,5 +19,62 @@ test "the example passes, and doesn't after any slip" {
     :repeated_box => all.boxes.push(all.boxes[0])
   }
 
-  expect not passes(entries, all)
+  expect not passes(entries, divisions_in(all_notes), all)
+}
+
+// JE 5b is made by one division and split by a second, and plain JE 6 isn't in the register.
+fn twice_divided() -> (List<Entry>, List<Note>, Records) {
+  entries = register.parse("number,fragments,box,description\nJE 5,3,A\nJE 6a-c,1,B")
+  all_notes = notes.parse("""
+    date,action,numbers,parts
+    1930,divide,JE 5,a=1;b=2
+    1931,divide,JE 5b,c-d=1
+    1932,divide,JE 5b,e-f=1
+    """)
+  all = records.build(entries, history.replay(entries, all_notes))
+  expect passes(entries, divisions_in(all_notes), all) and all.finding_list.size == 14
+  (entries, all_notes, all)
+}
+
+test "a finding list that has lost any number doesn't pass" {
+  (entries, all_notes, all) = twice_divided()
+  lost = each("JE 5", "JE 5a", "JE 5b", "JE 5c", "JE 6", "JE 6a")
+  finding_list = all.finding_list.filter(it => it.old_number != lost)
+  expect not passes(entries, divisions_in(all_notes), Records { ..all, finding_list })
+}
+
+type RowSlip = lost | repeated | other_number | extra_number | other_count | other_row | other_piece
+
+test "a slip in any one row of the finding list doesn't pass" {
+  (entries, all_notes, all) = twice_divided()
+  var rows = copy all.finding_list
+  at = each(0..rows.size)
+  row = copy rows[at]
+  stranger = if row.present_number == "JE 5a" { "JE 6" } else { "JE 5a" }
+  match each(RowSlip.all) {
+    :lost => _ = rows.remove(at)
+    :repeated => rows.push(row)
+    :other_number => rows[at].old_number = stranger
+    :extra_number => rows.push(records.Finding { ..row, old_number: stranger })
+    :other_count => rows[at].fragments += 1
+    :other_row => rows[at].register_row += 1
+    :other_piece => {
+      other = all.components.first_where(it => it.component != row.component) else panic("no other")
+      rows[at] = records.Finding {
+        ..row,
+        component: other.component,
+        object: other.object,
+        box: other.box,
+      }
+    }
+  }
+
+  expect not passes(entries, divisions_in(all_notes), Records { ..all, finding_list: rows })
+}
+
+test "a division that was neither made nor reported doesn't pass" {
+  (entries, all_notes, all) = twice_divided()
+  lost =
+    notes.parse("date,action,numbers,parts\n1929,divide,{each("JE 5", "JE 6a", "JE 7")},x=1;y=2")
+  expect not passes(entries, divisions_in(lost + all_notes), all)
 }

@@ -25,7 +25,7 @@ Options is cli.Cli {
 }
 
 // No records are saved unless they've passed the audit.
-claim before output.save(_, saved, _) { audit.passes(_, saved) returned true }
+claim before output.save(_, saved, _) { audit.passes(_, _, saved) returned true }
 claim never uses files except [files.read, output.save]
 
 const program = "remodel"
@@ -72,8 +72,9 @@ fn main() -> u8 {
 
   (some(entries), some(all_notes)) = (loaded_entries, loaded_notes) else return 2
 
+  divisions = audit.divisions_in(all_notes)
   all = records.build(entries, history.replay(entries, all_notes))
-  if not audit.passes(entries, all) { panic("the records don't add up to the register") }
+  if not audit.passes(entries, divisions, all) { panic("the records don't add up to the register") }
 
   folder = options.out.path()
   var inputs: List<Path> = [options.register.path()]

@@ -336,8 +336,9 @@ fn Model.entered_twice(self) -> List<Text> {
 
 fn remodel(register_csv: Str, notes_csv: Str) -> Records {
   entries = register.parse(register_csv)
-  all = records.build(entries, history.replay(entries, notes.parse(notes_csv)))
-  expect audit.passes(entries, all)
+  all_notes = notes.parse(notes_csv)
+  all = records.build(entries, history.replay(entries, all_notes))
+  expect audit.passes(entries, audit.divisions_in(all_notes), all)
   all
 }
 
