@@ -23,8 +23,27 @@ pub spec fn Lot.present_fragments(self) -> Int {
   if @parts_end == 0 { @fragments } else { 0 }
 }
 
+// Whether the lot was given this number. What the register lists as JE 5a is also part of JE 5.
+pub spec fn Lot.answers_to(self, number: Number) -> Bool {
+  @number == number or (@parent is none and number.is_stem_of(@number))
+}
+
+// Whether `id` is a present lot that was given this number, or came from one that was.
+pub spec fn leads_to(all: [Lot], number: Number, id: Int) -> Bool {
+  0 <= id < all.size
+    and all[id].is_present()
+    and any given, lot in all { lot.answers_to(number) and descends(all, id, given) }
+}
+
+spec fn has_no_repeats(ids: [LotId]) -> Bool {
+  every later in 0..ids.size {
+    every earlier in 0..later { ids[earlier] != ids[later] }
+  }
+}
+
 // Whether `id` is `ancestor` itself, or was divided from it in any number of steps.
 pub spec fn descends(all: [Lot], id: Int, ancestor: Int) -> Bool {
+  claim if result { ancestor <= id }
   decreases id
 
   if id == ancestor { return true }
@@ -53,13 +72,23 @@ pub type Lots {
   claim every id, lot in @all {
     if lot.parent is some(up) { up < id and @all[up].first_part <= id < @all[up].parts_end }
   }
-  // No number that was ever given is forgotten.
+  // No number that was ever given is forgotten, or filed under a lot that wasn't given it.
   claim is_indexed(@all, @by_number)
+  // A number is never given again, so no lot shares one with a lot that it came from.
+  claim every _, ids in @by_number {
+    every id in ids { @all[id].parent == @all[ids[0]].parent }
+  }
 
 spec fn is_indexed(all: [Lot], by_number: Map<Number, List<LotId>>) -> Bool {
-  (every id, lot in all { by_number.get(lot.number) is some(ids) and ids.has(id) })
-    and every _, ids in by_number {
-      every id in ids { id < all.size }
+  (every id, lot in all {
+    every number: Number {
+      if lot.answers_to(number) { by_number.get(number) is some(ids) and ids.has(id) }
+    }
+  })
+    and every number, ids in by_number {
+      ids.size > 0
+        and has_no_repeats(ids)
+        and every id in ids { id < all.size and all[id].answers_to(number) }
     }
 }
 
@@ -94,6 +123,10 @@ fn file_under(edit by_number: Map<Number, List<LotId>>, number: Number, id: LotI
 pub fn Lots.divide(edit self, id: LotId, parts: [Part]) {
   proved require id < @all.size and @all[id].is_present()
   proved require parts.sum(part => part.fragments) == @all[id].fragments
+  proved require every part in parts {
+    not @by_number.has(@all[id].number.with_letters(part.letters))
+  }
+
   claim @registered == old @registered
   claim @all.size == (old @all).size + parts.size
   claim every at, was in old @all {
@@ -125,6 +158,13 @@ pub fn Lots.divide(edit self, id: LotId, parts: [Part]) {
   @all[id] = Lot { ..whole, first_part, parts_end: @all.size }
   for part in first_part..@all.size {
     invariant is_indexed(@all[..part], @by_number)
+    invariant every _, ids in @by_number {
+      every other in ids { @all[other].parent == @all[ids[0]].parent }
+    }
+
+    invariant every number, ids in @by_number {
+      (old @by_number).has(number) or @all[ids[0]].parent == id
+    }
 
     file_under(edit @by_number, @all[part].number, part)
   }
@@ -149,6 +189,10 @@ pub fn Lots.follow(self, number: Number) -> List<LotId> {
     }
   }
 
+  // It leads to nothing else, and to nothing twice.
+  claim every id in 0..@all.size { result.has(id) == leads_to(@all, number, id) }
+  claim has_no_repeats(result)
+
   ids = @by_number.get(number) else return []
   var found = List<LotId>()
   for at, id in ids {
@@ -156,6 +200,21 @@ pub fn Lots.follow(self, number: Number) -> List<LotId> {
       every other, lot in @all {
         if lot.is_present() and descends(@all, other, done) { found.has(other) }
       }
+    }
+
+    invariant has_no_repeats(found)
+    invariant every other in found {
+      other < @all.size
+        and @all[other].is_present()
+        and any done in ids[..at] { descends(@all, other, done) }
+    }
+
+    prove every done in ids[..at] {
+      every other in 0..@all.size {
+        not (descends(@all, other, done) and descends(@all, other, id))
+      }
+    } by {
+      siblings_share_nothing(@all, other, done, id)
     }
 
     found.append(@present(id))
@@ -172,12 +231,19 @@ pub fn Lots.present(self, id: LotId) -> List<LotId> {
     result.has(other) == (lot.is_present() and descends(@all, other, id))
   }
 
+  claim has_no_repeats(result)
   claim result.sum(found => @all[found].fragments) == @all[id].fragments
 
   var family: List<LotId> = [id], found = List<LotId>(), done = 0
   while done < family.size {
     invariant every member in family { member < @all.size and descends(@all, member, id) }
-    invariant every other in found { family.has(other) and @all[other].is_present() }
+    invariant has_no_repeats(family) and has_no_repeats(found)
+    invariant every member in family {
+      member >= id
+        and (member == id or (@all[member].parent is some(up) and family[..done].has(up)))
+    }
+
+    invariant every other in found { family[..done].has(other) and @all[other].is_present() }
     invariant every member in family[..done] {
       if @all[member].is_present() { found.has(member) }
     }
@@ -211,6 +277,7 @@ fn Lots.parts_of(self, id: LotId) -> List<LotId> {
     if lot.parent == id { result.has(other) }
   }
 
+  claim has_no_repeats(result)
   claim result.sum(part => @all[part].fragments) == @all[id].fragments
 
   lot = @all[id]
@@ -235,5 +302,20 @@ proof fn holds_descendants(all: [Lot], family: [LotId], id: Int, ancestor: LotId
 
   if 0 <= id < all.size and all[id].parent is some(up) and up < id {
     holds_descendants(all, family, up, ancestor)
+  }
+}
+
+// No lot comes from two parts of one division, or from two entries of the register.
+proof fn siblings_share_nothing(all: [Lot], id: Int, a: LotId, b: LotId) {
+  require a < all.size, b < all.size, a != b, all[a].parent == all[b].parent
+  require every other, lot in all {
+    if lot.parent is some(up) { up < other }
+  }
+
+  claim not (descends(all, id, a) and descends(all, id, b))
+  decreases id
+
+  if 0 <= id < all.size and all[id].parent is some(up) and up < id {
+    siblings_share_nothing(all, up, a, b)
   }
 }

@@ -24,6 +24,11 @@ pub fn Number.with_letters(self, letters: Str) -> Number { Number { ..self, lett
 // The number without its letters.
 pub fn Number.stem(self) -> Number { @with_letters("") }
 
+// Whether this is `other` without its letters.
+pub spec fn Number.is_stem_of(self, other: Number) -> Bool {
+  @series == other.series and @serial == other.serial and @letters == ""
+}
+
 // Sorts as people do: JE 9 comes before JE 10, and JE 9z before JE 9aa.
 pub fn Number.sort_key(self) -> Text {
   "{natural_key(@series + @serial)}\t{@letters.size.zero_pad(2)}{@letters}"
