@@ -1,8 +1,10 @@
 // The storeroom on one day: its lots, the components and objects that they make up, and where each
 // component is. A note takes it to the next state.
+part rules
+
 import time { Date }
 import ./groups { Groups }
-import ./lots { LotId, Lots }
+import ./lots { Lot, LotId, Lots, leads_to }
 import ./notes { Note, Part }
 import ./numbers { Number }
 import ./problems { Doubt, Refusal }
@@ -65,6 +67,11 @@ pub fn Storeroom.apply(edit self, note: Note) -> List<Doubt> {
   // Only a move or a mend changes where anything is.
   claim if note.action is not :move(_, _) | :mend(_) { keeps_boxes(old self, self) }
 
+  // A note that's followed does what it says to the numbers that it names, and no more.
+  claim if succeeds and note.action is :move(_, to) {
+    follows_move(old self, note.numbers, to, self)
+  }
+
   named = @look_up(note.numbers)
   match note.action {
     :divide(parts) => @divide(named[0], parts)
@@ -95,7 +102,20 @@ spec fn keeps_boxes(was: Storeroom, now: Storeroom) -> Bool {
 
 fn placing(note: Note) -> Placing { Placing { row: note.row, latest: note.date.last } }
 
+// Whether `named` has each number in turn, with all of its present lots and no others.
+spec fn stands_for(named: [Named], all: [Lot], wanted: [Number]) -> Bool {
+  named.size == wanted.size and every at, each in named {
+    each.number == wanted[at]
+      and (every lot in each.lots { leads_to(all, each.number, lot) })
+      and every lot in 0..all.size {
+        if leads_to(all, each.number, lot) { each.lots.has(lot) }
+      }
+  }
+}
+
 fn Storeroom.look_up(self, wanted: [Number]) -> List<Named> {
+  claim if succeeds { stands_for(result, @lots.all, wanted) }
+
   unknown = wanted.filter(number => not @lots.by_number.has(number))
   if not unknown.is_empty() { fail Refusal.unknown_number(unknown) }
   if wanted.first_where(number => @lots.is_ambiguous(number)) is some(number) {
@@ -200,8 +220,10 @@ fn Storeroom.move(
   to: StorageBox,
   note: Note,
 ) -> List<Doubt> {
+  proved require stands_for(named, @lots.all, note.numbers)
   claim if fails { identical(self, old self) }
   claim identical(self, Storeroom { ..old self, details: @details })
+  claim if succeeds { follows_move(old self, note.numbers, to, self) }
 
   // Each named piece ends up in the box, with whatever is mended to it, and nothing else moves.
   claim if succeeds {
@@ -224,6 +246,7 @@ fn Storeroom.move(
     invariant every leader, component in @details {
       is_moved = any other in moved[..at] { @components.leaders[other] == leader }
       component.box == if is_moved { to } else { (old @details)[leader].box }
+        and component.mend_row == (old @details)[leader].mend_row
     }
 
     edit component = @details[@components.leaders[lot]]
