@@ -10,6 +10,13 @@ pub type Groups { pub readonly leaders: List<Size>, members: List<List<Size>> }
   claim every leader, group in @members {
     every item in group { item < @leaders.size and @leaders[item] == leader }
   }
+  claim every group in @members { has_no_repeats(group) }
+
+pub spec fn has_no_repeats(items: [Size]) -> Bool {
+  every later in 0..items.size {
+    every earlier in 0..later { items[earlier] != items[later] }
+  }
+}
 
 pub fn Groups.new(size: Size) -> Groups {
   claim result.leaders.size == size
@@ -32,7 +39,19 @@ pub fn Groups.add(edit self, count: Size) {
   @members.append(List.filled_by(count, offset => List.filled(1, Size(first + offset))))
 }
 
-pub fn Groups.is_alone(self, item: Size) -> Bool { @members[@leaders[item]].size == 1 }
+// Whether another item is in this one's group.
+pub spec fn Groups.has_company(self, item: Int) -> Bool {
+  0 <= item < @leaders.size
+    and any other, leader in @leaders { other != item and leader == @leaders[item] }
+}
+
+pub fn Groups.is_alone(self, item: Size) -> Bool {
+  claim result == not @has_company(item)
+
+  group = @members[@leaders[item]]
+  prove if group.size > 1 { group[0] != group[1] }
+  group.size == 1
+}
 
 pub fn Groups.are_together(self, items: [Size]) -> Bool {
   items.all(item => @leaders[item] == @leaders[items[0]])

@@ -1,5 +1,6 @@
 // A lot is the fragments that one number was given to, by the register or by a division. Lots are
 // never removed, so an old number can always be followed down to the present ones.
+import ./groups { has_no_repeats }
 import ./notes { Part }
 import ./numbers { Number }
 import ./register { Count, Entry }
@@ -33,12 +34,6 @@ pub spec fn leads_to(all: [Lot], number: Number, id: Int) -> Bool {
   0 <= id < all.size
     and all[id].is_present()
     and any given, lot in all { lot.answers_to(number) and descends(all, id, given) }
-}
-
-spec fn has_no_repeats(ids: [LotId]) -> Bool {
-  every later in 0..ids.size {
-    every earlier in 0..later { ids[earlier] != ids[later] }
-  }
 }
 
 // Whether `id` is `ancestor` itself, or was divided from it in any number of steps.
@@ -119,7 +114,30 @@ fn file_under(edit by_number: Map<Number, List<LotId>>, number: Number, id: LotI
   by_number.get_or_insert(number, []).push(id)
 }
 
-// The new lots go at the end of `all`.
+// Whether `now` is `was` with this lot divided. The new lots go at the end.
+pub spec fn is_division(was: [Lot], id: Int, parts: [Part], now: [Lot]) -> Bool {
+  0 <= id < was.size
+    and now.size == was.size + parts.size
+    and (every at, lot in was {
+      if at != id {
+        now[at] == lot
+      } else {
+        now[at] == Lot { ..lot, first_part: now[at].first_part, parts_end: now[at].parts_end }
+          and now[at].first_part == was.size
+          and now[at].parts_end == now.size
+      }
+    })
+    and every at, part in parts {
+      lot = now[was.size + at]
+      lot.fragments == part.fragments
+        and lot.parent is some(up)
+        and up == id
+        and lot.entry == was[id].entry
+        and lot.is_present()
+        and lot.number.is_lettered(was[id].number, part.letters)
+    }
+}
+
 pub fn Lots.divide(edit self, id: LotId, parts: [Part]) {
   proved require id < @all.size and @all[id].is_present()
   proved require parts.sum(part => part.fragments) == @all[id].fragments
@@ -128,23 +146,7 @@ pub fn Lots.divide(edit self, id: LotId, parts: [Part]) {
   }
 
   claim @registered == old @registered
-  claim @all.size == (old @all).size + parts.size
-  claim every at, was in old @all {
-    @all[at]
-      == if at != id {
-        was
-      } else {
-        Lot { ..was, first_part: (old @all).size, parts_end: @all.size }
-      }
-  }
-
-  claim every at, part in parts {
-    lot = @all[(old @all).size + at]
-    lot.fragments == part.fragments
-      and lot.parent == id
-      and lot.is_present()
-      and lot.number == @all[id].number.with_letters(part.letters)
-  }
+  claim is_division(old @all, id, parts, @all)
 
   whole = copy @all[id]
   first_part = @all.size

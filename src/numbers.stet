@@ -24,10 +24,12 @@ pub fn Number.with_letters(self, letters: Str) -> Number { Number { ..self, lett
 // The number without its letters.
 pub fn Number.stem(self) -> Number { @with_letters("") }
 
-// Whether this is `other` without its letters.
-pub spec fn Number.is_stem_of(self, other: Number) -> Bool {
-  @series == other.series and @serial == other.serial and @letters == ""
+// Whether this is `other` with these letters in place of its own.
+pub spec fn Number.is_lettered(self, other: Number, letters: Str) -> Bool {
+  @series == other.series and @serial == other.serial and @letters == letters
 }
+
+pub spec fn Number.is_stem_of(self, other: Number) -> Bool { @is_lettered(other, "") }
 
 // Sorts as people do: JE 9 comes before JE 10, and JE 9z before JE 9aa.
 pub fn Number.sort_key(self) -> Text {

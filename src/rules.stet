@@ -26,3 +26,31 @@ spec fn follows_move(was: Storeroom, wanted: [Number], to: StorageBox, now: Stor
     and puts_in_box(was, wanted, to, now)
     and every lot in 0..was.lots.all.size { now.is_mended(lot) == was.is_mended(lot) }
 }
+
+spec fn follows_division(was: Storeroom, number: Number, parts: [Part], now: Storeroom) -> Bool {
+  any whole, lot in was.lots.all {
+    lot.number == number and lot.is_present() and splits(was, whole, parts, now)
+  }
+}
+
+// Each part is a component of its own, in the box that the whole was in. It stays in the whole's
+// object if that had been joined to something, and is an object of its own if not.
+spec fn splits(was: Storeroom, whole: Int, parts: [Part], now: Storeroom) -> Bool {
+  first_part = was.lots.all.size
+  0 <= whole < first_part
+    and now.lots.all.size == first_part + parts.size
+    and is_division(was.lots.all, whole, parts, now.lots.all)
+    and keeps_objects(was.objects, now.objects)
+    and keeps_boxes(was, now)
+    and (every lot in 0..first_part { now.is_mended(lot) == was.is_mended(lot) })
+    and every part in first_part..now.lots.all.size {
+      now.box_of(part) == was.box_of(whole)
+        and not now.is_mended(part)
+        and not now.components.has_company(part)
+        and if was.objects.has_company(whole) {
+          now.objects.leaders[part] == now.objects.leaders[whole]
+        } else {
+          not now.objects.has_company(part)
+        }
+    }
+}

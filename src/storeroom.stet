@@ -4,7 +4,7 @@ part rules
 
 import time { Date }
 import ./groups { Groups }
-import ./lots { Lot, LotId, Lots, leads_to }
+import ./lots { Lot, LotId, Lots, is_division, leads_to }
 import ./notes { Note, Part }
 import ./numbers { Number }
 import ./problems { Doubt, Refusal }
@@ -68,6 +68,10 @@ pub fn Storeroom.apply(edit self, note: Note) -> List<Doubt> {
   claim if note.action is not :move(_, _) | :mend(_) { keeps_boxes(old self, self) }
 
   // A note that's followed does what it says to the numbers that it names, and no more.
+  claim if succeeds and note.action is :divide(parts) {
+    note.numbers.size > 0 and follows_division(old self, note.numbers[0], parts, self)
+  }
+
   claim if succeeds and note.action is :move(_, to) {
     follows_move(old self, note.numbers, to, self)
   }
@@ -129,6 +133,7 @@ fn Storeroom.divide(edit self, named: Named, parts: [Part]) {
   claim if fails { identical(self, old self) }
   claim @lots.registered == old @lots.registered
   claim keeps_objects(old @objects, @objects) and keeps_boxes(old self, self)
+  claim if succeeds { follows_division(old self, named.number, parts, self) }
 
   Named { number, lots } = named
   id = lots[0]
@@ -160,9 +165,13 @@ fn Storeroom.divide(edit self, named: Named, parts: [Part]) {
         if other >= part or leader >= part { leader == other }
       }
 
+      invariant every done in first_part..part { @objects.leaders[done] == @objects.leaders[id] }
+
       @objects.merge(id, part)
     }
   }
+
+  prove splits(old self, id, parts, self)
 }
 
 fn Storeroom.join(edit self, named: [Named]) {
