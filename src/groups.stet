@@ -63,8 +63,8 @@ pub fn Groups.merge(edit self, a: Size, b: Size) {
   claim @leaders.size == (old @leaders).size
   claim @leaders[a] == (old @leaders)[a] or @leaders[a] == (old @leaders)[b]
   claim every item, was in old @leaders {
-    is_merged = was == (old @leaders)[a] or was == (old @leaders)[b]
-    @leaders[item] == if is_merged { @leaders[a] } else { was }
+    is_moved = was == (old @leaders)[a] or was == (old @leaders)[b]
+    @leaders[item] == if is_moved { @leaders[a] } else { was }
   }
 
   // Relabeling the smaller group means that no item is relabeled more than log n times.
@@ -81,4 +81,30 @@ pub fn Groups.merge(edit self, a: Size, b: Size) {
   }
 
   @members[kept].append(moved)
+}
+
+// Whether this item is in the same group as one of the others.
+pub spec fn Groups.is_with(self, item: Int, others: [Size]) -> Bool {
+  0 <= item < @leaders.size
+    and any other in others { other < @leaders.size and @leaders[other] == @leaders[item] }
+}
+
+// Merges the groups of all these items, and leaves all others as they are.
+pub fn Groups.merge_all(edit self, items: [Size]) {
+  claim is_merged(old self, items, self)
+
+  for at, item in items {
+    invariant is_merged(old self, items[..at], self)
+
+    @merge(items[0], item)
+  }
+}
+
+pub spec fn is_merged(was: Groups, items: [Size], now: Groups) -> Bool {
+  now.leaders.size == was.leaders.size
+    and (every item in items { item < was.leaders.size })
+    and (items.is_empty() or was.is_with(now.leaders[items[0]], items))
+    and every item, leader in was.leaders {
+      now.leaders[item] == if was.is_with(item, items) { now.leaders[items[0]] } else { leader }
+    }
 }

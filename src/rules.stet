@@ -54,3 +54,36 @@ spec fn splits(was: Storeroom, whole: Int, parts: [Part], now: Storeroom) -> Boo
         }
     }
 }
+
+// The groups that the numbers lead to become one. No other group changes.
+spec fn merges(all: [Lot], was: Groups, wanted: [Number], now: Groups) -> Bool {
+  now.leaders.size == was.leaders.size and every a in 0..was.leaders.size {
+    every b in 0..was.leaders.size {
+      are_both_named = touches(all, was, wanted, a) and touches(all, was, wanted, b)
+      (now.leaders[a] == now.leaders[b]) == (was.leaders[a] == was.leaders[b] or are_both_named)
+    }
+  }
+}
+
+spec fn follows_join(was: Storeroom, wanted: [Number], now: Storeroom) -> Bool {
+  identical(now.lots, was.lots)
+    and identical(now.components, was.components)
+    and identical(now.details, was.details)
+    and merges(was.lots.all, was.objects, wanted, now.objects)
+}
+
+// The mended piece goes to the note's box. If it gives none, nothing changes box.
+spec fn follows_mend(was: Storeroom, wanted: [Number], to: StorageBox?, now: Storeroom) -> Bool {
+  identical(now.lots, was.lots)
+    and merges(was.lots.all, was.components, wanted, now.components)
+    and merges(was.lots.all, was.objects, wanted, now.objects)
+    and (every lot in 0..was.lots.all.size {
+      now.is_mended(lot)
+        == (was.is_mended(lot) or touches(was.lots.all, was.components, wanted, lot))
+    })
+    and if to is some(box) {
+      puts_in_box(was, wanted, box, now)
+    } else {
+      every lot in 0..was.lots.all.size { now.box_of(lot).key == was.box_of(lot).key }
+    }
+}

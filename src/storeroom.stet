@@ -72,6 +72,11 @@ pub fn Storeroom.apply(edit self, note: Note) -> List<Doubt> {
     note.numbers.size > 0 and follows_division(old self, note.numbers[0], parts, self)
   }
 
+  claim if succeeds and note.action is :join and not note.is_doubted_join() {
+    follows_join(old self, note.numbers, self)
+  }
+
+  claim if succeeds and note.action is :mend(to) { follows_mend(old self, note.numbers, to, self) }
   claim if succeeds and note.action is :move(_, to) {
     follows_move(old self, note.numbers, to, self)
   }
@@ -82,7 +87,7 @@ pub fn Storeroom.apply(edit self, note: Note) -> List<Doubt> {
     :move(from, to) => return @move(named, from, to, note)
     :mend(to) => @mend(named, to, note)
     :join if note.is_doubted_join() => return [:doubted_join]
-    :join => @join(named)
+    :join => @join(named, note)
     :possible_join => {}
   }
 
@@ -174,34 +179,58 @@ fn Storeroom.divide(edit self, named: Named, parts: [Part]) {
   prove splits(old self, id, parts, self)
 }
 
-fn Storeroom.join(edit self, named: [Named]) {
+fn Storeroom.join(edit self, named: [Named], note: Note) {
+  proved require stands_for(named, @lots.all, note.numbers)
   claim if fails { identical(self, old self) }
   claim identical(@lots, old @lots)
+  claim if succeeds { follows_join(old self, note.numbers, self) }
 
   for each in named {
     if not @objects.are_together(each.lots) { fail Refusal.parts_apart(each.number, :objects) }
   }
 
-  for each in named { @objects.merge(named[0].lots[0], each.lots[0]) }
+  pieces = named.map(each => each.lots[0])
+  proof first_lots_suffice(named, @lots.all, note.numbers, @objects, pieces)
+  @objects.merge_all(pieces)
 }
 
 fn Storeroom.mend(edit self, named: [Named], to: StorageBox?, note: Note) {
+  proved require stands_for(named, @lots.all, note.numbers)
   claim if fails { identical(self, old self) }
   claim identical(@lots, old @lots)
+  claim if succeeds { follows_mend(old self, note.numbers, to, self) }
 
   for each in named {
     if not @components.are_together(each.lots) { fail Refusal.parts_apart(each.number, :pieces) }
   }
 
   pieces = named.map(each => each.lots[0])
+  proof first_lots_suffice(named, @lots.all, note.numbers, @components, pieces)
+  proof first_lots_suffice(named, @lots.all, note.numbers, @objects, pieces)
   mended = @mended_from(pieces, to, note)
-  first = pieces[0]
-  for piece in pieces {
-    @objects.merge(first, piece)
-    @components.merge(first, piece)
+  @objects.merge_all(pieces)
+  @components.merge_all(pieces)
+  @details[@components.leaders[pieces[0]]] = mended
+}
+
+// While each number's lots are in one group, the first of them can stand for the rest.
+proof fn first_lots_suffice(
+  named: [Named],
+  all: [Lot],
+  wanted: [Number],
+  groups: Groups,
+  pieces: [LotId],
+) {
+  require stands_for(named, all, wanted), groups.leaders.size == all.size, pieces.size == named.size
+  require every at, each in named {
+    each.lots.size > 0
+      and pieces[at] == each.lots[0]
+      and every lot in each.lots { groups.leaders[lot] == groups.leaders[each.lots[0]] }
   }
 
-  @details[@components.leaders[first]] = mended
+  claim every lot in 0..all.size {
+    touches(all, groups, wanted, lot) == groups.is_with(lot, pieces)
+  }
 }
 
 // With no box of its own, a mended piece stays where all its pieces were.
