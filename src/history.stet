@@ -60,7 +60,7 @@ fn about_note(row: Int, date: Str, objection: Objection, lots: Lots) -> Contradi
 
 // A number that turns up later points to a wrong date, and not to a wrong number.
 fn with_hindsight(refusal: Refusal, lots: Lots) -> (Text, Text) {
-  if refusal is :unknown_number(unknown) and unknown.all(number => lots.by_number.has(number)) {
+  if refusal is :unknown_number(unknown) and unknown.all(number => lots.has(number)) {
     return Refusal.numbered_later(unknown).explain()
   }
 

@@ -29,6 +29,18 @@ pub spec fn Lot.answers_to(self, number: Number) -> Bool {
   @number == number or (@parent is none and number.is_stem_of(@number))
 }
 
+pub spec fn is_given(all: [Lot], number: Number) -> Bool {
+  any lot in all { lot.answers_to(number) }
+}
+
+// Whether one lot has just this number, and another answers to it as well.
+pub spec fn is_given_twice(all: [Lot], number: Number) -> Bool {
+  any id, lot in all {
+    lot.number == number
+      and any other_id, other in all { other_id != id and other.answers_to(number) }
+  }
+}
+
 // Whether `id` is a present lot that was given this number, or came from one that was.
 pub spec fn leads_to(all: [Lot], number: Number, id: Int) -> Bool {
   0 <= id < all.size
@@ -172,9 +184,18 @@ pub fn Lots.divide(edit self, id: LotId, parts: [Part]) {
   }
 }
 
+pub fn Lots.has(self, number: Number) -> Bool {
+  claim result == is_given(@all, number)
+
+  @by_number.has(number)
+}
+
 // Whether the register gives this number twice, or both as a whole and as lettered parts.
 pub fn Lots.is_ambiguous(self, number: Number) -> Bool {
+  claim result == is_given_twice(@all, number)
+
   ids = @by_number.get(number) else return false
+  prove if ids.size > 1 { ids[0] != ids[1] }
   ids.size > 1 and ids.any(id => @all[id].number == number)
 }
 
@@ -319,5 +340,26 @@ proof fn siblings_share_nothing(all: [Lot], id: Int, a: LotId, b: LotId) {
 
   if 0 <= id < all.size and all[id].parent is some(up) and up < id {
     siblings_share_nothing(all, up, a, b)
+  }
+}
+
+// A number that's clear, and whose lot hasn't been divided, leads to that lot alone.
+pub proof fn leads_to_itself(lots: Lots, number: Number, id: Int, other: Int) {
+  require 0 <= id < lots.all.size, lots.all[id].number == number, lots.all[id].is_present()
+  require not is_given_twice(lots.all, number)
+
+  claim if leads_to(lots.all, number, other) { other == id }
+
+  has_no_descendants(lots, id, other)
+}
+
+proof fn has_no_descendants(lots: Lots, id: Int, other: Int) {
+  require 0 <= id < lots.all.size, lots.all[id].is_present()
+
+  claim if descends(lots.all, other, id) { other == id }
+  decreases other
+
+  if 0 <= other < lots.all.size and lots.all[other].parent is some(up) {
+    has_no_descendants(lots, id, up)
   }
 }

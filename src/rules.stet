@@ -87,3 +87,61 @@ spec fn follows_mend(was: Storeroom, wanted: [Number], to: StorageBox?, now: Sto
       every lot in 0..was.lots.all.size { now.box_of(lot).key == was.box_of(lot).key }
     }
 }
+
+// Whether a note can be followed. Any other is set aside.
+pub spec fn can_follow(room: Storeroom, note: Note) -> Bool {
+  all = room.lots.all
+  (every number in note.numbers { is_clear(all, number) }) and match note.action {
+    :divide(parts) => note.numbers.size > 0 and can_divide(room, note.numbers[0], parts)
+    :join => note.is_doubted_join() or each_is_together(all, room.objects, note.numbers)
+    :possible_join => true
+    :mend(to) => each_is_together(all, room.components, note.numbers)
+      and (to is not none or all_are_in_one_box(room, note.numbers))
+    :move(_, _) => every number in note.numbers { are_in_one_box(room, number, number) }
+  }
+}
+
+// The number has been given, and wasn't entered twice, or both whole and as lettered parts.
+spec fn is_clear(all: [Lot], number: Number) -> Bool {
+  is_given(all, number) and not is_given_twice(all, number)
+}
+
+spec fn can_divide(room: Storeroom, number: Number, parts: [Part]) -> Bool {
+  (every part in parts {
+    not is_given(room.lots.all, number.with_letters(part.letters))
+  })
+    and any whole, lot in room.lots.all {
+      lot.number == number
+        and lot.is_present()
+        and not room.is_mended(whole)
+        and parts.sum(part => part.fragments) == lot.fragments
+    }
+}
+
+// Whether each number leads to just one component, or just one object.
+spec fn each_is_together(all: [Lot], groups: Groups, wanted: [Number]) -> Bool {
+  every number in wanted {
+    every a, leader in groups.leaders {
+      every b, other_leader in groups.leaders {
+        if leads_to(all, number, a) and leads_to(all, number, b) { leader == other_leader }
+      }
+    }
+  }
+}
+
+// Whether all that these two numbers lead to is in the same box.
+spec fn are_in_one_box(room: Storeroom, first: Number, second: Number) -> Bool {
+  every a in 0..room.lots.all.size {
+    every b in 0..room.lots.all.size {
+      if leads_to(room.lots.all, first, a) and leads_to(room.lots.all, second, b) {
+        room.box_of(a).key == room.box_of(b).key
+      }
+    }
+  }
+}
+
+spec fn all_are_in_one_box(room: Storeroom, wanted: [Number]) -> Bool {
+  every first in wanted {
+    every second in wanted { are_in_one_box(room, first, second) }
+  }
+}

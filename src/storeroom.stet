@@ -4,7 +4,7 @@ part rules
 
 import time { Date }
 import ./groups { Groups }
-import ./lots { Lot, LotId, Lots, is_division, leads_to }
+import ./lots { Lot, LotId, Lots, is_division, is_given, is_given_twice, leads_to, leads_to_itself }
 import ./notes { Note, Part }
 import ./numbers { Number }
 import ./problems { Doubt, Refusal }
@@ -55,6 +55,7 @@ pub fn Storeroom.is_mended(self, lot: LotId) -> Bool { @component_of(lot).mend_r
 
 // Applies the whole of a note, or fails with a Refusal.
 pub fn Storeroom.apply(edit self, note: Note) -> List<Doubt> {
+  claim succeeds == can_follow(old self, note)
   claim if fails { identical(self, old self) }
   claim @lots.registered == old @lots.registered
 
@@ -123,9 +124,10 @@ spec fn stands_for(named: [Named], all: [Lot], wanted: [Number]) -> Bool {
 }
 
 fn Storeroom.look_up(self, wanted: [Number]) -> List<Named> {
+  claim succeeds == every number in wanted { is_clear(@lots.all, number) }
   claim if succeeds { stands_for(result, @lots.all, wanted) }
 
-  unknown = wanted.filter(number => not @lots.by_number.has(number))
+  unknown = wanted.filter(number => not @lots.has(number))
   if not unknown.is_empty() { fail Refusal.unknown_number(unknown) }
   if wanted.first_where(number => @lots.is_ambiguous(number)) is some(number) {
     fail Refusal.ambiguous_number(number)
@@ -135,6 +137,9 @@ fn Storeroom.look_up(self, wanted: [Number]) -> List<Named> {
 }
 
 fn Storeroom.divide(edit self, named: Named, parts: [Part]) {
+  proved require is_clear(@lots.all, named.number)
+  proved require every lot in named.lots { leads_to(@lots.all, named.number, lot) }
+  claim succeeds == can_divide(old self, named.number, parts)
   claim if fails { identical(self, old self) }
   claim @lots.registered == old @lots.registered
   claim keeps_objects(old @objects, @objects) and keeps_boxes(old self, self)
@@ -142,6 +147,12 @@ fn Storeroom.divide(edit self, named: Named, parts: [Part]) {
 
   Named { number, lots } = named
   id = lots[0]
+  prove every at, lot in @lots.all {
+    if lot.number == number and lot.is_present() { at == id }
+  } by {
+    leads_to_itself(@lots, number, at, id)
+  }
+
   whole = @lots.all[id]
   if not whole.is_present() or whole.number != number { fail Refusal.already_divided(number) }
   if @component_of(id).mend_row is some(row) { fail Refusal.divides_mended(number, row) }
@@ -152,7 +163,7 @@ fn Storeroom.divide(edit self, named: Named, parts: [Part]) {
 
   for part in parts {
     lettered = number.with_letters(part.letters)
-    if @lots.by_number.has(lettered) { fail Refusal.letter_in_use(lettered) }
+    if @lots.has(lettered) { fail Refusal.letter_in_use(lettered) }
   }
 
   component = copy @component_of(id)
@@ -183,6 +194,7 @@ fn Storeroom.join(edit self, named: [Named], note: Note) {
   proved require stands_for(named, @lots.all, note.numbers)
   claim if fails { identical(self, old self) }
   claim identical(@lots, old @lots)
+  claim succeeds == each_is_together(@lots.all, old @objects, note.numbers)
   claim if succeeds { follows_join(old self, note.numbers, self) }
 
   for each in named {
@@ -198,6 +210,9 @@ fn Storeroom.mend(edit self, named: [Named], to: StorageBox?, note: Note) {
   proved require stands_for(named, @lots.all, note.numbers)
   claim if fails { identical(self, old self) }
   claim identical(@lots, old @lots)
+  claim succeeds
+    == (each_is_together(@lots.all, old @components, note.numbers)
+      and (to is not none or all_are_in_one_box(old self, note.numbers)))
   claim if succeeds { follows_mend(old self, note.numbers, to, self) }
 
   for each in named {
@@ -261,6 +276,7 @@ fn Storeroom.move(
   proved require stands_for(named, @lots.all, note.numbers)
   claim if fails { identical(self, old self) }
   claim identical(self, Storeroom { ..old self, details: @details })
+  claim succeeds == every number in note.numbers { are_in_one_box(old self, number, number) }
   claim if succeeds { follows_move(old self, note.numbers, to, self) }
 
   // Each named piece ends up in the box, with whatever is mended to it, and nothing else moves.
@@ -280,6 +296,10 @@ fn Storeroom.move(
 
   doubts = named.filter_map(each => @doubt_about_move(each, from, to, note.date.first))
   moved = named.flat_map(each => each.lots)
+  prove every lot in 0..@lots.all.size {
+    touches(@lots.all, @components, note.numbers, lot) == @components.is_with(lot, moved)
+  }
+
   for at, lot in moved {
     invariant every leader, component in @details {
       is_moved = any other in moved[..at] { @components.leaders[other] == leader }
