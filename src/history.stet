@@ -4,7 +4,7 @@ import ./lots { Lots }
 import ./notes { Note }
 import ./problems { Doubt, Refusal }
 import ./register { Entry }
-import ./storeroom { Storeroom }
+import ./storeroom { Storeroom, can_follow, is_as_registered, takes_effect }
 
 pub data Contradiction is Csv {
   sheet: Text,
@@ -19,6 +19,8 @@ pub data History {
   room: Storeroom,
   possible_joins: List<Note>,
   contradictions: List<Contradiction>,  // the register's, and then the notes' in date order
+  // For the claims: the storeroom before each note in date order, and after the last.
+  stages: ProofOnly<List<Storeroom>>,
 }
 
 type Objection = refused(Refusal) | doubted(Doubt)
@@ -28,14 +30,34 @@ pub fn replay(entries: [Entry], all_notes: [Note]) -> History {
   claim result.room.lots.all.sum(lot => lot.present_fragments())
     == entries.sum(entry => entry.fragments)
 
+  // The storeroom starts as the register has it, and each note takes effect once, in date order.
+  claim is_replay(entries, notes.in_date_order(all_notes), result.stages, result.room)
+
+  // The notes that are reported as set aside are just those that couldn't be followed.
+  claim every row: Int {
+    result.contradictions.any(each => each.row == row and each.outcome == "set aside")
+      == is_set_aside(notes.in_date_order(all_notes), result.stages, row)
+  }
+
   var room = Storeroom(entries), possible_joins = List<Note>()
   var objections = List<(Int, Text, Objection)>()
-  for note in take notes.in_date_order(all_notes) {
+  var stages: ProofOnly<List<Storeroom>> = proof_only([room])
+  in_order = notes.in_date_order(all_notes)
+  spec dated = in_order
+  for at, note in take in_order {
+    invariant is_replay(entries, dated[..at], stages, room)
+    invariant every row: Int {
+      objections.any(each => each.0 == row and each.2 is :refused(_))
+        == is_set_aside(dated[..at], stages, row)
+    }
+
     doubts = room.apply(note) catch refusal {
+      stages = proof_only(stages + [room])
       objections.push((note.row, note.date.written, :refused(refusal)))
       continue
     }
 
+    stages = proof_only(stages + [room])
     for doubt in take doubts {
       objections.push((note.row, note.date.written, :doubted(doubt)))
     }
@@ -45,10 +67,32 @@ pub fn replay(entries: [Entry], all_notes: [Note]) -> History {
 
   contradictions = repeated_numbers(room.lots, entries)
     + objections.map(((row, date, objection)) => about_note(row, date, objection, room.lots))
-  History { room, possible_joins, contradictions }
+  History { room, possible_joins, contradictions, stages }
+}
+
+spec fn is_replay(
+  entries: [Entry],
+  in_order: [Note],
+  stages: [Storeroom],
+  last: Storeroom,
+) -> Bool {
+  stages.size == in_order.size + 1
+    and is_as_registered(entries, stages[0])
+    and (every at, note in in_order { takes_effect(stages[at], note, stages[at + 1]) })
+    and identical(stages[in_order.size], last)
+}
+
+// Whether the note in this row couldn't be followed when its turn came.
+spec fn is_set_aside(in_order: [Note], stages: [Storeroom], row: Int) -> Bool {
+  any at, note in in_order {
+    note.row == row and at < stages.size and not can_follow(stages[at], note)
+  }
 }
 
 fn about_note(row: Int, date: Str, objection: Objection, lots: Lots) -> Contradiction {
+  claim result.sheet == "notes" and result.row == row
+  claim (result.outcome == "set aside") == (objection is :refused(_))
+
   ((kind, detail), outcome) = match objection {
     :refused(refusal) => (with_hindsight(refusal, lots), "set aside")
     :doubted(doubt) =>
@@ -68,6 +112,8 @@ fn with_hindsight(refusal: Refusal, lots: Lots) -> (Text, Text) {
 }
 
 fn repeated_numbers(lots: Lots, entries: [Entry]) -> List<Contradiction> {
+  claim every each in result { each.outcome == "all kept" }
+
   var found = List<Contradiction>()
   for number, ids in lots.by_number {
     if not lots.is_ambiguous(number) { continue }

@@ -51,12 +51,18 @@ pub fn Note.is_doubted_join(self) -> Bool {
       or words.any(word => words_of_doubt.has(word)))
 }
 
-// A month or a year counts as its first day, and notes of the same day keep their order.
+// A month or a year counts as its first day, and notes of the same day go in the order of their
+// rows.
 pub fn in_date_order(notes: [Note]) -> List<Note> {
   claim is_permutation(result, notes)
   claim every at in 1..result.size { result[at - 1].date.first <= result[at].date.first }
+  claim every later, note in result {
+    every earlier in result[..later] {
+      if earlier.date.first == note.date.first { earlier.row <= note.row }
+    }
+  }
 
-  notes.sorted_by(note => note.date.first)
+  notes.sorted_by(note => (note.date.first, note.row))
 }
 
 fn read_note(row: Row) -> Note {

@@ -66,6 +66,8 @@ type Layout {
 }
 
 pub fn build(entries: [Entry], history: History) -> Records {
+  claim result.contradictions == history.contradictions
+
   room = history.room
   all_numbers = sorted_by_text(room.lots.by_number.keys(), number => number.sort_key())
   present = all_numbers.flat_map(number => present_with_number(room.lots, number))

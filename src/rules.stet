@@ -2,6 +2,35 @@
 // written in the note, and not of what the code found for them.
 part of storeroom
 
+// Before any note, each entry is a component and an object of its own, in the register's box.
+pub spec fn is_as_registered(entries: [Entry], room: Storeroom) -> Bool {
+  room.lots.all.size == entries.size and every id, entry in entries {
+    lot = room.lots.all[id]
+    lot.number == entry.number
+      and lot.fragments == entry.fragments
+      and lot.entry == id
+      and lot.parent is none
+      and lot.is_present()
+      and room.box_of(id) == entry.box
+      and not room.is_mended(id)
+      and not room.components.has_company(id)
+      and not room.objects.has_company(id)
+  }
+}
+
+// A note that can be followed does what it says to the numbers that it names, and no more. Any
+// other changes nothing.
+pub spec fn takes_effect(was: Storeroom, note: Note, now: Storeroom) -> Bool {
+  if not can_follow(was, note) { return identical(now, was) }
+  match note.action {
+    :divide(parts) => note.numbers.size > 0 and follows_division(was, note.numbers[0], parts, now)
+    :join if not note.is_doubted_join() => follows_join(was, note.numbers, now)
+    :join | :possible_join => identical(now, was)
+    :mend(to) => follows_mend(was, note.numbers, to, now)
+    :move(_, to) => follows_move(was, note.numbers, to, now)
+  }
+}
+
 // Whether one of the numbers leads to this lot, or to another in its component or object.
 spec fn touches(all: [Lot], groups: Groups, wanted: [Number], lot: Int) -> Bool {
   0 <= lot < groups.leaders.size and any number in wanted {

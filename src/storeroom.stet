@@ -37,6 +37,7 @@ spec fn nests(components: Groups, objects: Groups) -> Bool {
 }
 
 pub fn Storeroom.new(entries: [Entry]) -> Storeroom {
+  claim is_as_registered(entries, result)
   claim result.lots.registered == entries.sum(entry => entry.fragments)
 
   Storeroom {
@@ -56,6 +57,7 @@ pub fn Storeroom.is_mended(self, lot: LotId) -> Bool { @component_of(lot).mend_r
 // Applies the whole of a note, or fails with a Refusal.
 pub fn Storeroom.apply(edit self, note: Note) -> List<Doubt> {
   claim succeeds == can_follow(old self, note)
+  claim takes_effect(old self, note, self)
   claim if fails { identical(self, old self) }
   claim @lots.registered == old @lots.registered
 
@@ -67,20 +69,6 @@ pub fn Storeroom.apply(edit self, note: Note) -> List<Doubt> {
 
   // Only a move or a mend changes where anything is.
   claim if note.action is not :move(_, _) | :mend(_) { keeps_boxes(old self, self) }
-
-  // A note that's followed does what it says to the numbers that it names, and no more.
-  claim if succeeds and note.action is :divide(parts) {
-    note.numbers.size > 0 and follows_division(old self, note.numbers[0], parts, self)
-  }
-
-  claim if succeeds and note.action is :join and not note.is_doubted_join() {
-    follows_join(old self, note.numbers, self)
-  }
-
-  claim if succeeds and note.action is :mend(to) { follows_mend(old self, note.numbers, to, self) }
-  claim if succeeds and note.action is :move(_, to) {
-    follows_move(old self, note.numbers, to, self)
-  }
 
   named = @look_up(note.numbers)
   match note.action {
