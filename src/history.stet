@@ -1,7 +1,10 @@
 // Replays the notes over the register, from the earliest to the latest.
+part harm
+
 import csv { Csv }
-import ./lots { Lots }
+import ./lots { Lots, leads_to, leads_to_same_find }
 import ./notes { Note }
+import ./numbers { Number }
 import ./problems { Doubt, Refusal }
 import ./register { Entry }
 import ./storeroom { Storeroom, can_follow, is_as_registered, takes_effect }

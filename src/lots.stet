@@ -79,6 +79,9 @@ pub type Lots {
   claim every id, lot in @all {
     if lot.parent is some(up) { up < id and @all[up].first_part <= id < @all[up].parts_end }
   }
+  claim every lot in @all {
+    if lot.parent is some(up) { lot.number.is_lettered(@all[up].number, lot.number.letters) }
+  }
   // No number that was ever given is forgotten, or filed under a lot that wasn't given it.
   claim is_indexed(@all, @by_number)
   // A number is never given again, so no lot shares one with a lot that it came from.
@@ -362,4 +365,34 @@ proof fn has_no_descendants(lots: Lots, id: Int, other: Int) {
   if 0 <= other < lots.all.size and lots.all[other].parent is some(up) {
     has_no_descendants(lots, id, up)
   }
+}
+
+// A number only leads to lots whose numbers differ from it in their letters.
+pub proof fn leads_to_same_find(lots: Lots, number: Number, id: Int) {
+  require 0 <= id < lots.all.size
+
+  claim if leads_to(lots.all, number, id) {
+    number.is_lettered(lots.all[id].number, number.letters)
+  }
+
+  prove every given, lot in lots.all {
+    if descends(lots.all, id, given) {
+      lot.number.is_lettered(lots.all[id].number, lot.number.letters)
+    }
+  } by {
+    keeps_stem(lots, id, given)
+  }
+}
+
+proof fn keeps_stem(lots: Lots, id: Int, ancestor: Int) {
+  require 0 <= id < lots.all.size, 0 <= ancestor < lots.all.size
+
+  claim if descends(lots.all, id, ancestor) {
+    number = lots.all[ancestor].number
+    number.is_lettered(lots.all[id].number, number.letters)
+  }
+
+  decreases id
+
+  if lots.all[id].parent is some(up) { keeps_stem(lots, up, ancestor) }
 }
