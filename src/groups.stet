@@ -48,9 +48,7 @@ pub spec fn Groups.has_company(self, item: Int) -> Bool {
 pub fn Groups.is_alone(self, item: Size) -> Bool {
   claim result == not @has_company(item)
 
-  group = @members[@leaders[item]]
-  prove if group.size > 1 { group[0] != group[1] }
-  group.size == 1
+  @members[@leaders[item]].size == 1
 }
 
 pub fn Groups.are_together(self, items: [Size]) -> Bool {
@@ -93,11 +91,7 @@ pub spec fn Groups.is_with(self, item: Int, others: [Size]) -> Bool {
 pub fn Groups.merge_all(edit self, items: [Size]) {
   claim is_merged(old self, items, self)
 
-  for at, item in items {
-    invariant is_merged(old self, items[..at], self)
-
-    @merge(items[0], item)
-  }
+  for item in items { @merge(items[0], item) }
 }
 
 pub spec fn is_merged(was: Groups, items: [Size], now: Groups) -> Bool {

@@ -198,7 +198,6 @@ pub fn Lots.is_ambiguous(self, number: Number) -> Bool {
   claim result == is_given_twice(@all, number)
 
   ids = @by_number.get(number) else return false
-  prove if ids.size > 1 { ids[0] != ids[1] }
   ids.size > 1 and ids.any(id => @all[id].number == number)
 }
 
