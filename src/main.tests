@@ -73,6 +73,16 @@ test "the sheets for people are marked as UTF-8, and the tables for import aren'
   })
 }
 
+test "a spreadsheet can't turn an old number into a date, or a box into a formula" with scenarios {
+  with_tool(() => {
+    write_file("register.csv", "number,fragments,box,description\n14-3-22,1,=A1,Lid\n")
+    expect run_command(without_notes).exit_code == 0
+    expect lines("records/finding_list.csv")[1]
+      == `"'14-3-22","2","1","'14-3-22","'14-3-22","'14-3-22","'=A1"`
+    expect lines("records/components.csv")[1] == "14-3-22,14-3-22,=A1,1,false,14-3-22,Lid"
+  })
+}
+
 test "a second run replaces the first, and leaves no stale contradiction" with scenarios {
   with_tool(() => {
     expect run_command(with_notes).exit_code == 1
@@ -126,7 +136,13 @@ const table_names: [Str] = [
 
 test "someone else's file is kept, even if it has the name of one of ours" with scenarios {
   name = each("objects.csv", ".remodel-checksums")
-  text = each("my own", "", "object,components,fragments,boxes,description\r\n")
+  text = each(
+    "my own",
+    "",
+    "object,components,fragments,boxes,description\r\n",
+    "as\nmany\nlines\nas\nthe\nchecksums\nhave\n",
+  )
+
   with_tool(() => {
     write_file("records/{name}", text)
     expect run_command(with_notes) == would_lose(name)

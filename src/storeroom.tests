@@ -164,6 +164,17 @@ test "a mend doesn't hide that two moves may be in either order" {
   expect outcome.remarks[0].starts_with("Row 2 puts 2 in another box")
 }
 
+test "a move is weighed against the latest note to have placed any of a mended piece" {
+  for (rows, other_row) in [
+    ("1929,move,2,,,C\n1930,move,4,,,C\n1930-02,mend,{each("2+4", "4+2")}", 3),
+    ("1930,mend,2+4,,,C", 2),
+  ] {
+    outcome = after([rows, "1930-03,move,2,,,D"])
+    expect outcome.remarks.size == 1
+    expect outcome.remarks[0].starts_with("Row {other_row} puts 2 in another box")
+  }
+}
+
 test "a division doesn't hide that two moves may be in either order" {
   moved = each("1", "1a")
   outcome = after(["1930,move,1,,,B", "1930-02,divide,1,a=10;b=30", "1930-03,move,{moved},,,C"])
