@@ -11,6 +11,8 @@ missed join is easier to put right than a false one.
 - **What if a bag was never counted?** Its row is refused. A guess would be conserved as if it were
   a fact.
 - **Which collections system?** None is named, so the records are plain CSV tables.
+- **May a run replace a table that someone has edited?** No, since their work would be lost. Nor can
+  it tell that records from before there were checksums are unedited, so it refuses those too.
 
 ## Rules that must always hold
 1. No fragment is lost or invented. The count in the register survives every division and mend.
@@ -45,7 +47,8 @@ Notes
 - A note may name a divided number only while its parts are together: in one box for a move, one
   object for a join, or one component for a mend. A possible join may always name it.
 - A move is made but reported if its `from` isn't the recorded box. So is a move with no `from`,
-  if its date overlaps that of the last note to put the piece in another box.
+  if its date overlaps that of the last note to put the piece in another box, even if that was
+  before the piece was divided or mended.
 - A `join` whose remark has a question mark, or the word possible, possibly, probable, probably,
   perhaps or maybe, is kept as a possible join and reported. No other remark is interpreted.
 

@@ -53,24 +53,50 @@ A note that can't be followed is *set aside* whole. [NOTES.md](NOTES.md) says wh
 - Whatever the notes say, the present pieces hold as many fragments as the register did, and the
   parts of each divided number add up to it.
 - Each piece is in one component, and each component is in one box and one object.
-- A possible join changes nothing. No division or move merges or splits the objects of the numbers
-  that were there before it, and no division or join moves anything.
-- A move takes the pieces that were found for it to its box, with whatever is mended to them, and
-  moves nothing else.
-- Each number that the register or a division gave leads to every present piece that came from it.
-- Sorting the notes by date loses none, and a note that's set aside changes nothing.
+- An old number leads to each present piece that came from it, once, and to no others. That covers
+  the numbers that divisions gave, and plain `JE 5` where the register lists `JE 5a-c`.
+- Each entry starts as an object of its own, in the register's box. Each note then has one turn, in
+  date order, and notes of the same day go in the order of their rows.
+- A note is set aside just when [NOTES.md](NOTES.md) says that it can't be followed. It then changes
+  nothing, and its row is among the contradictions. No other row is reported as set aside.
+- Any other note does this to the pieces that its numbers lead to, and changes no other piece's
+  number, count, component, object or box:
+  - A division gives each part its letters and its count, in the box that the whole was in. The
+    parts are separate objects, unless the whole had been joined, when they stay in its object.
+  - A join makes their objects one, and moves nothing. A possible join changes nothing.
+  - A mend makes their components one, and their objects. The mended piece goes to the note's box,
+    or if it gives none, stays in the box that they shared.
+  - A move takes them to its box, with whatever is mended to them.
+- So pieces of `JE 5` and `JE 6` are one object only if a chain of firm joins and mends links those
+  numbers or their parts. And if no move or mend names `JE 5` or a part of it, all of it is still
+  where the register put it.
 
-**Checked on every run,** before anything is saved: the finding list has one row for each present
-piece under each number that it has had, with its count, and no other rows. Each component is listed
-once and agrees with the finding list about its box and object, and the fragments of the objects and
-of the boxes add up.
+The proofs start from the rows as they were read, and stop at the storeroom and the list of
+contradictions, before the tables are made. They take as given which remarks doubt a join, and which
+spellings are the same number or box. They don't rule out a crash, or running out of memory.
+[src/rules.stet](src/rules.stet) has the exact rule for each kind of note.
 
-**Only tested:** reading the sheets, numbers and ranges; which notes are set aside or reported;
-that a join or a mend merges just what it names, and where a mended piece goes; that a number leads
-to no other number's pieces; that a plain number leads to lettered parts that the register lists;
-and the rest of the tables. Random histories are compared with a model that follows each fragment.
-Saving is tested under simulated kills, power cuts and a second run at the same time. The folder is
-checked for other people's files once the new tables are written, so one that another program saves
-there between that check and the swap would still be lost.
+**Checked on every run,** before anything is saved:
+- The finding list has one row for each present piece under each number that it has had, with its
+  count, and no other rows.
+- Each component is listed once and agrees with the finding list about its box and object, and the
+  fragments of the objects and of the boxes add up.
+- The output folder holds nothing but what an earlier run wrote, going by its checksums. That's
+  checked once the new tables are written. A file that another program saves there between this
+  check and the swap would still be lost.
 
-200,000 numbers with 300,000 notes take about 3 seconds and 700 MB.
+It's proved that no records are saved without the first two, and that no save succeeds without the
+third. The checks themselves are only tested.
+
+**Only tested:**
+- Reading the sheets, with their numbers, ranges, dates, boxes and remarks.
+- The reason that's given for setting a note aside, and the other contradictions: numbers entered
+  twice, doubtful moves and doubted joins.
+- That the tables show the storeroom's objects, components and boxes, and how they're written out.
+  Random registers and histories, with repeated numbers and tied dates, are compared in all six
+  tables with a model that follows each fragment. It leaves out the contradictions' wording, and why
+  a note was set aside.
+- That a run never leaves a mix of old and new records, under simulated kills, power cuts and a
+  second run at the same time.
+
+200,000 numbers with 300,000 notes take about 3 seconds and 750 MB.
