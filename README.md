@@ -57,8 +57,9 @@ A note that can't be followed is *set aside* whole. [NOTES.md](NOTES.md) says wh
   the numbers that divisions gave, and plain `JE 5` where the register lists `JE 5a-c`.
 - Each entry starts as an object of its own, in the register's box. Each note then has one turn, in
   date order, and notes of the same day go in the order of their rows.
-- A note is set aside just when [NOTES.md](NOTES.md) says that it can't be followed. It then changes
-  nothing, and its row is among the contradictions. No other row is reported as set aside.
+- A note is set aside just when [NOTES.md](NOTES.md) says that it can't be followed, or it's a mend
+  of pieces in different boxes with no `to`. It then changes nothing, and its row is among the
+  contradictions. No other row is reported as set aside.
 - Any other note does this to the pieces that its numbers lead to, and changes no other piece's
   number, count, component, object or box:
   - A division gives each part its letters and its count, in the box that the whole was in. The
