@@ -113,6 +113,11 @@ test "a join whose remark doubts it merges nothing" {
   expect after(["1930,join,2+3,,,,impossible to glue"]).is_one_object("2-3")
 }
 
+test "a join that's called possible in other words, or in Arabic, merges nothing" {
+  outcome = after(["1930,join,2+3,,,,{each("may belong to the same jar", "uncertain", "محتمل")}"])
+  expect not outcome.is_one_object("2-3")
+}
+
 test "two jars don't become one by taking sherds from the same bag" {
   outcome = after([divided, "1931,join,1a+2", "1931,join,1b+3"])
   expect not outcome.is_one_object("2-3") and outcome.remarks == []
