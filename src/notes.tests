@@ -66,3 +66,60 @@ test "a column that isn't understood is refused" {
     ..,
   }
 }
+
+// Remarks as a registrar would write them, in the three languages of the registers.
+const unsure_remarks: [Str] = [
+  "same jar?", "a possible match", "a possibility", "poss. the lid", "probably", "prob. its foot",
+  "perhaps", "maybe", "may belong here", "JE 5 may join it", "it may", "might fit", "could be one",
+  "likely", "unlikely", "uncertain", "not certain", "not sure", "unsure", "doubtful", "unconfirmed",
+  "tentatively", "presumably", "apparently the lid", "seems to fit", "suggested by Lucas",
+  "peut-être", "peut etre", "probablement", "incertain", "douteux", "sans doute",
+  "vraisemblablement", "pourrait aller", "semble aller", "نفس الإناء؟", "محتمل", "من المحتمل",
+  "يحتمل", "باحتمال", "وربما", "لعله الغطاء", "ممكن", "يمكن", "على الأرجح", "من المرجح", "غير مؤكد",
+  "مشكوك فيه", "قد يكون الغطاء", "قد تكون منه", "يبدو",
+]
+
+const sure_remarks: [Str] = [
+  "",
+  "the break matches",
+  "impossible to glue",
+  "improbably large",
+  "undoubtedly",
+  "certain",
+  "seen on 17 May 1932",
+  "tomb of Maya",
+  "a probe fits",
+  "raccord certain",
+  "مؤكد",
+  "الكسر متطابق",
+  "الجزء العلوي",
+]
+
+// Ways of typing the same words.
+type Typing = plainly | in_capitals | in_full_width | with_vowel_marks | stretched | hyphenated
+
+fn Typing.of(self, text: Str) -> Text {
+  text.char_list()
+    .map(char => {
+      is_arabic = char is 'ء'..='ي'
+      match self {
+        :in_capitals => unicode.upper("{char}")
+        :in_full_width if char is '!'..='~' => "{Char.of(u32(Int(char) + 0xfee0)) else char}"
+        :with_vowel_marks if is_arabic => "{char}\u{64e}"
+        :stretched if is_arabic => "{char}\u{640}"
+        :hyphenated if char is 'a'..='z' => "{char}\u{ad}"
+        else => "{char}"
+      }
+    })
+    .join("")
+}
+
+fn is_doubted(remark: Str) -> Bool { parse_rows("1932,join,1+2,,,,{remark}")[0].is_doubted_join() }
+
+test "a remark of doubt is seen however it's typed, and whatever is around it" {
+  typing = each(Typing.all)
+  (before, after) =
+    each(("", ""), ("Lucas: ", "."), ("rim (", ") of 1931"), ("\u{200f}", "\u{200f}"))
+  expect unsure_remarks.filter(remark => not is_doubted(before + typing.of(remark) + after)) == []
+  expect sure_remarks.filter(remark => is_doubted(before + typing.of(remark) + after)) == []
+}
