@@ -49,8 +49,9 @@ Notes
 - A move is made but reported if its `from` isn't the recorded box. So is a move with no `from`,
   if its date overlaps that of the last note to put the piece in another box, even if that was
   before the piece was divided or mended.
-- A `join` whose remark has a question mark, or the word possible, possibly, probable, probably,
-  perhaps or maybe, is kept as a possible join and reported. No other remark is interpreted.
+- A `join` whose remark has a question mark, or a common word of doubt in English, French or Arabic,
+  is kept as a possible join and reported. [src/remarks.stet](src/remarks.stet) lists the words. They
+  count even in "no doubt", and May counts unless a year follows. No other remark is interpreted.
 
 Records
 - An object or a component is named after its lowest present number, with its register row added if

@@ -3,6 +3,7 @@ import time { Date }
 import unicode
 import ./numbers { Number }
 import ./register { Count, StorageBox }
+import ./remarks
 import ./sheet { BadRow, Columns, Row }
 
 // A day, or the month or year of a note that gives no more than that.
@@ -29,7 +30,6 @@ table Verb      | word: Str       | columns: [Str] {
 }
 
 const list_separators = ascii_set(",;+")
-const words_of_doubt: [Str] = ["possible", "possibly", "probable", "probably", "perhaps", "maybe"]
 
 pub fn parse(text: Str) -> List<Note> {
   // Other columns are refused, since one such as "certainty" could change what a note means.
@@ -44,12 +44,7 @@ pub fn parse(text: Str) -> List<Note> {
 }
 
 // Whether the action says "join", but the remark isn't so sure.
-pub fn Note.is_doubted_join(self) -> Bool {
-  words = unicode.split_where(@remark.lower_ascii(), char => not unicode.is_letter(char))
-  @action is :join
-    and (@remark.chars.any(char => char is '?' | '؟')
-      or words.any(word => words_of_doubt.has(word)))
-}
+pub fn Note.is_doubted_join(self) -> Bool { @action is :join and remarks.has_doubt(@remark) }
 
 // A month or a year counts as its first day, and notes of the same day go in the order of their
 // rows.
