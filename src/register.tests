@@ -33,6 +33,10 @@ test "every row with a mistake is reported" {
   ]
 }
 
+test "two numbers on two lines of a cell aren't entered as one" {
+  expect parse(headings + "\"JE 1201\nJE 1202\",1,A,Shabti\n") fails sheet.Unreadable { .. }
+}
+
 test "the headings are checked" {
   expect summary("") == ["row 1: there are no column headings"]
   expect summary("number,box,description\n") == ["row 1: there's no column called fragments"]
