@@ -43,6 +43,33 @@ test "several numbers aren't taken for one" {
   expect expand(written) fails :not_a_number
 }
 
+const series_names: [Str] = ["", "JE ", "JE", "J.E. ", "KV-", "SR 4/", "TR 14.6.24.", "سجل "]
+
+// What people put between two numbers, or between the ends of a range.
+const connectives: [Str] = [
+  " ", "\n", "\t", " & ", " and ", " et ", " à ", " to ", " thru ", " through ", " bis ", " x ",
+  " و", "و", " إلى ", "ـ", "..", "...", " .. ", "…", "//", " - ", "–", "--",
+]
+
+test "two numbers, however they're connected, are both found or are refused" (serial: u16) {
+  (series, connective) = (each(series_names), each(connectives))
+  (first, second) = ("{series}{serial}", "{series}{Int(serial) + 2}")
+  for end in [second, "{Int(serial) + 2}"] {
+    found = expand(first + connective + end) catch _ { continue }
+    expect found.has(expand(first)[0]) and found.has(expand(second)[0])
+  }
+}
+
+test "a series that's written twice is two numbers, even with just a mark between them" {
+  (series, mark) = (each("JE", "J.E.", "KV-", "سجل"), each("/", ".", " / "))
+  expect expand("{series}62{mark}{series}64") fails _
+}
+
+test "a number with several groups of digits is still one" {
+  written = each("TR 14.6.24.12", "SR 4/11234", "14-3-22", "2005/AB12", "5A12", "JE 5A.1", "5/ب/12")
+  expect expanded(written) == written
+}
+
 test "the longest range is expanded" { expect expand("1-100000").size == 100_000 }
 
 test "numbers sort as people count" {
