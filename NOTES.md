@@ -29,6 +29,9 @@ Numbers and boxes
   and dots do, so `JE 045`, `JE 45` and `J.E. 45` are three numbers.
 - One hyphen after the first digit makes a range, so `14-30` is always a range. `KV-62` and
   `14-3-22` are single numbers, and a range of the latter is written `14-3-22 to 25`.
+- What may be two numbers is refused, such as `JE 1 JE 2`, `JE 1 et 2`, `JE 1..5` or `JE1/JE2`. So
+  between a number's digits there may be Latin letters, or single dots, slashes or hyphens with any
+  letters, and spaces only beside a dot or a slash. Write `Tomb 5 no. 12` as `Tomb 5/12`.
 - A range has to rise, and spans at most 100,000 numbers, so that a slip can't fill memory.
 - In a list, each number has its own series. `JE 5 + 6` names `JE 5` and `6`.
 - Latin letters at the end of a number are always a part's, even `bis`. After z come aa and ab.

@@ -4,6 +4,8 @@ import unicode
 // A mistyped range, such as "JE 1-361430000", would otherwise fill memory.
 const max_range_size = 100_000
 
+const marks = ascii_set("./-")
+
 // "JE 100b" has the series "JE ", the serial "100" and the letters "b".
 pub type Number { series: Text, serial: Text, pub readonly letters: Text }
 
@@ -13,6 +15,7 @@ pub Number is Shown {
 
 pub table Flaw | message: Str {
   not_a_number | "isn't a number such as JE 100 or JE 100a, or a range such as JE 100-104"
+  several      | "may be several numbers. If it's one, put a single dot or slash between its groups"
   not_letters  | "isn't a part's letter, or a range such as a-c"
   mixed_range  | "has ends that differ in more than their last number or their letters"
   backward     | "doesn't run from a lower number or letter to a higher one"
@@ -107,17 +110,34 @@ fn range_ends(text: Str) -> (Str, Str)? {
 }
 
 fn parse(text: Str) -> Number {
-  if not text.chars.all(is_allowed) or looks_like_several(text) { fail Flaw.not_a_number }
+  if not text.chars.all(is_allowed) { fail Flaw.not_a_number }
   (before_letters, letters) = unicode.split_suffix_where(text, is_latin_letter)
   (series, serial) = unicode.split_suffix_where(before_letters.trim_end(), char => char.is_digit())
   if serial.is_empty() { fail Flaw.not_a_number }
+  if looks_like_several(series) { fail Flaw.several }
   Number { series: standard_series(series), serial, letters: letters.lower_ascii() }
 }
 
-// Taking "JE 1 and 2" or "JE 1--3" for one odd number would leave the real ones leading nowhere.
-fn looks_like_several(text: Str) -> Bool {
-  lower = text.lower_ascii()
+// Taking "JE 1 JE 2" or "JE 1..3" for one odd number would leave the real ones leading nowhere.
+fn looks_like_several(series: Str) -> Bool {
+  lower = series.lower_ascii()
+  around_digits = unicode.split_where(close_up(lower), char => char.is_digit())
+  (name, links) = (around_digits[0].trim(), around_digits[1..])
   [" and ", " or ", " to ", "--", " -", "- "].any(sign => lower.contains(sign))
+    or not links.all(is_link)
+    or (not name.is_empty() and links.any(link => link.ends_with(name)))
+}
+
+// Whether this can stand between two digits of one number, as in "14.6", "2005/AB12" and "5A12".
+fn is_link(text: Str) -> Bool {
+  around_marks = text.split_in(marks).list()
+  if around_marks.size == 1 { return text.chars.all(is_latin_letter) }
+  not text.has(' ') and around_marks[1..around_marks.size - 1].all(word => not word.is_empty())
+}
+
+// Drops the spaces beside dots and slashes.
+fn close_up(text: Str) -> Text {
+  text.replace(" .", ".").replace(". ", ".").replace(" /", "/").replace("/ ", "/")
 }
 
 // "je100" and "JE 100" are the same number.

@@ -40,7 +40,7 @@ test "what isn't a number or a range is refused" {
 
 test "several numbers aren't taken for one" {
   written = each("JE 1 and 2", "JE 1 or JE 2", "JE 1--3", "14-3-22 - 14-3-25", "1 to 2 to 3")
-  expect expand(written) fails :not_a_number
+  expect expand(written) fails :several
 }
 
 const series_names: [Str] = ["", "JE ", "JE", "J.E. ", "KV-", "SR 4/", "TR 14.6.24.", "سجل "]
