@@ -30,6 +30,11 @@ test "overlapping ranges, and a whole beside its parts, are reported" {
   ]
 }
 
+test "a number or a box is the same without its spaces" {
+  expect history_of("J.E. 45,1,Box 3", "1930,move,J.E. 45,,Box3,Box 4").summary() == []
+  expect history_of("J.E. 45,1,A\nJ.E.45,1,A", "").contradictions.size == 1
+}
+
 test "possible and doubted joins are kept, unless they're set aside" {
   history = history_of("1-2,1,A", "1930,join?,1-2\n1930,join?,1-3\n1930,join,1-2,,,,maybe")
   expect history.possible_joins.map(note => note.row) == [2, 4]
