@@ -8,6 +8,16 @@ test "a number has one standard spelling" {
   expect expanded("0045") == "0045"
 }
 
+test "spaces don't matter beside a number's name, dots, slashes or letters" (gaps: [Bool; 8]) {
+  written = each("J|.|E|.|45|b", "J|.|E|45", "SR|4|/|112", "TR|14|.|6|.|24|.|12", "سجل|5|/|ب|/|12")
+  var spaced = ""
+  for at, token in written.split('|').list() {
+    spaced.add(if gaps[at] { " {token}" } else { token })
+  }
+
+  expect expand(spaced) == expand(written.replace("|", ""))
+}
+
 test "a range of serials may be shortened" {
   written = each("JE 1209-1211", "JE 1209-11", "JE 1209 – JE 1211", "je 1209 TO 1211")
   expect expanded(written) == "JE 1209, JE 1210, JE 1211"

@@ -20,6 +20,19 @@ test "boxes are compared without case, spacing or the script of their digits" {
   expect StorageBox("Box 3").key != StorageBox("Box 30").key
 }
 
+test "spaces in a box matter only inside a word or a number" (gaps: [Bool; 6]) {
+  tokens = each("Box|3|a", "Bay|1|/|2", "R|.|12|-|B", "Box|(|12|)", "صندوق|٣|أ").split('|').list()
+  var spaced = ""
+  for at, token in tokens {
+    spaced.add(if gaps[at] { " {token}" } else { token })
+  }
+
+  expect StorageBox(spaced).key == StorageBox(tokens.join("")).key
+  expect StorageBox("Box 1 2").key != StorageBox("Box 12").key
+  expect StorageBox("Box 1.2").key != StorageBox("Box 12").key
+  expect StorageBox("Bay A B").key != StorageBox("Bay AB").key
+}
+
 test "every row with a mistake is reported" {
   rows = "JE,1,A,\nJE 2,,A,\nJE 3,0,A,\nJE 4,c. 40,A,\nJE 5,1,,\nJE 6,1,A,Jar, red\nJE 7,1,A,\"Jar"
   expect summary(headings + rows) == [
