@@ -26,7 +26,9 @@ missed join is easier to put right than a false one.
 ## Other rules
 Numbers and boxes
 - Case, extra spaces and the script of the digits don't matter in a number or a box. Leading zeros
-  and dots do, so `JE 045`, `JE 45` and `J.E. 45` are three numbers.
+  and dots do, so `JE 045`, `JE 45` and `J.E. 45` are three numbers. A space that splits a word or a
+  run of digits isn't an extra one, so `Box 1 2` isn't `Box 12`.
+- The records write a number in one way, so `j.e.45` is `J.E. 45` and `SR 4 / 12` is `SR 4/12`.
 - One hyphen after the first digit makes a range, so `14-30` is always a range. `KV-62` and
   `14-3-22` are single numbers, and a range of the latter is written `14-3-22 to 25`.
 - What may be two numbers is refused, such as `JE 1 JE 2`, `JE 1 et 2`, `JE 1..5` or `JE1/JE2`. So

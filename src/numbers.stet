@@ -140,11 +140,12 @@ fn close_up(text: Str) -> Text {
   text.replace(" .", ".").replace(". ", ".").replace(" /", "/").replace("/ ", "/")
 }
 
-// "je100" and "JE 100" are the same number.
+// "je100" and "JE 100" are the same number, and so are "J.E.45" and "J. E. 45".
 fn standard_series(series: Str) -> Text {
-  (name, rest) = unicode.split_prefix_where(series, unicode.is_letter)
-  needs_space = not name.is_empty() and (rest.is_empty() or rest[0].is_digit())
-  unicode.upper(if needs_space { "{name} {rest}" } else { series })
+  closed = close_up(series)
+  (name, rest) = unicode.split_prefix_where(closed, char => not char.is_digit())
+  needs_space = not name.is_empty() and name.bytes.last() is not some(' ' | '/' | '-')
+  unicode.upper(if needs_space { "{name} {rest}" } else { closed })
 }
 
 fn is_allowed(char: Char) -> Bool {

@@ -15,8 +15,22 @@ pub data Entry { row: Int, number: Number, fragments: Count, box: StorageBox, de
 pub fn StorageBox.new(written: Str) -> StorageBox {
   StorageBox {
     name: unicode.words(written).join(" "),
-    key: unicode.name_key(numbers.tidy(written)),
+    key: spaced_out(unicode.name_key(numbers.tidy(written))),
   }
+}
+
+// Puts one space around each word, number and sign, so that "Box3" is the same as "Box 3".
+fn spaced_out(text: Str) -> Text {
+  var spaced = "", last = ' '
+  for char in text.chars {
+    is_same_run =
+      (unicode.is_letter(last) and unicode.is_letter(char)) or (last.is_digit() and char.is_digit())
+    if not is_same_run { spaced.push(' ') }
+    spaced.push_char(char)
+    last = char
+  }
+
+  unicode.words(spaced).join(" ")
 }
 
 pub fn read_count(written: Str) -> Count {
