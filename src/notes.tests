@@ -61,6 +61,11 @@ test "a note that doesn't fit its action is refused" {
   expect mistake("1932,divide,1,a=0;b=1") == `"0" isn't a count of one or more fragments`
 }
 
+test "a cell with only an invisible mark doesn't name a box" {
+  expect mistake("1932,move,1,,,\u{200f}") == "the to column is blank"
+  expect parse_rows("1932,mend,1+2,,,\u{200f}")[0].action == :mend(none)
+}
+
 test "a column that isn't understood is refused" {
   expect parse("date,action,numbers,certainty\n1932,join,1-2,possible") fails sheet.Unreadable {
     ..,
