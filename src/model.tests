@@ -1,4 +1,5 @@
 // Compares the program with a slow model that follows each fragment separately.
+import csv
 import random
 import tasks
 import ./audit
@@ -400,4 +401,34 @@ test "damaged sheets are refused or add up" (damage: List<(Bool, u16, u8?)>) {
   }
 
   _ = remodel(register_bytes.utf8_lossy(), notes_bytes.utf8_lossy()) catch _ {}
+}
+
+const invisible_marks: [Str] = ["\u{200e}", "\u{200f}", "\u{61c}", "\u{200b}", "\u{202b} \u{202c}"]
+
+// Adds a blank row and a blank column, and puts a mark before some of the cells. Free text is left
+// alone, since it's copied to the records as it is.
+fn with_invisible_marks(sheet: [u8], edit rng: random.Rng) -> Text {
+  rows = csv.rows(sheet.utf8_lossy(), ',')
+  var writer = csv.Writer.for_programs(',')
+  for at, row in rows + [List.filled(rows[0].size, "")] {
+    for column, cell in row + [""] {
+      is_free_text = at > 0
+        and cell != ""
+        and rows[0][column] is "box" | "description" | "from" | "to" | "remark"
+      mark = invisible_marks[rng.below(invisible_marks.size)]
+      writer.write_cell(if is_free_text or rng.below(2) == 0 { cell } else { mark + cell })
+    }
+
+    writer.end_row()
+  }
+
+  writer.take_text()
+}
+
+test "sheets that look the same give the same records" (seed: u32) {
+  var rng = random.new(seed)
+  register_csv = with_invisible_marks(example_register, edit rng)
+  notes_csv = with_invisible_marks(example_notes, edit rng)
+  expect remodel(register_csv, notes_csv)
+    == remodel(example_register.utf8_lossy(), example_notes.utf8_lossy())
 }
