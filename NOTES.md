@@ -37,6 +37,7 @@ Numbers and boxes
 - A range has to rise, and spans at most 100,000 numbers, so that a slip can't fill memory.
 - In a list, each number has its own series. `JE 5 + 6` names `JE 5` and `6`.
 - Latin letters at the end of a number are always a part's, even `bis`. After z come aa and ab.
+- A cell that holds only spaces and invisible marks is blank.
 - A register row needs a box. Write something like `unlocated` if none is known.
 - A number that's entered twice, or both whole and as lettered parts, is reported. All its entries
   are kept and it leads to all of them, but a note that names it is set aside.

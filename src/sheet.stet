@@ -18,7 +18,8 @@ pub type Row { pub readonly position: Int, headings: [Text], cells: [Text] }
 // A column that the sheet or the row leaves off is blank.
 pub fn Row.cell(self, column: Str) -> Str {
   at = @headings.find_where(heading => heading == column) else return ""
-  unicode.trim(@cells.get(at) else "")
+  cell = @cells.get(at) else ""
+  if is_blank(cell) { "" } else { unicode.trim(cell) }
 }
 
 pub fn Row.required_cell(self, column: Str) -> Str {
@@ -38,7 +39,7 @@ pub fn read_rows(text: Str, columns: Columns, read_row: fn(Row) fails BadRow) {
     }
 
     if not has_row { break }
-    if reader.row.all(is_blank) { continue }
+    if reader.row.all(cell => is_blank(cell)) { continue }
     row = reader.row_number
     if headings is some(names) {
       {
@@ -48,7 +49,7 @@ pub fn read_rows(text: Str, columns: Columns, read_row: fn(Row) fails BadRow) {
         mistakes.push(Mistake { row, message: e.message })
       }
     } else {
-      names = reader.row.map(unicode.name_key)
+      names = reader.row.map(heading => unicode.name_key(numbers.tidy(heading)))
       check_headings(names, columns) catch e {
         fail Unreadable { mistakes: [Mistake { row, message: e.message }] }
       }
@@ -64,7 +65,10 @@ pub fn read_rows(text: Str, columns: Columns, read_row: fn(Row) fails BadRow) {
   if not mistakes.is_empty() { fail Unreadable { mistakes } }
 }
 
-fn is_blank(cell: Text) -> Bool { unicode.trim(cell).is_empty() }
+// A cell that looks empty may still hold marks that set the direction of text.
+fn is_blank(cell: Str) -> Bool {
+  cell.chars.all(char => char.is_space() or unicode.is_default_ignorable(char))
+}
 
 fn check_headings(headings: [Text], columns: Columns) {
   for name in columns.required {
