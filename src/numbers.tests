@@ -48,6 +48,10 @@ test "what isn't a number or a range is refused" {
   expect expand_letters(each("", "1", "a-", "a-3")) fails :not_letters
 }
 
+test "a range whose ends differ in their leading zeros is refused" {
+  expect expand(each("JE 9-011", "JE 009 to JE 12")) fails :mixed_range
+}
+
 test "several numbers aren't taken for one" {
   written = each("JE 1 and 2", "JE 1 or JE 2", "JE 1--3", "14-3-22 - 14-3-25", "1 to 2 to 3")
   expect expand(written) fails :several
