@@ -26,6 +26,18 @@ test "a range of serials may be shortened" {
   expect expanded("F 009-10") == "F 009, F 010"
 }
 
+test "a range that's written in full runs from its first number to its last" (start: u8, more: u8) {
+  first = "JE {Int(start).zero_pad(each(1..=4))}"
+  last = "JE {(Int(start) + Int(more) + 1).zero_pad(each(1..=4))}"
+  found = expand("{first} to {last}") catch _ {
+    expect last.starts_with("JE 0") or last.size < first.size
+    return
+  }
+
+  expect found.size == Int(more) + 2
+  expect "{found[0]}" == first and "{found[found.size - 1]}" == last
+}
+
 test "a range of letters goes on past z" {
   expect expanded(each("JE 7a-c", "JE 7A-7C", "JE 7a to JE 7c")) == "JE 7a, JE 7b, JE 7c"
   expect expanded("JE 7y-ab") == "JE 7y, JE 7z, JE 7aa, JE 7ab"
