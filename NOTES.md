@@ -35,6 +35,7 @@ Numbers and boxes
   between a number's digits there may be Latin letters, or single dots, slashes or hyphens with any
   letters, and spaces only beside a dot or a slash. Write `Tomb 5 no. 12` as `Tomb 5/12`.
 - A range has to rise, and spans at most 100,000 numbers, so that a slip can't fill memory.
+- A range's ends have to agree about leading zeros, so `JE 009-11` is read and `JE 9-011` is refused.
 - In a list, each number has its own series. `JE 5 + 6` names `JE 5` and `6`.
 - Latin letters at the end of a number are always a part's, even `bis`. After z come aa and ab.
 - A cell that holds only spaces and invisible marks is blank.

@@ -70,7 +70,9 @@ pub fn expand(written: Str) -> List<Number> {
   if not from.letters.is_empty() or not to.letters.is_empty() { return lettered(from, to) }
   start = from.serial.to_int() else fail Flaw.not_a_number
   end = to.serial.to_int() else fail Flaw.not_a_number
-  span(start, end).map(serial => Number { ..from, serial: serial.zero_pad(from.serial.size) })
+  serials = span(start, end).map(serial => serial.zero_pad(from.serial.size))
+  if serials[serials.size - 1] != to.serial { fail Flaw.mixed_range }
+  serials.map(serial => Number { ..from, serial })
 }
 
 // Reads "b" or "a-c". After z come aa, ab and so on.
