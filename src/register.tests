@@ -57,6 +57,10 @@ test "the headings are checked" {
   expect summary(headings) == []
 }
 
+test "other columns are ignored, even if two have the same heading" {
+  expect summary("Notes,Notes," + headings + "a,b,JE 1,1,A,Jar") == ["2|JE 1|1|A|Jar"]
+}
+
 test "counts that can't be added up are refused" {
   expect summary(headings + "JE 1,9223372036854775807,A,\nJE 2,1,A,\n")
     == ["row 3: the register's fragments are too many to add up"]
