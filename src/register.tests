@@ -61,6 +61,17 @@ test "other columns are ignored, even if two have the same heading" {
   expect summary("Notes,Notes," + headings + "a,b,JE 1,1,A,Jar") == ["2|JE 1|1|A|Jar"]
 }
 
+test "no other column changes what's read" (others: List<(Bool, u8)>) {
+  var top = headings.trim_end().split(',').list(), row: List<Str> = ["JE 1", "1", "A", "Jar"]
+  for (is_site, position) in others {
+    at = Int(position) % (top.size + 1)
+    top.insert(at, if is_site { "Site" } else { "Notes" })
+    row.insert(at, "7")
+  }
+
+  expect summary("{top.join(",")}\n{row.join(",")}") == ["2|JE 1|1|A|Jar"]
+}
+
 test "counts that can't be added up are refused" {
   expect summary(headings + "JE 1,9223372036854775807,A,\nJE 2,1,A,\n")
     == ["row 3: the register's fragments are too many to add up"]
