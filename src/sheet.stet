@@ -75,14 +75,13 @@ fn check_headings(headings: [Text], columns: Columns) {
     if not headings.has(name) { fail BadRow { message: "there's no column called {name}" } }
   }
 
-  named = headings.filter(name => not name.is_empty())
-  for at, name in named {
-    if named[..at].has(name) { fail BadRow { message: "two columns are called {name}" } }
-  }
-
-  known = columns.required + (columns.optional else return)
-  if named.first_where(name => not known.has(name)) is some(name) {
-    fail BadRow { message: "the column \"{name}\" isn't one of {known.join(", ")}" }
+  known = columns.required + (columns.optional else [])
+  for at, name in headings {
+    if known.has(name) {
+      if headings[..at].has(name) { fail BadRow { message: "two columns are called {name}" } }
+    } else if columns.optional is not none and not name.is_empty() {
+      fail BadRow { message: "the column \"{name}\" isn't one of {known.join(", ")}" }
+    }
   }
 }
 
