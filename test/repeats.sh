@@ -20,4 +20,8 @@ check() {
   grep -q '^200,000 fragments, 200,000 objects, 200,000 components, 1 box' out
 }
 
-check 'JE 1a' 'JE 1'
+for first in 'JE 1' 'JE 1a' 'JE 1b'; do
+  for second in 'JE 1' 'JE 1a'; do
+    check "$first" "$second"
+  done
+done
