@@ -62,7 +62,8 @@ type Layout {
   components: Map<LotId, List<LotId>>,
   objects: Map<LotId, List<LotId>>,
   boxes: Map<Text, List<LotId>>,
-  ranks: List<Size>,  // by lot, its position in number order
+  ranks: List<Size>,           // by lot, its position in number order
+  entered_twice: Set<Number>,  // found once, since asking takes longer the more entries there are
 }
 
 pub fn build(entries: [Entry], history: History) -> Records {
@@ -80,6 +81,7 @@ pub fn build(entries: [Entry], history: History) -> Records {
     objects: present.group_by(lot => room.objects.leaders[lot]),
     boxes: present.group_by(lot => copy room.box_of(lot).key),
     ranks,
+    entered_twice: Set.of(all_numbers.filter(number => room.lots.is_ambiguous(number))),
   }
 
   boxes = sorted_by_text(layout.boxes.keys(), key => numbers.natural_key(key))
@@ -180,8 +182,7 @@ fn Layout.number(self, lot: LotId) -> Text { "{@history.room.lots.all[lot].numbe
 // A component or an object is named after its lowest number, so that correcting one note doesn't
 // rename the rest. No number has brackets, so these names are unique.
 fn Layout.name(self, lot: LotId) -> Text {
-  lots = @history.room.lots
-  if lots.is_ambiguous(lots.all[lot].number) {
+  if @entered_twice.has(@history.room.lots.all[lot].number) {
     "{@number(lot)} (row {@entry(lot).row})"
   } else {
     @number(lot)
