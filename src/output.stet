@@ -96,6 +96,14 @@ fn checksum_of(path: Path) -> u64 {
 pub fn save(folder: Path, all: Records, inputs: [Path]) {
   claim if succeeds { check_replaceable(folder: folder) returned _ }
 
+  // After the swap the check would always pass, since the folder then holds only the new tables.
+  claim before check_replaceable(_, _) { file_trees.save_tree_with never returned _ }
+  claim never uses files except [
+    files.read,
+    file_trees.save_tree_with,
+    file_trees.TreeWriter.add_file,
+  ]
+
   options = system.TreeOptions {
     max_total_bytes: Size.largest(),
     mode: 0o666,
