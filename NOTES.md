@@ -14,6 +14,25 @@ missed join is easier to put right than a false one.
 - **May a run replace a table that someone has edited?** No, since their work would be lost. Nor can
   it tell that records from before there were checksums are unedited, so it refuses those too.
 
+These are left as they were built, for the owner to decide.
+
+- **Is a gap of a few milliseconds in rule 6 acceptable?** A file that another program saves in the
+  output folder between the last check and the swap is lost. To close it, the command would have to
+  swap and clear the folders itself, and be allowed to change the folder above, where the register
+  usually is. Today it can change nothing there.
+- **Should every `join` that has a remark be reported?** Doubt that's put in words outside the list,
+  such as "to be checked", still merges the objects with no report. So does any remark on a `mend`,
+  even "possibly?", since a mend says that the pieces were stuck together. Reporting every remark
+  would miss nothing, but sure joins would be reported too.
+- **Should overlapping dates be reported for more than moves?** Three cases are taken in order with
+  no report. After a move dated 1930, a mend of 1930-05 decides the box. After a join dated 1930, a
+  division of 1930-05 leaves every part in the joined object. And a move dated 1930 is no longer
+  weighed once one of 1930-02 has named the same box. A report would need a way to confirm the
+  order.
+- **Is `JE 1201/1202` one number or two?** One, since it's written like `SR 4/11234`. So is
+  `14-3-22-25`, and `JE 100ff` is a part of `JE 100`. A list of the register's series could tell
+  them apart.
+
 ## Rules that must always hold
 1. No fragment is lost or invented. The count in the register survives every division and mend.
 2. Every physical piece is in exactly one box and one object, though an object's pieces may be in
@@ -35,10 +54,12 @@ Numbers and boxes
   between a number's digits there may be Latin letters, or single dots, slashes or hyphens with any
   letters, and spaces only beside a dot or a slash. Write `Tomb 5 no. 12` as `Tomb 5/12`.
 - A range has to rise, and spans at most 100,000 numbers, so that a slip can't fill memory.
-- A range's ends have to agree about leading zeros, so `JE 009-11` is read and `JE 9-011` is refused.
+- A range's ends have to agree about leading zeros, so `JE 009-11` is read and `JE 9-011` is
+  refused.
 - In a list, each number has its own series. `JE 5 + 6` names `JE 5` and `6`.
 - Latin letters at the end of a number are always a part's, even `bis`. After z come aa and ab.
 - A cell that holds only spaces and invisible marks is blank.
+- A column that's read may have its heading only once. The register's other columns may repeat.
 - A register row needs a box. Write something like `unlocated` if none is known.
 - A number that's entered twice, or both whole and as lettered parts, is reported. All its entries
   are kept and it leads to all of them, but a note that names it is set aside.
@@ -57,8 +78,9 @@ Notes
   if its date overlaps that of the last note to put the piece in another box, even if that was
   before the piece was divided or mended.
 - A `join` whose remark has a question mark, or a common word of doubt in English, French or Arabic,
-  is kept as a possible join and reported. [src/remarks.stet](src/remarks.stet) lists the words. They
-  count even in "no doubt", and May counts unless a year follows. No other remark is interpreted.
+  is kept as a possible join and reported. [src/remarks.stet](src/remarks.stet) lists the words.
+  They count even in "no doubt", and May counts unless a year follows. No other remark is
+  interpreted.
 
 Records
 - An object or a component is named after its lowest present number, with its register row added if
@@ -66,6 +88,8 @@ Records
 - The output folder is replaced whole, so it's refused if it holds an input, or anything but the six
   tables as a run wrote them. They're known by the checksums that each run leaves beside them in
   `.remodel-checksums`, so a table that's been edited, or has no checksum, has to be moved away
-  first. The folder above it has to exist.
+  first. The folder above it has to exist, and it can't be a link or be given as `.`.
+- The tables get a new file's usual permissions on each run. To keep them private, restrict the
+  folder.
 - The finding list and the contradictions are meant for a spreadsheet. They start with a byte-order
   mark, and a `'` guards a formula, or a number such as `14-3-22` that would become a date.

@@ -11,7 +11,8 @@ That prints `60 fragments, 8 objects, 9 components, 5 boxes, 1 contradiction`, s
 last division is one bead short. Correct the sheets and run it again, and the records are replaced.
 
 It exits with 0 if all is well, 1 if it wrote the records but found contradictions, 2 if a sheet
-can't be read, and 3 if the records can't be saved. With 2, it lists each bad row and writes nothing.
+can't be read, and 3 if the records can't be saved. With 2, it writes nothing, and lists each bad
+row as far as the first that isn't valid CSV.
 
 ## What it reads
 Both sheets are UTF-8 CSV with a row of headings. [example/](example) has one of each.
@@ -84,13 +85,14 @@ spellings are the same number or box. They don't rule out a crash, or running ou
   fragments of the objects and of the boxes add up.
 - The output folder holds nothing but what an earlier run wrote, going by its checksums. That's
   checked once the new tables are written. A file that another program saves there between this
-  check and the swap would still be lost.
+  check and the swap, which is a few milliseconds, would still be lost.
 
-It's proved that no records are saved without the first two, and that no save succeeds without the
-third. The checks themselves are only tested.
+It's proved that no records are saved without the first two, and that no save succeeds unless the
+third has passed first. The checks themselves are only tested, and so is how late the third comes.
 
 **Only tested:**
-- Reading the sheets, with their numbers, ranges, dates, boxes and remarks.
+- Reading the sheets, with their numbers, ranges, dates, boxes and remarks. Doubt in a remark is
+  known by a list of words, so the sure way to keep a join from merging is `possible join`.
 - The reason that's given for setting a note aside, and the other contradictions: numbers entered
   twice, doubtful moves and doubted joins.
 - That the tables show the storeroom's objects, components and boxes, and how they're written out.

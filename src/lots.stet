@@ -84,7 +84,8 @@ pub type Lots {
   }
   // No number that was ever given is forgotten, or filed under a lot that wasn't given it.
   claim is_indexed(@all, @by_number)
-  // A number is never given again, so no lot shares one with a lot that it came from.
+  // Only the register's entries, or the parts of one division, can share a number. It's reading a
+  // note that rules out the latter.
   claim every _, ids in @by_number {
     every id in ids { @all[id].parent == @all[ids[0]].parent }
   }
