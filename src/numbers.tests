@@ -96,6 +96,10 @@ test "a number with several groups of digits is still one" {
   expect expanded(written) == written
 }
 
+test "a number is refused if its standard spelling would be" {
+  expect expand(each("a to0", "JE and5")) fails :several
+}
+
 test "the longest range is expanded" { expect expand("1-100000").size == 100_000 }
 
 test "numbers sort as people count" {
