@@ -114,16 +114,17 @@ fn range_ends(text: Str) -> (Str, Str)? {
 fn parse(text: Str) -> Number {
   if not text.chars.all(is_allowed) { fail Flaw.not_a_number }
   (before_letters, letters) = unicode.split_suffix_where(text, is_latin_letter)
-  (series, serial) = unicode.split_suffix_where(before_letters.trim_end(), char => char.is_digit())
+  (start, serial) = unicode.split_suffix_where(before_letters.trim_end(), char => char.is_digit())
   if serial.is_empty() { fail Flaw.not_a_number }
+  series = standard_series(start)
   if looks_like_several(series) { fail Flaw.several }
-  Number { series: standard_series(series), serial, letters: letters.lower_ascii() }
+  Number { series, serial, letters: letters.lower_ascii() }
 }
 
 // Taking "JE 1 JE 2" or "JE 1..3" for one odd number would leave the real ones leading nowhere.
 fn looks_like_several(series: Str) -> Bool {
   lower = series.lower_ascii()
-  around_digits = unicode.split_where(close_up(lower), char => char.is_digit())
+  around_digits = unicode.split_where(lower, char => char.is_digit())
   (name, links) = (around_digits[0].trim(), around_digits[1..])
   [" and ", " or ", " to ", "--", " -", "- "].any(sign => lower.contains(sign))
     or not links.all(is_link)
@@ -137,14 +138,9 @@ fn is_link(text: Str) -> Bool {
   not text.has(' ') and around_marks[1..around_marks.size - 1].all(word => not word.is_empty())
 }
 
-// Drops the spaces beside dots and slashes.
-fn close_up(text: Str) -> Text {
-  text.replace(" .", ".").replace(". ", ".").replace(" /", "/").replace("/ ", "/")
-}
-
 // "je100" and "JE 100" are the same number, and so are "J.E.45" and "J. E. 45".
 fn standard_series(series: Str) -> Text {
-  closed = close_up(series)
+  closed = series.replace(" .", ".").replace(". ", ".").replace(" /", "/").replace("/ ", "/")
   (name, rest) = unicode.split_prefix_where(closed, char => not char.is_digit())
   needs_space = not name.is_empty() and name.bytes.last() is not some(' ' | '/' | '-')
   unicode.upper(if needs_space { "{name} {rest}" } else { closed })
