@@ -100,6 +100,10 @@ test "a number is refused if its standard spelling would be" {
   expect expand(each("a to0", "JE and5")) fails :several
 }
 
+test "a range can't be the end of another" {
+  expect expand(each("JE 1-5 to 7", "14-3 to 14-5", "0-2a to c")) fails :several
+}
+
 test "the longest range is expanded" { expect expand("1-100000").size == 100_000 }
 
 test "numbers sort as people count" {
