@@ -116,3 +116,18 @@ test "a number that's written out reads back as itself" (written: Text) {
   found = expand(written) catch _ { return }
   for number in found.first_items(3) { expect expand("{number}") == [number] }
 }
+
+test "every number from up to six signs reads back as itself" {
+  signs: [Str] = ["1", "2", "a", "to", " ", " to ", "-", "."]
+  var texts: List<Text> = [""]
+  for _ in 0..6 {
+    texts = texts.flat_map(text => signs.map(sign => text + sign))
+    for text in texts {
+      found = expand(text) catch _ { continue }
+      for number in [found[0], found[found.size - 1]] {
+        again = expand("{number}") catch _ { [] }
+        expect (text, again) == (text, [number])
+      }
+    }
+  }
+}
