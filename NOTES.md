@@ -50,6 +50,7 @@ Numbers and boxes
 - The records write a number in one way, so `j.e.45` is `J.E. 45` and `SR 4 / 12` is `SR 4/12`.
 - One hyphen after the first digit makes a range, so `14-30` is always a range. `KV-62` and
   `14-3-22` are single numbers, and a range of the latter is written `14-3-22 to 25`.
+  `14-30 to 35` is refused.
 - What may be two numbers is refused, such as `JE 1 JE 2`, `JE 1 et 2`, `JE 1..5` or `JE1/JE2`. So
   between a number's digits there may be Latin letters, or single dots, slashes or hyphens with any
   letters, and spaces only beside a dot or a slash. Write `Tomb 5 no. 12` as `Tomb 5/12`.

@@ -117,7 +117,7 @@ fn parse(text: Str) -> Number {
   (start, serial) = unicode.split_suffix_where(before_letters.trim_end(), char => char.is_digit())
   if serial.is_empty() { fail Flaw.not_a_number }
   series = standard_series(start)
-  if looks_like_several(series) { fail Flaw.several }
+  if looks_like_several(series) or range_ends(text) is not none { fail Flaw.several }
   Number { series, serial, letters: letters.lower_ascii() }
 }
 
