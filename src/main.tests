@@ -225,3 +225,50 @@ test "whatever fails, the folder has the old records or the new ones" with scena
 test "two runs at once act as if one ran after the other" with scenarios {
   with_tool(() => check_concurrent(with_notes, without_notes, busy: ["busy"]))
 }
+
+// Runs the command on two sheets, which are given without their headings.
+fn run_on(register_rows: [Str], note_rows: [Str]) -> CommandResult {
+  write_file("register.csv", "number,fragments,box,description\n{register_rows.join("\n")}\n")
+  write_file("notes.csv", "date,action,numbers,parts,from,to,remark\n{note_rows.join("\n")}\n")
+  run_command(with_notes)
+}
+
+const rim_and_base: [Str] = ["JE 1,3,Box 1,Rim", "JE 2,2,Box 1,Base"]
+
+test "a mend whose remark doubts it is kept as a possible join" with scenarios {
+  with_tool(() => {
+    outcome = run_on(rim_and_base + ["JE 3,1,Box 2,Handle"], [
+      "1932,mend,JE 1 + JE 2,,,,possibly?",
+      "1933,mend,JE 2 + JE 3,,,Box 9,may fit",
+    ])
+    expect outcome == CommandResult {
+      exit_code: 1,
+      stdout: "6 fragments, 3 objects, 3 components, 2 boxes, 2 contradictions\n",
+    }
+
+    expect lines("records/components.csv")[1..] == [
+      "JE 1,JE 1,Box 1,3,false,JE 1,Rim",
+      "JE 2,JE 2,Box 1,2,false,JE 2,Base",
+      "JE 3,JE 3,Box 2,1,false,JE 3,Handle",
+    ]
+    expect lines("records/possible_joins.csv")[1..] == [
+      "2,1932,JE 1,JE 1,false,possibly?",
+      "2,1932,JE 2,JE 2,false,possibly?",
+      "3,1933,JE 2,JE 2,false,may fit",
+      "3,1933,JE 3,JE 3,false,may fit",
+    ]
+    expect lines("records/contradictions.csv")[1]
+      == `notes,2,1932,doubted mend,kept as possible,"The remark doubts this mend, so it's kept as a possible join. Nothing was mended or moved."`
+  })
+}
+
+test "a mend of one number is made whatever its remark" with scenarios {
+  with_tool(() => {
+    expect run_on(rim_and_base, ["1932,mend,JE 1,,,Box 2,the glue is probably shellac"])
+      == CommandResult {
+        stdout: "5 fragments, 2 objects, 2 components, 2 boxes, 0 contradictions\n",
+      }
+
+    expect lines("records/components.csv")[1] == "JE 1,JE 1,Box 2,3,true,JE 1,Rim"
+  })
+}
