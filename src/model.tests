@@ -231,6 +231,12 @@ fn Model.random_note(edit self, edit rng: random.Rng, row: Int, date: When) -> S
       is_followed: @suggest(several, row, date.written, remark),
       is_firm: false,
     }
+    5 if is_doubted and named.size > 1 => Step {
+      cells: "mend,{named.join("+")},,,{other_box else ""},{remark}",
+      is_followed: @suggest(named, row, date.written, remark),
+      is_firm: false,
+      doubts: ["kept as possible, doubted mend"],
+    }
     5 => Step {
       cells: "mend,{named.join("+")},,,{other_box else ""},{remark}",
       is_followed: @mend(named, other_box, date),

@@ -9,6 +9,7 @@ import ./notes { Note, Part }
 import ./numbers { Number }
 import ./problems { Doubt, Refusal }
 import ./register { Entry, StorageBox }
+import ./remarks
 
 // The note that put something in its box, and the last day on which that can have happened.
 data Placing { row: Int, latest: Date }
@@ -63,6 +64,16 @@ pub fn Storeroom.apply(edit self, note: Note) -> List<Doubt> {
 
   // A possible join merges nothing.
   claim if note.action is :possible_join or note.is_doubted_join() { identical(self, old self) }
+
+  // Nor does a note that's in doubt, whatever its action.
+  claim if remarks.has_doubt(note.remark) { keeps_objects(old @objects, @objects) }
+
+  // A join or a mend between numbers that's in doubt changes nothing at all.
+  claim if note.action is :join | :mend(_)
+      and note.numbers.size > 1
+      and remarks.has_doubt(note.remark) {
+    identical(self, old self)
+  }
 
   // Nor does sorting a bag or moving a box.
   claim if note.action is :divide(_) | :move(_, _) { keeps_objects(old @objects, @objects) }
