@@ -21,8 +21,7 @@ These are left as they were built, for the owner to decide.
   swap and clear the folders itself, and be allowed to change the folder above, where the register
   usually is. Today it can change nothing there.
 - **Should every `join` that has a remark be reported?** Doubt that's put in words outside the list,
-  such as "to be checked", still merges the objects with no report. So does any remark on a `mend`,
-  even "possibly?", since a mend says that the pieces were stuck together. Reporting every remark
+  such as "to be checked", still merges the objects with no report. Reporting every remark
   would miss nothing, but sure joins would be reported too.
 - **Should overlapping dates be reported for more than moves?** Three cases are taken in order with
   no report. After a move dated 1930, a mend of 1930-05 decides the box. After a join dated 1930, a
@@ -37,7 +36,8 @@ These are left as they were built, for the owner to decide.
 1. No fragment is lost or invented. The count in the register survives every division and mend.
 2. Every physical piece is in exactly one box and one object, though an object's pieces may be in
    different boxes.
-3. A join that's only possible never makes two objects one.
+3. A join that's only possible never makes two objects one. A join or a mend between numbers whose
+   remark has doubt changes no piece's component, object or box.
 4. Every old number leads to all its present pieces, and to no others.
 5. Notes take effect in date order. One that can't be followed changes nothing, and is reported.
 6. A run never leaves a mix of old and new records, and never removes a file that it didn't write.
@@ -80,8 +80,10 @@ Notes
   before the piece was divided or mended.
 - A `join` whose remark has a question mark, or a common word of doubt in English, French or Arabic,
   is kept as a possible join and reported. [src/remarks.stet](src/remarks.stet) lists the words.
-  They count even in "no doubt", and May counts unless a year follows. No other remark is
-  interpreted.
+  They count even in "no doubt", and May counts unless a year follows.
+- So is a `mend` of two or more numbers with such a remark, which is reported as a `doubted mend`.
+  It moves nothing, even if it has a `to`, and needs none. A mend of one number is made whatever its
+  remark. No other remark is interpreted.
 
 Records
 - An object or a component is named after its lowest present number, with its register row added if

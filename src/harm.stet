@@ -7,7 +7,7 @@ spec fn is_among(number: Number, finds: [Number]) -> Bool {
   any find in finds { find.is_stem_of(number) }
 }
 
-// Pick any finds. Unless a firm join or a mend names one of them together with some other find, no
+// Pick any finds. Unless a firm join or mend names one of them together with some other find, no
 // piece of theirs ever shares an object with a piece of another.
 pub proof fn only_firm_notes_merge(
   entries: [Entry],
@@ -30,7 +30,8 @@ pub proof fn only_firm_notes_merge(
 }
 
 spec fn links_to_others(note: Note, finds: [Number]) -> Bool {
-  (note.action is :mend(_) or (note.action is :join and not note.is_doubted_join()))
+  note.action is :join | :mend(_)
+    and not note.is_doubted()
     and (any number in note.numbers { is_among(number, finds) })
     and any number in note.numbers { not is_among(number, finds) }
 }

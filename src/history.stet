@@ -65,7 +65,7 @@ pub fn replay(entries: [Entry], all_notes: [Note]) -> History {
       objections.push((note.row, note.date.written, :doubted(doubt)))
     }
 
-    if note.action is :possible_join or note.is_doubted_join() { possible_joins.push(note) }
+    if note.action is :possible_join or note.is_doubted() { possible_joins.push(note) }
   }
 
   contradictions = repeated_numbers(room.lots, entries)
@@ -98,8 +98,10 @@ fn about_note(row: Int, date: Str, objection: Objection, lots: Lots) -> Contradi
 
   ((kind, detail), outcome) = match objection {
     :refused(refusal) => (with_hindsight(refusal, lots), "set aside")
-    :doubted(doubt) =>
-      (doubt.explain(), if doubt is :doubted_join { "kept as possible" } else { "applied" })
+    :doubted(doubt) => (
+      doubt.explain(),
+      if doubt is :doubted_join | :doubted_mend { "kept as possible" } else { "applied" },
+    )
   }
 
   Contradiction { sheet: "notes", row, date, kind, outcome, detail }

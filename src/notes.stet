@@ -43,8 +43,11 @@ pub fn parse(text: Str) -> List<Note> {
   notes
 }
 
-// Whether the action says "join", but the remark isn't so sure.
-pub fn Note.is_doubted_join(self) -> Bool { @action is :join and remarks.has_doubt(@remark) }
+// Whether the action says that numbers belong together, but the remark isn't so sure. A mend of one
+// number links it to nothing, so its remark doesn't matter.
+pub fn Note.is_doubted(self) -> Bool {
+  (@action is :join or (@action is :mend(_) and @numbers.size > 1)) and remarks.has_doubt(@remark)
+}
 
 // A month or a year counts as its first day, and notes of the same day go in the order of their
 // rows.

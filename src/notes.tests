@@ -119,7 +119,7 @@ fn Typing.of(self, text: Str) -> Text {
     .join("")
 }
 
-fn is_doubted(remark: Str) -> Bool { parse_rows("1932,join,1+2,,,,{remark}")[0].is_doubted_join() }
+fn is_doubted(remark: Str) -> Bool { parse_rows("1932,join,1+2,,,,{remark}")[0].is_doubted() }
 
 test "a remark of doubt is seen however it's typed, and whatever is around it" {
   typing = each(Typing.all)

@@ -26,6 +26,7 @@ pub type Doubt =
   | not_in_box(number: Number, expected: Text, recorded: Text)
   | uncertain_order(number: Number, other_row: Int)
   | doubted_join
+  | doubted_mend
 
 // Returns the kind of contradiction, and a sentence about it.
 pub fn Refusal.explain(self) -> (Text, Text) {
@@ -64,6 +65,10 @@ pub fn Doubt.explain(self) -> (Text, Text) {
     )
     :doubted_join =>
       ("doubted join", "The remark doubts this join, so it's kept as a possible one.")
+    :doubted_mend => (
+      "doubted mend",
+      "The remark doubts this mend, so it's kept as a possible join. Nothing was mended or moved.",
+    )
     :uncertain_order(number, other_row) => (
       "uncertain order",
       "Row {other_row} puts {number} in another box, and the dates don't say which came last. This row was taken as the later. Fill in its from column to confirm that.",

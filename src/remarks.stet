@@ -1,5 +1,5 @@
-// Tells whether a note's remark doubts it. This errs toward doubt, since a doubted join is
-// reported, and a false one would go unnoticed.
+// Tells whether a note's remark doubts it. This errs toward doubt, since a doubted join or mend
+// is reported, and a false one would go unnoticed.
 import unicode
 
 // A space marks where a word has to begin or end. Arabic joins its prefixes to the word, so most of

@@ -24,9 +24,9 @@ pub spec fn takes_effect(was: Storeroom, note: Note, now: Storeroom) -> Bool {
   if not can_follow(was, note) { return identical(now, was) }
   match note.action {
     :divide(parts) => note.numbers.size > 0 and follows_division(was, note.numbers[0], parts, now)
-    :join if not note.is_doubted_join() => follows_join(was, note.numbers, now)
-    :join | :possible_join => identical(now, was)
-    :mend(to) => follows_mend(was, note.numbers, to, now)
+    :join if not note.is_doubted() => follows_join(was, note.numbers, now)
+    :mend(to) if not note.is_doubted() => follows_mend(was, note.numbers, to, now)
+    :join | :mend(_) | :possible_join => identical(now, was)
     :move(_, to) => follows_move(was, note.numbers, to, now)
   }
 }
@@ -122,8 +122,9 @@ pub spec fn can_follow(room: Storeroom, note: Note) -> Bool {
   all = room.lots.all
   (every number in note.numbers { is_clear(all, number) }) and match note.action {
     :divide(parts) => note.numbers.size > 0 and can_divide(room, note.numbers[0], parts)
-    :join => note.is_doubted_join() or each_is_together(all, room.objects, note.numbers)
+    :join => note.is_doubted() or each_is_together(all, room.objects, note.numbers)
     :possible_join => true
+    :mend(_) if note.is_doubted() => true
     :mend(to) => each_is_together(all, room.components, note.numbers)
       and (to is not none or all_are_in_one_box(room, note.numbers))
     :move(_, _) => every number in note.numbers { are_in_one_box(room, number, number) }

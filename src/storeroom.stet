@@ -63,7 +63,7 @@ pub fn Storeroom.apply(edit self, note: Note) -> List<Doubt> {
   claim @lots.registered == old @lots.registered
 
   // A possible join merges nothing.
-  claim if note.action is :possible_join or note.is_doubted_join() { identical(self, old self) }
+  claim if note.action is :possible_join { identical(self, old self) }
 
   // Nor does a note that's in doubt, whatever its action.
   claim if remarks.has_doubt(note.remark) { keeps_objects(old @objects, @objects) }
@@ -85,8 +85,9 @@ pub fn Storeroom.apply(edit self, note: Note) -> List<Doubt> {
   match note.action {
     :divide(parts) => @divide(named[0], parts)
     :move(from, to) => return @move(named, from, to, note)
+    :mend(_) if note.is_doubted() => return [:doubted_mend]
     :mend(to) => @mend(named, to, note)
-    :join if note.is_doubted_join() => return [:doubted_join]
+    :join if note.is_doubted() => return [:doubted_join]
     :join => @join(named, note)
     :possible_join => {}
   }
