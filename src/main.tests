@@ -272,3 +272,22 @@ test "a mend of one number is made whatever its remark" with scenarios {
     expect lines("records/components.csv")[1] == "JE 1,JE 1,Box 2,3,true,JE 1,Rim"
   })
 }
+
+test "a mend into another box is reported if a move may have come after it" with scenarios {
+  with_tool(() => {
+    moved = "1930,move,JE 1,,,Box 2,"
+    mended = "1930-05,mend,JE 1 + JE 2,,,Box 3,"
+    expect run_on(rim_and_base, [moved, mended]) == CommandResult {
+      exit_code: 1,
+      stdout: "5 fragments, 1 object, 1 component, 1 box, 1 contradiction\n",
+    }
+
+    expect lines("records/boxes.csv")[1..] == ["Box 3,1,5"]
+    expect lines("records/contradictions.csv")[1]
+      == `notes,3,1930-05,uncertain order,applied,"Row 2 puts JE 1 in another box, and the dates don't say which came last. This row was taken as the later. To confirm that, put a move with a from before the mend, and give it the mend's date and box."`
+
+    // Doing as the report says confirms the order.
+    expect run_on(rim_and_base, [moved, "1930-05,move,JE 1,,Box 2,Box 3,", mended])
+      == CommandResult { stdout: "5 fragments, 1 object, 1 component, 1 box, 0 contradictions\n" }
+  })
+}

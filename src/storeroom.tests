@@ -186,3 +186,13 @@ test "a division doesn't hide that two moves may be in either order" {
   expect outcome.remarks.size == 1
   expect outcome.remarks[0].starts_with("Row 2 puts {moved} in another box")
 }
+
+test "a mend is reported once for each number that it takes from an overlapping note's box" {
+  outcome = after([
+    "1929,move,1,,,D", "1930,move,2,,,C", "1930,mend,3,,,D", "1930,move,4,,,E",
+    "1930-05,mend,1-4,,,e",
+  ])
+  expect outcome.boxes("1-4") == "e e e e"
+  expect outcome.remarks.map(remark => copy remark.cut(',').0)
+    == ["Row 3 puts 2 in another box", "Row 4 puts 3 in another box"]
+}
