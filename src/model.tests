@@ -180,7 +180,7 @@ fn Model.move(edit self, named: [Text], to: Str, date: When) -> Bool {
   true
 }
 
-// The kind of contradiction in moving this number, if there is one.
+// The kind of contradiction in putting this number in a box, if there is one.
 fn Model.doubt(self, number: Text, from: Str?, to: Str, date: When) -> Text? {
   found = @under([number])
   pieces = @fragments.filter(fragment => found.any(it => it.piece == fragment.piece))
@@ -196,8 +196,10 @@ fn Model.doubt(self, number: Text, from: Str?, to: Str, date: When) -> Text? {
 // A note's cells after its date, and what should come of it.
 data Step { cells: Text, is_followed: Bool, is_firm: Bool = true, doubts: List<Text> = [] }
 
+type Verb = divide | join | possible_join | mend | move
+
 // Applies a random note. Most make sense, so that a history gets somewhere.
-fn Model.random_note(edit self, edit rng: random.Rng, row: Int, date: When) -> Step {
+fn Model.random_note(edit self, edit rng: random.Rng, verbs: [Verb], row: Int, date: When) -> Step {
   var known = @numbers()
   if known.size < 3 or rng.below(8) == 0 { known.append(["1z", "2z"]) }
   rng.shuffle(edit known)
@@ -208,8 +210,8 @@ fn Model.random_note(edit self, edit rng: random.Rng, row: Int, date: When) -> S
   is_doubted = rng.below(3) == 0
   remarks = if is_doubted { doubting_remarks } else { plain_remarks }
   remark = remarks[rng.below(remarks.size)]
-  match rng.below(9) {
-    0..=2 => {
+  match verbs[rng.below(verbs.size)] {
+    :divide => {
       taken = 1 + rng.below(3)
       left = max(@under(named[..1]).size - taken, 1) + if rng.below(8) == 0 { 1 } else { 0 }
       letter = u8(rng.below(12))
@@ -219,29 +221,33 @@ fn Model.random_note(edit self, edit rng: random.Rng, row: Int, date: When) -> S
         is_followed: @divide(named[0], parts),
       }
     }
-    3 if is_doubted => Step {
+    :join if is_doubted => Step {
       cells: "join,{several.join("+")},,,,{remark}",
       is_followed: @suggest(several, row, date.written, remark),
       is_firm: false,
       doubts: ["kept as possible, doubted join"],
     }
-    3 => Step { cells: "join,{several.join("+")},,,,{remark}", is_followed: @join(several) }
-    4 => Step {
+    :join => Step { cells: "join,{several.join("+")},,,,{remark}", is_followed: @join(several) }
+    :possible_join => Step {
       cells: "possible join,{several.join("+")},,,,{remark}",
       is_followed: @suggest(several, row, date.written, remark),
       is_firm: false,
     }
-    5 if is_doubted and named.size > 1 => Step {
+    :mend if is_doubted and named.size > 1 => Step {
       cells: "mend,{named.join("+")},,,{other_box else ""},{remark}",
       is_followed: @suggest(named, row, date.written, remark),
       is_firm: false,
       doubts: ["kept as possible, doubted mend"],
     }
-    5 => Step {
-      cells: "mend,{named.join("+")},,,{other_box else ""},{remark}",
-      is_followed: @mend(named, other_box, date),
+    :mend => {
+      doubts = named.filter_map(number => @doubt(number, none, try other_box, date))
+      Step {
+        cells: "mend,{named.join("+")},,,{other_box else ""},{remark}",
+        is_followed: @mend(named, other_box, date),
+        doubts: doubts.map(kind => "applied, {kind}"),
+      }
     }
-    else => {
+    :move => {
       doubts = named.filter_map(number => @doubt(number, other_box, box, date))
       Step {
         cells: "move,{named.join("+")},,{other_box else ""},{box},{remark}",
@@ -362,7 +368,8 @@ fn outline(it: history.Contradiction) -> Text {
   "{it.sheet} {it.row} {it.date} {it.outcome}{kind}"
 }
 
-fn check_random_history(edit rng: random.Rng) {
+// Each note's action is drawn from `verbs`.
+fn check_random_history(edit rng: random.Rng, verbs: [Verb]) {
   var model = Model {}
   entries = List.filled_by(1 + rng.below(6), at => model.random_entry(edit rng, at + 2))
   dated = List.filled_by(rng.below(25), at => (at, dates[rng.below(dates.size)]))
@@ -370,7 +377,7 @@ fn check_random_history(edit rng: random.Rng) {
   var rows: List<Text> = List.filled(dated.size, "")
   var firm_rows = copy rows, reports = model.entered_twice()
   for (at, date) in dated.sorted_by(((at, date)) => (date.first, at)) {
-    step = model.random_note(edit rng, at + 2, date)
+    step = model.random_note(edit rng, verbs, at + 2, date)
     rows[at] = "{date.written},{step.cells}"
     if step.is_followed and step.is_firm { firm_rows[at] = rows[at] }
     outcomes: List<Text> = if step.is_followed { step.doubts } else { ["set aside"] }
@@ -392,7 +399,16 @@ fn check_random_history(edit rng: random.Rng) {
 
 test "random histories match the model, in any order of rows" (seed: u32) {
   var rng = random.new(seed)
-  for _ in 0..10 { check_random_history(edit rng) }
+  verbs: List<Verb> = [:divide, :divide, :divide, :join, :possible_join, :mend, :move, :move, :move]
+  for _ in 0..10 { check_random_history(edit rng, verbs) }
+}
+
+// In those, few pieces change box often enough for the notes' dates to overlap.
+test "random histories of moves and mends match the model" (seed: u32) {
+  var rng = random.new(seed)
+  for _ in 0..10 {
+    check_random_history(edit rng, [:divide, :mend, :mend, :move, :move, :move])
+  }
 }
 
 const example_register: [u8] = embed "../example/register.csv"
