@@ -23,8 +23,8 @@ These are left as they were built, for the owner to decide.
 - **Should every `join` that has a remark be reported?** Doubt that's put in words outside the list,
   such as "to be checked", still merges the objects with no report. Reporting every remark
   would miss nothing, but sure joins would be reported too.
-- **Should overlapping dates be reported for more than moves?** Three cases are taken in order with
-  no report. After a move dated 1930, a mend of 1930-05 decides the box. After a join dated 1930, a
+- **Should overlapping dates be reported for more than moves?** Two cases are taken in order with
+  no report. After a join dated 1930, a
   division of 1930-05 leaves every part in the joined object. And a move dated 1930 is no longer
   weighed once one of 1930-02 has named the same box. A report would need a way to confirm the
   order.
@@ -78,6 +78,9 @@ Notes
 - A move is made but reported if its `from` isn't the recorded box. So is a move with no `from`,
   if its date overlaps that of the last note to put the piece in another box, even if that was
   before the piece was divided or mended.
+- A mend that has a `to` is weighed like a move with no `from`. It's made, and reported once for each
+  number that it takes out of a box where a note of overlapping date put it. A move with a `from`
+  before the mend confirms the order.
 - A `join` whose remark has a question mark, or a common word of doubt in English, French or Arabic,
   is kept as a possible join and reported. [src/remarks.stet](src/remarks.stet) lists the words.
   They count even in "no doubt", and May counts unless a year follows.

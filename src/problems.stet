@@ -24,7 +24,8 @@ pub table Apart | words: Str {
 // What's odd about a note that was applied.
 pub type Doubt =
   | not_in_box(number: Number, expected: Text, recorded: Text)
-  | uncertain_order(number: Number, other_row: Int)
+  | uncertain_move(number: Number, other_row: Int)
+  | uncertain_mend(number: Number, other_row: Int)
   | doubted_join
   | doubted_mend
 
@@ -69,11 +70,21 @@ pub fn Doubt.explain(self) -> (Text, Text) {
       "doubted mend",
       "The remark doubts this mend, so it's kept as a possible join. Nothing was mended or moved.",
     )
-    :uncertain_order(number, other_row) => (
-      "uncertain order",
-      "Row {other_row} puts {number} in another box, and the dates don't say which came last. This row was taken as the later. Fill in its from column to confirm that.",
+    :uncertain_move(number, other_row) =>
+      uncertain_order(number, other_row, "Fill in its from column to confirm that.")
+    :uncertain_mend(number, other_row) => uncertain_order(
+      number,
+      other_row,
+      "To confirm that, put a move with a from before the mend, and give it the mend's date and box.",
     )
   }
+}
+
+fn uncertain_order(number: Number, other_row: Int, advice: Str) -> (Text, Text) {
+  (
+    "uncertain order",
+    "Row {other_row} puts {number} in another box, and the dates don't say which came last. This row was taken as the later. {advice}",
+  )
 }
 
 pub fn listed<T: Shown>(items: [T]) -> Text {

@@ -86,7 +86,7 @@ pub fn Storeroom.apply(edit self, note: Note) -> List<Doubt> {
     :divide(parts) => @divide(named[0], parts)
     :move(from, to) => return @move(named, from, to, note)
     :mend(_) if note.is_doubted() => return [:doubted_mend]
-    :mend(to) => @mend(named, to, note)
+    :mend(to) => return @mend(named, to, note)
     :join if note.is_doubted() => return [:doubted_join]
     :join => @join(named, note)
     :possible_join => {}
@@ -206,7 +206,7 @@ fn Storeroom.join(edit self, named: [Named], note: Note) {
   @objects.merge_all(pieces)
 }
 
-fn Storeroom.mend(edit self, named: [Named], to: StorageBox?, note: Note) {
+fn Storeroom.mend(edit self, named: [Named], to: StorageBox?, note: Note) -> List<Doubt> {
   proved require stands_for(named, @lots.all, note.numbers)
   claim if fails { identical(self, old self) }
   claim identical(@lots, old @lots)
@@ -223,9 +223,11 @@ fn Storeroom.mend(edit self, named: [Named], to: StorageBox?, note: Note) {
   proof first_lots_suffice(named, @lots.all, note.numbers, @components, pieces)
   proof first_lots_suffice(named, @lots.all, note.numbers, @objects, pieces)
   mended = @mended_from(pieces, to, note)
+  doubts = named.filter_map(each => @doubt_about_mend(each, try to, note.date.first))
   @objects.merge_all(pieces)
   @components.merge_all(pieces)
   @details[@components.leaders[pieces[0]]] = mended
+  doubts
 }
 
 // While each number's lots are in one group, the first of them can stand for the rest.
@@ -333,11 +335,19 @@ fn Storeroom.doubt_about_move(
     return :not_in_box(named.number, expected.name, recorded.name)
   }
 
-  if to.key == recorded.key { return none }
+  :uncertain_move(named.number, try @rival_row(named, to, earliest))
+}
+
+// A mend that gives a box is weighed like a move that doesn't say where it started.
+fn Storeroom.doubt_about_mend(self, named: Named, to: StorageBox, earliest: Date) -> Doubt? {
+  :uncertain_mend(named.number, try @rival_row(named, to, earliest))
+}
+
+// The row of a note that put this number in a box other than `to`, perhaps as late as `earliest`.
+fn Storeroom.rival_row(self, named: Named, to: StorageBox, earliest: Date) -> Int? {
+  if to.key == @box_of(named.lots[0]).key { return none }
   for lot in named.lots {
-    if @component_of(lot).placing is some(other) and other.latest >= earliest {
-      return :uncertain_order(named.number, other.row)
-    }
+    if @component_of(lot).placing is some(other) and other.latest >= earliest { return other.row }
   }
 
   none
