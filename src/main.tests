@@ -291,3 +291,16 @@ test "a mend into another box is reported if a move may have come after it" with
       == CommandResult { stdout: "5 fragments, 1 object, 1 component, 1 box, 0 contradictions\n" }
   })
 }
+
+test "a move to the same box doesn't hide an earlier one that may have come last" with scenarios {
+  with_tool(() => {
+    moves = ["1930,move,JE 1,,,Box 2,", "1930-02,move,JE 1,,,Box 2,", "1930-05,move,JE 1,,,Box 3,"]
+    expect run_on(rim_and_base, moves) == CommandResult {
+      exit_code: 1,
+      stdout: "5 fragments, 2 objects, 2 components, 2 boxes, 1 contradiction\n",
+    }
+
+    expect lines("records/contradictions.csv")[1]
+      .starts_with(`notes,4,1930-05,uncertain order,applied,"Row 2 puts JE 1 in another box`)
+  })
+}

@@ -36,6 +36,9 @@ fn Outcome.boxes(self, written: Str) -> Text {
 
 fn Outcome.is_one_object(self, written: Str) -> Bool { @room.objects.are_together(@lots(written)) }
 
+// What each report of uncertain order says about the other note.
+fn Outcome.rivals(self) -> List<Text> { @remarks.map(remark => copy remark.cut(',').0) }
+
 const divided = "1930,divide,1,a=10;b=30"
 
 test "parts start in the bag's box, and move separately" {
@@ -193,6 +196,35 @@ test "a mend is reported once for each number that it takes from an overlapping 
     "1930-05,mend,1-4,,,e",
   ])
   expect outcome.boxes("1-4") == "e e e e"
-  expect outcome.remarks.map(remark => copy remark.cut(',').0)
-    == ["Row 3 puts 2 in another box", "Row 4 puts 3 in another box"]
+  expect outcome.rivals() == ["Row 3 puts 2 in another box", "Row 4 puts 3 in another box"]
+}
+
+test "no note that names the box a piece is in hides the one that put it there" {
+  again = each("move,2,,,B", "move,2,,B,b", "mend,2,,,B", "mend,2+3,,,B", "mend,4+2,,,b")
+  last = each("move", "mend")
+  expect after(["1930,move,2,,,B", "1930-02,{again}", "1930-05,{last},2,,,C"]).rivals()
+    == ["Row 2 puts 2 in another box"]
+}
+
+test "of the notes that name a box, the one that can be latest counts, or the last if they tie" {
+  (first, second, row) = each(("1930", "1930-05", 2), ("1930-01", "1930", 3), ("1930", "1930", 3))
+  verb = each("move", "mend")
+  expect after(["{first},move,2,,,B", "{second},{verb},2,,,B", "1930-05-17,move,2,,,C"]).rivals()
+    == ["Row {row} puts 2 in another box"]
+}
+
+test "a divided number is weighed against the latest note to have placed any of its parts" {
+  outcome = after([
+    divided,
+    "1930,move,{each("1a", "1b")},,,B",
+    "1930-05,move,1a-b,,,B",
+    "1930-05-17,move,1,,,C",
+  ])
+  expect outcome.rivals() == ["Row 3 puts 1 in another box"]
+}
+
+test "a note no longer counts once the piece has left its box" {
+  for (rows, reports) in [("1930-02,move,2,,B,C", 0), ("1930-02,mend,2+3,,,C", 1)] {
+    expect after(["1930,move,2,,,B", rows, "1930-05,move,2,,,D"]).remarks.size == reports
+  }
 }
