@@ -45,12 +45,18 @@ data Fragment {
   object: Text,
   is_mended: Bool = false,
   is_joined: Bool = false,
-  placed_by: Int = 0,  // the last day on which a note can have put it in its box
+  placed_by: List<Int> = [],  // the last day of each note that has named its box since it got there
 }
 
 fn Fragment.number(self) -> Str { @numbers[@numbers.size - 1] }
 
 fn Fragment.box_key(self) -> Text { @box.upper_ascii() }
+
+fn Fragment.put_in(edit self, box: Str, date: When) {
+  if @box_key() != box.upper_ascii() { @placed_by.clear() }
+  @box = box
+  @placed_by.push(date.last)
+}
 
 // A possible join.
 data Suggestion { named: List<Text>, row: Int, date: Text, remark: Text }
@@ -155,13 +161,9 @@ fn Model.mend(edit self, named: [Text], to: Str?, date: When) -> Bool {
   if to is none and found.any(it => it.box_key() != found[0].box_key()) { return false }
   for edit fragment in @fragments {
     if found.any(it => it.piece == fragment.piece) {
-      fragment = Fragment {
-        ..fragment,
-        piece: found[0].piece,
-        box: to else found[0].box,
-        is_mended: true,
-        placed_by: if to is none { fragment.placed_by } else { date.last },
-      }
+      fragment.piece = found[0].piece
+      fragment.is_mended = true
+      if to is some(box) { fragment.put_in(box, date) } else { fragment.box = found[0].box }
     }
   }
 
@@ -172,9 +174,7 @@ fn Model.move(edit self, named: [Text], to: Str, date: When) -> Bool {
   if not @agree(named, it => it.box_key()) { return false }
   found = @under(named)
   for edit fragment in @fragments {
-    if found.any(it => it.piece == fragment.piece) {
-      fragment = Fragment { ..fragment, box: to, placed_by: date.last }
-    }
+    if found.any(it => it.piece == fragment.piece) { fragment.put_in(to, date) }
   }
 
   true
@@ -186,8 +186,12 @@ fn Model.doubt(self, number: Text, from: Str?, to: Str, date: When) -> Text? {
   pieces = @fragments.filter(fragment => found.any(it => it.piece == fragment.piece))
   if from is some(box) {
     if pieces.any(it => it.box_key() != box.upper_ascii()) { return "not in that box" }
-  } else if pieces.any(it => it.box_key() != to.upper_ascii() and it.placed_by >= date.first) {
-    return "uncertain order"
+  } else {
+    taken_out = pieces.filter(it => it.box_key() != to.upper_ascii())
+    latest = try taken_out.flat_map(it => it.placed_by).max()
+    if latest >= date.first {
+      return "uncertain order of {number} and a note of up to {latest}"
+    }
   }
 
   none
@@ -363,8 +367,15 @@ fn with_rows(entries: [Text], rows: [Text]) -> Records {
 }
 
 // Why a note is set aside is left to storeroom.tests, since it may have several faults.
-fn outline(it: history.Contradiction) -> Text {
-  kind = if it.outcome == "set aside" { "" } else { ", {it.kind}" }
+// `dated` has the date of each note, in the order of their rows.
+fn outline(it: history.Contradiction, dated: [When]) -> Text {
+  var kind = if it.outcome == "set aside" { "" } else { ", {it.kind}" }
+  if it.kind == "uncertain order" {
+    ["Row", written_row, "puts", number, ..] = it.detail.words().list() else panic("{it.detail}")
+    row = written_row.to_int() else panic("{it.detail}")
+    kind.add(" of {number} and a note of up to {dated[row - 2].last}")
+  }
+
   "{it.sheet} {it.row} {it.date} {it.outcome}{kind}"
 }
 
@@ -385,7 +396,7 @@ fn check_random_history(edit rng: random.Rng, verbs: [Verb]) {
   }
 
   all = with_rows(entries, rows)
-  expect all.contradictions.map(outline) == reports
+  expect all.contradictions.map(it => outline(it, dated.map(((_, date)) => date))) == reports
   expect all.finding_list == model.finding_list()
   expect all.objects == model.objects()
   expect all.components == model.components()
