@@ -23,11 +23,9 @@ These are left as they were built, for the owner to decide.
 - **Should every `join` that has a remark be reported?** Doubt that's put in words outside the list,
   such as "to be checked", still merges the objects with no report. Reporting every remark
   would miss nothing, but sure joins would be reported too.
-- **Should overlapping dates be reported for more than moves?** Two cases are taken in order with
-  no report. After a join dated 1930, a
-  division of 1930-05 leaves every part in the joined object. And a move dated 1930 is no longer
-  weighed once one of 1930-02 has named the same box. A report would need a way to confirm the
-  order.
+- **Should overlapping dates be reported for more than moves?** After a join dated 1930, a
+  division of 1930-05 leaves every part in the joined object, with no report. A report would need a
+  way to confirm the order.
 - **Is `JE 1201/1202` one number or two?** One, since it's written like `SR 4/11234`. So is
   `14-3-22-25`, and `JE 100ff` is a part of `JE 100`. A list of the register's series could tell
   them apart.
@@ -76,11 +74,15 @@ Notes
 - A note may name a divided number only while its parts are together: in one box for a move, one
   object for a join, or one component for a mend. A possible join may always name it.
 - A move is made but reported if its `from` isn't the recorded box. So is a move with no `from`,
-  if its date overlaps that of the last note to put the piece in another box, even if that was
-  before the piece was divided or mended.
+  if it takes a piece out of a box where a note of overlapping date put it, even if that was before
+  the piece was divided or mended.
 - A mend that has a `to` is weighed like a move with no `from`. It's made, and reported once for each
   number that it takes out of a box where a note of overlapping date put it. A move with a `from`
   before the mend confirms the order.
+- A move or a mend that names the box a piece is already in doesn't hide an earlier note that put it
+  there. Of those notes, the one whose date can be latest counts, and the report gives its row. A
+  note that names the box again and ties with it takes its place. For a divided number, the notes of
+  all its parts are weighed.
 - A `join` whose remark has a question mark, or a common word of doubt in English, French or Arabic,
   is kept as a possible join and reported. [src/remarks.stet](src/remarks.stet) lists the words.
   They count even in "no doubt", and May counts unless a year follows.

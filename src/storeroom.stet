@@ -11,7 +11,8 @@ import ./problems { Doubt, Refusal }
 import ./register { Entry, StorageBox }
 import ./remarks
 
-// The note that put something in its box, and the last day on which that can have happened.
+// The note that put something in its box, and the last day on which that can have happened. If
+// several have named the box since it got there, it's the one whose date can be latest.
 data Placing { row: Int, latest: Date }
 
 // A thing that's stored and moved as one: a lot, or several that have been mended together.
@@ -110,7 +111,18 @@ spec fn keeps_boxes(was: Storeroom, now: Storeroom) -> Bool {
   }
 }
 
-fn placing(note: Note) -> Placing { Placing { row: note.row, latest: note.date.last } }
+// What counts as having placed this component, once the note has put it in `box`.
+fn Component.placing_after(self, note: Note, box: StorageBox) -> Placing {
+  if @box.key == box.key and @placing is some(earlier) and earlier.latest > note.date.last {
+    return earlier
+  }
+
+  Placing { row: note.row, latest: note.date.last }
+}
+
+fn Storeroom.latest_placing(self, ids: [LotId]) -> Placing? {
+  ids.filter_map(id => @component_of(id).placing).max_by(each => each.latest)
+}
 
 // Whether `named` has each number in turn, with all of its present lots and no others.
 spec fn stands_for(named: [Named], all: [Lot], wanted: [Number]) -> Bool {
@@ -253,19 +265,15 @@ proof fn first_lots_suffice(
 // With no box of its own, a mended piece stays where all its pieces were.
 fn Storeroom.mended_from(self, pieces: [LotId], to: StorageBox?, note: Note) -> Component {
   if to is some(box) {
-    return Component { box, placing: placing(note), mend_row: note.row }
+    placings = pieces.map(piece => @component_of(piece).placing_after(note, box))
+    return Component { box, placing: placings.max_by(each => each.latest), mend_row: note.row }
   }
 
   if not @share_a_box(pieces) {
     fail Refusal.mend_has_no_box(Set.of(pieces.map(piece => copy @box_of(piece).name)).keys())
   }
 
-  placings = pieces.filter_map(piece => @component_of(piece).placing)
-  Component {
-    box: @box_of(pieces[0]),
-    placing: placings.max_by(each => each.latest),
-    mend_row: note.row,
-  }
+  Component { box: @box_of(pieces[0]), placing: @latest_placing(pieces), mend_row: note.row }
 }
 
 fn Storeroom.move(
@@ -310,8 +318,8 @@ fn Storeroom.move(
     }
 
     edit component = @details[@components.leaders[lot]]
+    component.placing = component.placing_after(note, to)
     component.box = to
-    component.placing = placing(note)
   }
 
   doubts
@@ -346,9 +354,6 @@ fn Storeroom.doubt_about_mend(self, named: Named, to: StorageBox, earliest: Date
 // The row of a note that put this number in a box other than `to`, perhaps as late as `earliest`.
 fn Storeroom.rival_row(self, named: Named, to: StorageBox, earliest: Date) -> Int? {
   if to.key == @box_of(named.lots[0]).key { return none }
-  for lot in named.lots {
-    if @component_of(lot).placing is some(other) and other.latest >= earliest { return other.row }
-  }
-
-  none
+  other = try @latest_placing(named.lots)
+  if other.latest >= earliest { other.row } else { none }
 }
