@@ -161,6 +161,22 @@ test "a file that's been edited since it was written is kept" with scenarios {
   })
 }
 
+fn was_edited(names: [Str]) -> CommandResult {
+  messages = names.map(name => {
+    "remodel: {name} has been edited since it was written. Move it out of records and run again.\n"
+  })
+
+  CommandResult { exit_code: 3, stderr: messages.join("") }
+}
+
+test "a table that's been ticked off is refused as edited" with scenarios {
+  with_tool(() => {
+    expect run_command(with_notes).exit_code == 1
+    write_file("records/contradictions.csv", "sheet,row,date,kind,outcome,detail,done\n")
+    expect run_command(with_notes) == was_edited(["contradictions.csv"])
+  })
+}
+
 // Whether the last of the new files has been begun, in the folder that will be swapped in.
 fn is_last_file_begun() -> Bool {
   var copies = 0
