@@ -156,7 +156,8 @@ test "a file that's been edited since it was written is kept" with scenarios {
     expect run_command(with_notes).exit_code == 1
     edited = "{read_file("records/{name}") else ""}Ask Dr. Hassan\n"
     write_file("records/{name}", edited)
-    expect run_command(with_notes) == would_lose(name)
+    expect run_command(with_notes)
+      == if table_names.has(name) { was_edited([name]) } else { would_lose(name) }
     expect read_file("records/{name}") == edited
   })
 }
@@ -174,6 +175,28 @@ test "a table that's been ticked off is refused as edited" with scenarios {
     expect run_command(with_notes).exit_code == 1
     write_file("records/contradictions.csv", "sheet,row,date,kind,outcome,detail,done\n")
     expect run_command(with_notes) == was_edited(["contradictions.csv"])
+  })
+}
+
+test "just the edited tables are named, and moving them out lets the run go on" with scenarios {
+  edited = table_names.filter(_ => each(false, true)).sorted()
+  with_tool(() => {
+    expect run_command(with_notes).exit_code == 1
+    for name in edited { write_file("records/{name}", "done") }
+    if not edited.is_empty() { expect run_command(with_notes) == was_edited(edited) }
+    for name in edited { remove_file("records/{name}") }
+    expect run_command(with_notes).exit_code == 1
+  })
+}
+
+test "a table with no checksum isn't said to be edited" with scenarios {
+  with_tool(() => {
+    expect run_command(with_notes).exit_code == 1
+    checksums = lines("records/.remodel-checksums").join("\n")
+    write_file("records/.remodel-checksums", checksums.replace("boxes.csv", "boxes.csv.old"))
+    expect run_command(with_notes) == would_lose("boxes.csv")
+    remove_file("records/.remodel-checksums")
+    expect run_command(with_notes) == would_lose("boxes.csv")
   })
 }
 
@@ -206,7 +229,7 @@ test "a file that arrives while the tables are being written is kept" with scena
     if operation == 1 { expect was_put == true }
     if operation == 60 { expect was_put == false }  // So no operation was left out.
     if was_put == true {
-      expect outcome == would_lose(name)
+      expect outcome == if table_names.has(name) { was_edited([name]) } else { would_lose(name) }
       expect read_file("records/{name}") == "Dear Dr. Hassan"
     }
   })
