@@ -97,6 +97,8 @@ Records
   tables as a run wrote them. They're known by the checksums that each run leaves beside them in
   `.remodel-checksums`, so a table that's been edited, or has no checksum, has to be moved away
   first. The folder above it has to exist, and it can't be a link or be given as `.`.
+- The refusal names each table that's been edited, and says to move it out and run again. Any other
+  file, even a table with no checksum, is refused first, as someone else's.
 - The tables get a new file's usual permissions on each run. To keep them private, restrict the
   folder.
 - The finding list and the contradictions are meant for a spreadsheet. They start with a byte-order

@@ -85,6 +85,16 @@ fn main() -> u8 {
         3,
         "{folder} holds {other.name}, which would be lost. Give the records a folder of their own.",
       )
+      output.Edited(edited) => {
+        for name in edited.names {
+          _ = report(
+            3,
+            "{name} has been edited since it was written. Move it out of {folder} and run again.",
+          )
+        }
+
+        3
+      }
       else => report(3, "couldn't save the records in {folder}: {e}")
     }
   }

@@ -53,6 +53,9 @@ fn checksum_line(name: Str, checksum: u64) -> Text { "{name} {checksum.hex(16)}"
 
 pub data NotOurs { name: Text }
 
+// Tables that a run wrote, but which no longer match their checksums.
+pub data Edited { names: List<Text> }
+
 // Returns the files in the folder, and fails if it holds one by a name that no run writes.
 fn files_in(folder: Path) -> List<Text> {
   entries = io.list(folder) catch io.Error { reason: :missing, .. } { return [] }
@@ -68,13 +71,16 @@ fn files_in(folder: Path) -> List<Text> {
 fn check_replaceable(folder: Path, inputs: [Path]) {
   names = files_in(folder)
   checksums = if names.has(checksums_name) { read_checksums(folder) } else { [] }
+  var edited = List<Text>()
   for name in names {
     path: Path = "{folder}/{name}"
     if inputs.any(input => io.is_same_file(input, path)) { fail NotOurs { name } }
-    if name != checksums_name and not checksums.has(checksum_line(name, checksum_of(path))) {
-      fail NotOurs { name }
-    }
+    if name == checksums_name { continue }
+    if not checksums.any(line => line.cut(' ').0 == name) { fail NotOurs { name } }
+    if not checksums.has(checksum_line(name, checksum_of(path))) { edited.push(name) }
   }
+
+  if not edited.is_empty() { fail Edited { names: edited } }
 }
 
 fn read_checksums(folder: Path) -> List<Text> {
