@@ -343,3 +343,12 @@ test "a move to the same box doesn't hide an earlier one that may have come last
       .starts_with(`notes,4,1930-05,uncertain order,applied,"Row 2 puts JE 1 in another box`)
   })
 }
+
+test "a division that gives a letter twice is refused" with scenarios {
+  with_tool(() => {
+    expect run_on(["JE 1,5,Box 1,Sherds"], ["1932,divide,JE 1,b=2; a-c=1,,,"]) == CommandResult {
+      exit_code: 2,
+      stderr: "remodel: notes.csv, row 2: part b is listed twice\n",
+    }
+  })
+}

@@ -114,6 +114,13 @@ fn read_verb(written: Str) -> Verb {
 
 // Reads "a=12, b-d=1", where each part in a range has the count.
 fn read_parts(cell: Str) -> List<Part> {
+  // A division gives each letter once.
+  claim if succeeds {
+    every later, part in result {
+      every earlier in result[..later] { earlier.letters != part.letters }
+    }
+  }
+
   var parts = List<Part>(), seen = Set<Text>()
   for item in items(cell) {
     (written, some(count)) = item.cut('=')
