@@ -352,3 +352,18 @@ test "a division that gives a letter twice is refused" with scenarios {
     }
   })
 }
+
+test "a contradiction of any outcome gives exit 1, even if it's the only one" with scenarios {
+  (entry, note, outcome) = each(
+    ("JE 1,1,Box 1,Lid", "", "entered twice,all kept"),
+    ("", "1930,move,JE 9,,,Box 2,", "unknown number,set aside"),
+    ("", "1930,move,JE 1,,Box 9,Box 2,", "not in that box,applied"),
+    ("", "1930,join,JE 1-2,,,,maybe", "doubted join,kept as possible"),
+    ("", "1930,mend,JE 1-2,,,,maybe", "doubted mend,kept as possible"),
+  )
+
+  with_tool(() => {
+    expect run_on(rim_and_base + [entry], [note]).exit_code == 1
+    expect lines("records/contradictions.csv") is [_, only] and only.contains(outcome)
+  })
+}
