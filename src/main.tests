@@ -367,3 +367,13 @@ test "a contradiction of any outcome gives exit 1, even if it's the only one" wi
     expect lines("records/contradictions.csv") is [_, only] and only.contains(outcome)
   })
 }
+
+test "a join that was fitted in May is made, and one that may belong isn't" with scenarios {
+  with_tool(() => {
+    joins = ["2005,join,JE 1 + JE 2,,,,fitted May 2005", "2006,join,JE 2 + JE 3,,,,may belong"]
+    expect run_on(["JE 1-3,1,Box 1,Sherd"], joins) == CommandResult {
+      exit_code: 1,
+      stdout: "3 fragments, 2 objects, 3 components, 1 box, 1 contradiction\n",
+    }
+  })
+}
