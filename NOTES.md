@@ -39,6 +39,7 @@ These are left as they were built, for the owner to decide.
 4. Every old number leads to all its present pieces, and to no others.
 5. Notes take effect in date order. One that can't be followed changes nothing, and is reported.
 6. A run never leaves a mix of old and new records, and never removes a file that it didn't write.
+7. A report of uncertain order never changes where anything is recorded.
 
 ## Other rules
 Numbers and boxes

@@ -82,6 +82,15 @@ pub fn Storeroom.apply(edit self, note: Note) -> List<Doubt> {
   // Only a move or a mend changes where anything is.
   claim if note.action is not :move(_, _) | :mend(_) { keeps_boxes(old self, self) }
 
+  // A report of uncertain order changes nothing: the pieces go to the note's box all the same.
+  claim if succeeds
+      and result.any(doubt => doubt is :uncertain_move(_, _) | :uncertain_mend(_, _)) {
+    match note.action {
+      :move(_, to) | :mend(some(to)) => puts_in_box(old self, note.numbers, to, self)
+      else => false
+    }
+  }
+
   named = @look_up(note.numbers)
   match note.action {
     :divide(parts) => @divide(named[0], parts)
@@ -226,6 +235,7 @@ fn Storeroom.mend(edit self, named: [Named], to: StorageBox?, note: Note) -> Lis
     == (each_is_together(@lots.all, old @components, note.numbers)
       and (to is not none or all_are_in_one_box(old self, note.numbers)))
   claim if succeeds { follows_mend(old self, note.numbers, to, self) }
+  claim if succeeds and to is none { result.is_empty() }
 
   for each in named {
     if not @components.are_together(each.lots) { fail Refusal.parts_apart(each.number, :pieces) }
