@@ -11,24 +11,6 @@ missed join is easier to put right than a false one.
 - **What if a bag was never counted?** Its row is refused. A guess would be conserved as if it were
   a fact.
 - **Which collections system?** None is named, so the records are plain CSV tables.
-- **May a run replace a table that someone has edited?** No, since their work would be lost. Nor can
-  it tell that records from before there were checksums are unedited, so it refuses those too.
-
-These are left as they were built, for the owner to decide.
-
-- **Is a gap of a few milliseconds in rule 6 acceptable?** A file that another program saves in the
-  output folder between the last check and the swap is lost. To close it, the command would have to
-  swap and clear the folders itself, and be allowed to change the folder above, where the register
-  usually is. Today it can change nothing there.
-- **Should every `join` that has a remark be reported?** Doubt that's put in words outside the list,
-  such as "to be checked", still merges the objects with no report. Reporting every remark
-  would miss nothing, but sure joins would be reported too.
-- **Should overlapping dates be reported for more than moves?** After a join dated 1930, a
-  division of 1930-05 leaves every part in the joined object, with no report. A report would need a
-  way to confirm the order.
-- **Is `JE 1201/1202` one number or two?** One, since it's written like `SR 4/11234`. So is
-  `14-3-22-25`, and `JE 100ff` is a part of `JE 100`. A list of the register's series could tell
-  them apart.
 
 ## Rules that must always hold
 1. No fragment is lost or invented. The count in the register survives every division and mend.
@@ -49,7 +31,7 @@ Numbers and boxes
 - The records write a number in one way, so `j.e.45` is `J.E. 45` and `SR 4 / 12` is `SR 4/12`.
 - One hyphen after the first digit makes a range, so `14-30` is always a range. `KV-62` and
   `14-3-22` are single numbers, and a range of the latter is written `14-3-22 to 25`.
-  `14-30 to 35` is refused.
+  `14-3-22-25` is one number, and `14-30 to 35` is refused.
 - What may be two numbers is refused, such as `JE 1 JE 2`, `JE 1 et 2`, `JE 1..5` or `JE1/JE2`. So
   between a number's digits there may be Latin letters, or single dots, slashes or hyphens with any
   letters, and spaces only beside a dot or a slash. Write `Tomb 5 no. 12` as `Tomb 5/12`.
@@ -57,7 +39,8 @@ Numbers and boxes
 - A range's ends have to agree about leading zeros, so `JE 009-11` is read and `JE 9-011` is
   refused.
 - In a list, each number has its own series. `JE 5 + 6` names `JE 5` and `6`.
-- Latin letters at the end of a number are always a part's, even `bis`. After z come aa and ab.
+- Latin letters at the end of a number are always a part's, even `bis` or the `ff` of `JE 100ff`.
+  After z come aa and ab.
 - A cell that holds only spaces and invisible marks is blank.
 - A column that's read may have its heading only once. The register's other columns may repeat.
 - A register row needs a box. Write something like `unlocated` if none is known.
@@ -104,3 +87,12 @@ Records
   folder.
 - The finding list and the contradictions are meant for a spreadsheet. They start with a byte-order
   mark, and a `'` guards a formula, or a number such as `14-3-22` that would become a date.
+
+Settled by the owner
+- A file that another program saves in the output folder in the few milliseconds between the last
+  check and the swap is lost. That gap in rule 6 is acceptable.
+- It's right to refuse an edited table, or a folder of tables with no checksums.
+- A remark with none of the listed signs of doubt, such as "to be checked", isn't reported.
+- A division whose date overlaps an earlier join isn't reported. The join names the undivided
+  number, so it came first.
+- `JE 1201/1202` is one number, since it's written like `SR 4/11234`.

@@ -20,7 +20,8 @@ Both sheets are UTF-8 CSV with a row of headings. [example/](example) has one of
 **The register** has the columns `number`, `fragments`, `box` and `description`, and others are
 ignored. A number is written like `JE 1202`, `JE 1202a` or `TR 14.6.24.12`, and a range like
 `JE 1203-1205`, `JE 1203-05` or `JE 1202a-c`. Each number in a range gets the row's count. A statue
-counts as one fragment.
+counts as one fragment. A slash never makes a range or a list, so `JE 1201/1202` is one number, just
+as `SR 4/11234` is. If it means two finds, write `JE 1201-1202`.
 
 **The notes,** which may be left out, have `date`, `action` and `numbers`, and any of `parts`,
 `from`, `to` and `remark`. A date is `1932-05-17`, `1932-05` or `1932`. Separate numbers and ranges
@@ -102,4 +103,5 @@ third has passed first. The checks themselves are only tested, and so is how lat
 - That a run never leaves a mix of old and new records, under simulated kills, power cuts and a
   second run at the same time.
 
-200,000 numbers with 300,000 notes take about 3 seconds and 750 MB.
+200,000 numbers with 300,000 notes take about 3 seconds and 750 MB. Memory grows with the numbers
+that the notes' ranges cover, so 100 moves of a 100,000-number range take about 2 GB.
