@@ -56,13 +56,14 @@ Notes
 - What's been mended, or already divided, can't be divided. Nothing undoes a mend or a join.
 - A mend takes all the fragments of each number. To mend part of a bag, divide it first.
 - A note may name a divided number only while its parts are together: in one box for a move, one
-  object for a join, or one component for a mend. A possible join may always name it.
+  object for a join, or one component for a mend. A possible join may always name it, and so may a
+  doubted join or mend.
 - A move is made but reported if its `from` isn't the recorded box. So is a move with no `from`,
   if it takes a piece out of a box where a note of overlapping date put it, even if that was before
   the piece was divided or mended.
-- A mend that has a `to` is weighed like a move with no `from`. It's made, and reported once for each
-  number that it takes out of a box where a note of overlapping date put it. A move with a `from`
-  before the mend confirms the order.
+- A mend that has a `to` is weighed like a move with no `from`. It's made, and reported once for
+  each number that it takes out of a box where a note of overlapping date put it. A move with a
+  `from` before the mend confirms the order.
 - A move or a mend that names the box a piece is already in doesn't hide an earlier note that put it
   there. Of those notes, the one whose date can be latest counts, and the report gives its row. A
   note that names the box again and ties with it takes its place. For a divided number, the notes of

@@ -35,6 +35,13 @@ with `+`, `;` or `,`.
 | `possible join` or `join?` | Pieces may belong together. Nothing is merged | |
 | `move` | Pieces went to another box | `to`, and `from` if it's known |
 
+A `join`, or a `mend` of two or more numbers, whose remark has doubt, such as "possibly?", is kept
+as a possible join and reported. Nothing is merged, mended or moved.
+
+A move with no `from`, or a mend with a `to`, is made but reported as `uncertain order` if it takes
+a piece out of a box where a note of overlapping date put it. The report says how to confirm the
+order.
+
 ## What it writes
 | File | One row for each |
 |-|-|
@@ -46,7 +53,8 @@ with `+`, `;` or `,`.
 | contradictions.csv | contradiction, with its row and what was done about it |
 
 The folder also gets `.remodel-checksums`, by which the next run knows its own tables. If you've
-edited one, or put anything else there, that run replaces nothing and exits with 3.
+edited one, or put anything else there, that run replaces nothing and exits with 3. Move what it
+names out of the folder, and run it again.
 
 A note that can't be followed is *set aside* whole. [NOTES.md](NOTES.md) says when.
 
@@ -59,25 +67,30 @@ A note that can't be followed is *set aside* whole. [NOTES.md](NOTES.md) says wh
   the numbers that divisions gave, and plain `JE 5` where the register lists `JE 5a-c`.
 - Each entry starts as an object of its own, in the register's box. Each note then has one turn, in
   date order, and notes of the same day go in the order of their rows.
-- A note is set aside just when [NOTES.md](NOTES.md) says that it can't be followed, or it's a mend
-  of pieces in different boxes with no `to`. It then changes nothing, and its row is among the
+- A note is set aside just when [NOTES.md](NOTES.md) says that it can't be followed, or it's a firm
+  mend of pieces in different boxes with no `to`. It then changes nothing, and its row is among the
   contradictions. No other row is reported as set aside.
 - Any other note does this to the pieces that its numbers lead to, and changes no other piece's
   number, count, component, object or box:
   - A division gives each part its letters and its count, in the box that the whole was in. The
     parts are separate objects, unless the whole had been joined, when they stay in its object.
-  - A join makes their objects one, and moves nothing. A possible join changes nothing.
-  - A mend makes their components one, and their objects. The mended piece goes to the note's box,
-    or if it gives none, stays in the box that they shared.
+  - A possible join changes nothing. Nor does a join, or a mend of two or more numbers, whose remark
+    has doubt. Other joins and mends are *firm*.
+  - A firm join makes their objects one, and moves nothing.
+  - A firm mend makes their components one, and their objects. The mended piece goes to the note's
+    box, or if it gives none, stays in the box that they shared.
   - A move takes them to its box, with whatever is mended to them.
+- No note whose remark has doubt makes two objects one, whatever its action.
+- A note whose order is found to be uncertain still puts its pieces in its box, and moves no others.
 - So pieces of `JE 5` and `JE 6` are one object only if a chain of firm joins and mends links those
   numbers or their parts. And if no move or mend names `JE 5` or a part of it, all of it is still
   where the register put it.
 
 The proofs start from the rows as they were read, and stop at the storeroom and the list of
-contradictions, before the tables are made. They take as given which remarks doubt a join, and which
+contradictions, before the tables are made. They take as given which remarks have doubt, and which
 spellings are the same number or box. They don't rule out a crash, or running out of memory.
-[src/rules.stet](src/rules.stet) has the exact rule for each kind of note.
+[src/rules.stet](src/rules.stet) has the exact rule for each kind of note. Of the reading, it's only
+proved that a division's list of parts is never accepted with a letter twice.
 
 **Checked on every run,** before anything is saved:
 - The finding list has one row for each present piece under each number that it has had, with its
@@ -95,7 +108,8 @@ third has passed first. The checks themselves are only tested, and so is how lat
 - Reading the sheets, with their numbers, ranges, dates, boxes and remarks. Doubt in a remark is
   known by a list of words, so the sure way to keep a join from merging is `possible join`.
 - The reason that's given for setting a note aside, and the other contradictions: numbers entered
-  twice, doubtful moves and doubted joins.
+  twice, moves from the wrong box, moves and mends of uncertain order, and doubted joins and mends.
+- The exit codes, and the words of each refusal.
 - That the tables show the storeroom's objects, components and boxes, and how they're written out.
   Random registers and histories, with repeated numbers and tied dates, are compared in all six
   tables with a model that follows each fragment. It leaves out the contradictions' wording, and why
