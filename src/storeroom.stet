@@ -66,6 +66,9 @@ pub fn Storeroom.apply(edit self, note: Note) -> List<Doubt> {
   // A possible join merges nothing.
   claim if note.action is :possible_join { identical(self, old self) }
 
+  // Nor does sorting a bag or moving a box.
+  claim if note.action is :divide(_) | :move(_, _) { keeps_objects(old @objects, @objects) }
+
   // Nor does a note that's in doubt, whatever its action.
   claim if remarks.has_doubt(note.remark) { keeps_objects(old @objects, @objects) }
 
@@ -75,9 +78,6 @@ pub fn Storeroom.apply(edit self, note: Note) -> List<Doubt> {
       and remarks.has_doubt(note.remark) {
     identical(self, old self)
   }
-
-  // Nor does sorting a bag or moving a box.
-  claim if note.action is :divide(_) | :move(_, _) { keeps_objects(old @objects, @objects) }
 
   // Only a move or a mend changes where anything is.
   claim if note.action is not :move(_, _) | :mend(_) { keeps_boxes(old self, self) }
