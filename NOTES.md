@@ -1,16 +1,7 @@
 # Notes
 
 ## Open questions
-SPEC.md is a brief, so these were decided here. Each takes the reading that merges least, since a
-missed join is easier to put right than a false one.
-
-- **Are the lettered parts of a number one object?** Not until a join or a mend says so. Otherwise
-  two sherds from one bag, mended into two different jars, would make those jars one object. But
-  the parts of a number that was already joined stay in its object.
-- **Does the count beside a range cover the range, or each number?** Each number.
-- **What if a bag was never counted?** Its row is refused. A guess would be conserved as if it were
-  a fact.
-- **Which collections system?** None is named, so the records are plain CSV tables.
+None.
 
 ## Rules that must always hold
 1. No fragment is lost or invented. The count in the register survives every division and mend.
@@ -22,6 +13,9 @@ missed join is easier to put right than a false one.
 5. Notes take effect in date order. One that can't be followed changes nothing, and is reported.
 6. A run never leaves a mix of old and new records, and never removes a file that it didn't write.
 7. A report of uncertain order never changes where anything is recorded.
+8. A number, once given, leads to the same fragments whatever notes follow.
+9. A renumbering changes no piece's count or box, nor which pieces share a component or an object.
+10. Sheets with no renumbering give the same records as they did before there was such a note.
 
 ## Other rules
 Numbers and boxes
@@ -73,7 +67,37 @@ Notes
   They count even in "no doubt", and May counts unless a year follows.
 - So is a `mend` of two or more numbers with such a remark, which is reported as a `doubted mend`.
   It moves nothing, even if it has a `to`, and needs none. A mend of one number is made whatever its
-  remark. No other remark is interpreted.
+  remark. Apart from a renumbering's, no other remark is interpreted.
+
+Renumbering
+- A `renumber` needs `as`, which no other action uses. The sheet is refused if `numbers` and `as`
+  differ in length, either repeats a number, `as` has one number both with and without letters, or
+  the row has `parts`, `from` or `to`.
+- The new number becomes the piece's present number. Its register row, description, mends and joins
+  carry over, and so do the notes that put it in its box.
+- A number that's in lettered parts is renumbered part by part, wherever they're stored. Each
+  present part keeps its letters, and the new number leads to them all. A part that had been divided
+  again gets no new number, so if `JE 5b` is in parts, `JE 5` as `CG 9` makes no `CG 9b`.
+- One part may be renumbered by itself. It takes the new number as it's written, so `JE 5a` as
+  `CG 9` makes plain `CG 9`.
+- New numbers may have letters. `TR 1 + TR 2` as `JE 9a-b` joins nothing, but `JE 9` leads to both,
+  and counts as being in lettered parts.
+- Moves, mends, joins and possible joins may use old and new numbers alike. A later division letters
+  only the new number.
+- A note that uses a new number before it's given is `too early`. Its report blames a division only
+  if divisions made all the numbers that came too early.
+- If any pair can't be followed, the whole note is set aside, with one report. Besides an unknown
+  number, the reasons are these. Where several apply, any one is given.
+  - `number in use`: the new number, ignoring letters, is in the register or was given by an earlier
+    note, even if nothing bears it now. If it's in the register, the report warns that the find may
+    be counted twice, and gives the first row with that very number, or else with any letters.
+  - `already renumbered`: the old number leads to a piece that has been renumbered since that number
+    was given. The report gives the number that the piece bore when the note's turn came. A division
+    that names such a number is set aside likewise.
+  - `already divided`: the old number is in parts, and the new one has letters.
+  - `named twice`: two of the old numbers lead to the same piece.
+  - `ambiguous number`: the old number, or one of its parts, was entered twice.
+  - `doubted renumbering`: the remark has doubt, judged as for a join.
 
 Records
 - An object or a component is named after its lowest present number, with its register row added if
@@ -90,6 +114,13 @@ Records
   mark, and a `'` guards a formula, or a number such as `14-3-22` that would become a date.
 
 Settled by the owner
+- The lettered parts of a number aren't one object until a join or a mend says so. Otherwise two
+  sherds from one bag, mended into two different jars, would make those jars one object. But the
+  parts of a number that was already joined stay in its object.
+- The count beside a range is for each number, and not for the whole range.
+- The row of a bag that was never counted is refused. A guess would be conserved as if it were a
+  fact.
+- No collections system is named, so the records are plain CSV tables.
 - A file that another program saves in the output folder in the few milliseconds between the last
   check and the swap is lost. That gap in rule 6 is acceptable.
 - It's right to refuse an edited table, or a folder of tables with no checksums.
