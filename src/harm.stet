@@ -40,7 +40,7 @@ spec fn are_kept_apart(room: Storeroom, finds: [Number]) -> Bool {
   every a, lot in room.lots.all {
     every b, other in room.lots.all {
       if room.objects.leaders[a] == room.objects.leaders[b] {
-        is_among(lot.number, finds) == is_among(other.number, finds)
+        is_among(lot.number(), finds) == is_among(other.number(), finds)
       }
     }
   }
@@ -54,7 +54,7 @@ proof fn note_keeps_apart(was: Storeroom, note: Note, now: Storeroom, finds: [Nu
   prove every number in note.numbers {
     every id, lot in was.lots.all {
       if leads_to(was.lots.all, number, id) {
-        is_among(lot.number, finds) == is_among(number, finds)
+        is_among(lot.number(), finds) == is_among(number, finds)
       }
     }
   } by {
@@ -93,7 +93,7 @@ spec fn handles(note: Note, find: Number) -> Bool {
 // A mend may respell a box, so boxes are compared by their keys.
 spec fn is_untouched(entries: [Entry], room: Storeroom, find: Number) -> Bool {
   every id, lot in room.lots.all {
-    if find.is_stem_of(lot.number) {
+    if find.is_stem_of(lot.number()) {
       lot.entry < entries.size
         and room.box_of(id).key == entries[lot.entry].box.key
         and not room.components.has_company(id)
@@ -115,7 +115,7 @@ proof fn note_leaves_untouched(
   prove every number in note.numbers {
     every id, lot in was.lots.all {
       if leads_to(was.lots.all, number, id) {
-        find.is_stem_of(lot.number) == find.is_stem_of(number)
+        find.is_stem_of(lot.number()) == find.is_stem_of(number)
       }
     }
   } by {

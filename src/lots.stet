@@ -1,5 +1,6 @@
 // A lot is the fragments that one number was given to, by the register or by a division. Lots are
-// never removed, so an old number can always be followed down to the present ones.
+// never removed, so an old number can always be followed down to the present ones. A renumbering
+// gives a lot a further number, and makes no new lot.
 import ./groups { has_no_repeats }
 import ./notes { Part }
 import ./numbers { Number }
@@ -9,7 +10,8 @@ import ./register { Count, Entry }
 pub type LotId = Size
 
 pub data Lot {
-  number: Number,
+  first_number: Number,
+  new_numbers: List<Number> = [],  // those that renumberings gave it, in order
   fragments: Count,
   entry: Size,  // the position of the register entry that its fragments came from
   parent: LotId? = none,
@@ -18,15 +20,23 @@ pub data Lot {
   parts_end: LotId = 0,
 }
 
+// The number that it bears now, or bore when it was divided.
+pub fn Lot.number(self) -> read Number {
+  if @new_numbers.is_empty() { @first_number } else { @new_numbers[@new_numbers.size - 1] }
+}
+
 pub fn Lot.is_present(self) -> Bool { @parts_end == 0 }
 
 pub spec fn Lot.present_fragments(self) -> Int {
   if @parts_end == 0 { @fragments } else { 0 }
 }
 
-// Whether the lot was given this number. What the register lists as JE 5a is also part of JE 5.
+// Whether the lot was given this number. What the register or a renumbering calls JE 5a is also
+// part of JE 5.
 pub spec fn Lot.answers_to(self, number: Number) -> Bool {
-  @number == number or (@parent is none and number.is_stem_of(@number))
+  @first_number == number
+    or (@parent is none and number.is_stem_of(@first_number))
+    or any new in @new_numbers { new == number or number.is_stem_of(new) }
 }
 
 pub spec fn is_given(all: [Lot], number: Number) -> Bool {
@@ -36,7 +46,7 @@ pub spec fn is_given(all: [Lot], number: Number) -> Bool {
 // Whether one lot has just this number, and another answers to it as well.
 pub spec fn is_given_twice(all: [Lot], number: Number) -> Bool {
   any id, lot in all {
-    lot.number == number
+    lot.number() == number
       and any other_id, other in all { other_id != id and other.answers_to(number) }
   }
 }
@@ -61,7 +71,7 @@ pub type Lots {
   pub readonly all: List<Lot>,
   pub readonly registered: Int,  // the register's total of fragments
   // The lots that each number was given to. A number has several if it was entered twice, or if
-  // the register lists its lettered parts.
+  // the register or a renumbering lists its lettered parts.
   pub readonly by_number: Map<Number, List<LotId>>,
 }
   // No fragment is lost or invented, either in total or from any one number.
@@ -80,15 +90,20 @@ pub type Lots {
     if lot.parent is some(up) { up < id and @all[up].first_part <= id < @all[up].parts_end }
   }
   claim every lot in @all {
-    if lot.parent is some(up) { lot.number.is_lettered(@all[up].number, lot.number.letters) }
+    if lot.parent is some(up) { lot.first_number.has_same_stem(@all[up].number()) }
   }
   // No number that was ever given is forgotten, or filed under a lot that wasn't given it.
   claim is_indexed(@all, @by_number)
-  // Only the register's entries, or the parts of one division, can share a number. It's reading a
-  // note that rules out the latter.
-  claim every _, ids in @by_number {
-    every id in ids { @all[id].parent == @all[ids[0]].parent }
+  // A number with letters is never given before the plain one.
+  claim every number, _ in @by_number { @by_number.has(number.stem()) }
+  // Lots that share a number were all undivided at once, so none of them came from another.
+  claim every _, ids in @by_number { were_present_together(@all, ids) }
+
+spec fn were_present_together(all: [Lot], ids: [LotId]) -> Bool {
+  every id in ids {
+    id < all.size and every other in ids { all[id].is_present() or other < all[id].first_part }
   }
+}
 
 spec fn is_indexed(all: [Lot], by_number: Map<Number, List<LotId>>) -> Bool {
   (every id, lot in all {
@@ -108,19 +123,18 @@ pub fn Lots.new(entries: [Entry]) -> Lots {
   claim result.registered == entries.sum(entry => entry.fragments)
   claim result.all.size == entries.size
   claim every at, entry in entries {
-    result.all[at] == Lot { number: entry.number, fragments: entry.fragments, entry: at }
+    result.all[at] == Lot { first_number: entry.number, fragments: entry.fragments, entry: at }
   }
 
   all = List.filled_by(entries.size, at => {
-    Lot { number: entries[at].number, fragments: entries[at].fragments, entry: at }
+    Lot { first_number: entries[at].number, fragments: entries[at].fragments, entry: at }
   })
 
   var by_number = Map<Number, List<LotId>>()
   for id, lot in all {
     invariant is_indexed(all[..id], by_number)
 
-    file_under(edit by_number, lot.number, id)
-    if not lot.number.letters.is_empty() { file_under(edit by_number, lot.number.stem(), id) }
+    file_with_stem(edit by_number, lot.first_number, id)
   }
 
   Lots { all, registered: entries.sum(entry => entry.fragments), by_number }
@@ -128,6 +142,11 @@ pub fn Lots.new(entries: [Entry]) -> Lots {
 
 fn file_under(edit by_number: Map<Number, List<LotId>>, number: Number, id: LotId) {
   by_number.get_or_insert(number, []).push(id)
+}
+
+fn file_with_stem(edit by_number: Map<Number, List<LotId>>, number: Number, id: LotId) {
+  file_under(edit by_number, number, id)
+  if not number.letters.is_empty() { file_under(edit by_number, number.stem(), id) }
 }
 
 // Whether `now` is `was` with this lot divided. The new lots go at the end.
@@ -150,7 +169,8 @@ pub spec fn is_division(was: [Lot], id: Int, parts: [Part], now: [Lot]) -> Bool 
         and up == id
         and lot.entry == was[id].entry
         and lot.is_present()
-        and lot.number.is_lettered(was[id].number, part.letters)
+        and lot.first_number.is_lettered(was[id].number(), part.letters)
+        and lot.new_numbers.is_empty()
     }
 }
 
@@ -158,7 +178,7 @@ pub fn Lots.divide(edit self, id: LotId, parts: [Part]) {
   proved require id < @all.size and @all[id].is_present()
   proved require parts.sum(part => part.fragments) == @all[id].fragments
   proved require every part in parts {
-    not @by_number.has(@all[id].number.with_letters(part.letters))
+    not @by_number.has(@all[id].number().with_letters(part.letters))
   }
 
   claim @registered == old @registered
@@ -167,7 +187,7 @@ pub fn Lots.divide(edit self, id: LotId, parts: [Part]) {
   whole = copy @all[id]
   first_part = @all.size
   @all.append(parts.map(part => Lot {
-    number: whole.number.with_letters(part.letters),
+    first_number: whole.number().with_letters(part.letters),
     fragments: part.fragments,
     entry: whole.entry,
     parent: id,
@@ -176,16 +196,49 @@ pub fn Lots.divide(edit self, id: LotId, parts: [Part]) {
   @all[id] = Lot { ..whole, first_part, parts_end: @all.size }
   for part in first_part..@all.size {
     invariant is_indexed(@all[..part], @by_number)
-    invariant every _, ids in @by_number {
-      every other in ids { @all[other].parent == @all[ids[0]].parent }
-    }
-
+    invariant every _, ids in @by_number { were_present_together(@all, ids) }
     invariant every number, ids in @by_number {
-      (old @by_number).has(number) or @all[ids[0]].parent == id
+      (old @by_number).has(number) or every other in ids { other >= first_part }
     }
 
-    file_under(edit @by_number, @all[part].number, part)
+    file_under(edit @by_number, @all[part].first_number, part)
   }
+}
+
+// A present lot, and the number that it's to bear.
+pub data Label { lot: LotId, number: Number }
+
+// Whether this is `was` with this number added, and nothing else changed.
+pub spec fn Lot.is_renumbered(self, was: Lot, number: Number) -> Bool {
+  self == Lot { ..was, new_numbers: @new_numbers } and @new_numbers == was.new_numbers + [number]
+}
+
+pub fn Lots.renumber(edit self, labels: [Label]) {
+  proved require every at, label in labels {
+    label.lot < @all.size
+      and @all[label.lot].is_present()
+      and not @by_number.has(label.number.stem())
+      and every earlier in labels[..at] { earlier.lot != label.lot }
+  }
+
+  claim @registered == old @registered
+  claim is_relabeling(old @all, labels, @all)
+
+  for label in labels {
+    @all[label.lot].new_numbers.push(label.number)
+    file_with_stem(edit @by_number, label.number, label.lot)
+  }
+}
+
+// Whether `now` is `was` with each label's number given to its lot.
+pub spec fn is_relabeling(was: [Lot], labels: [Label], now: [Lot]) -> Bool {
+  now.size == was.size
+    and (every label in labels {
+      label.lot < was.size and now[label.lot].is_renumbered(was[label.lot], label.number)
+    })
+    and every id, lot in was {
+      now[id] == lot or any label in labels { label.lot == id }
+    }
 }
 
 pub fn Lots.has(self, number: Number) -> Bool {
@@ -199,7 +252,7 @@ pub fn Lots.is_ambiguous(self, number: Number) -> Bool {
   claim result == is_given_twice(@all, number)
 
   ids = @by_number.get(number) else return false
-  ids.size > 1 and ids.any(id => @all[id].number == number)
+  ids.size > 1 and ids.any(id => @all[id].number() == number)
 }
 
 // Returns the undivided lots that a number leads to today.
@@ -209,7 +262,7 @@ pub fn Lots.follow(self, number: Number) -> List<LotId> {
   // Every old number leads to all that's left of whatever it was given to.
   claim every id, given in @all {
     every other, lot in @all {
-      if given.number == number and lot.is_present() and descends(@all, other, id) {
+      if given.answers_to(number) and lot.is_present() and descends(@all, other, id) {
         result.has(other)
       }
     }
@@ -348,7 +401,7 @@ proof fn siblings_share_nothing(all: [Lot], id: Int, a: LotId, b: LotId) {
 
 // A number that's clear, and whose lot hasn't been divided, leads to that lot alone.
 pub proof fn leads_to_itself(lots: Lots, number: Number, id: Int, other: Int) {
-  require 0 <= id < lots.all.size, lots.all[id].number == number, lots.all[id].is_present()
+  require 0 <= id < lots.all.size, lots.all[id].number() == number, lots.all[id].is_present()
   require not is_given_twice(lots.all, number)
 
   claim if leads_to(lots.all, number, other) { other == id }
@@ -371,14 +424,10 @@ proof fn has_no_descendants(lots: Lots, id: Int, other: Int) {
 pub proof fn leads_to_same_find(lots: Lots, number: Number, id: Int) {
   require 0 <= id < lots.all.size
 
-  claim if leads_to(lots.all, number, id) {
-    number.is_lettered(lots.all[id].number, number.letters)
-  }
+  claim if leads_to(lots.all, number, id) { number.has_same_stem(lots.all[id].number()) }
 
   prove every given, lot in lots.all {
-    if descends(lots.all, id, given) {
-      lot.number.is_lettered(lots.all[id].number, lot.number.letters)
-    }
+    if descends(lots.all, id, given) { lot.number().has_same_stem(lots.all[id].number()) }
   } by {
     keeps_stem(lots, id, given)
   }
@@ -388,8 +437,7 @@ proof fn keeps_stem(lots: Lots, id: Int, ancestor: Int) {
   require 0 <= id < lots.all.size, 0 <= ancestor < lots.all.size
 
   claim if descends(lots.all, id, ancestor) {
-    number = lots.all[ancestor].number
-    number.is_lettered(lots.all[id].number, number.letters)
+    lots.all[ancestor].number().has_same_stem(lots.all[id].number())
   }
 
   decreases id

@@ -7,7 +7,7 @@ fn lots_of(rows: Str) -> Lots {
 fn number(written: Str) -> Number { numbers.expand(written)[0] }
 
 fn shown(lots: Lots, written: Str) -> List<Text> {
-  lots.follow(number(written)).map(id => "{lots.all[id].number}={lots.all[id].fragments}")
+  lots.follow(number(written)).map(id => "{lots.all[id].number()}={lots.all[id].fragments}")
 }
 
 test "a number is followed through two divisions" {
@@ -32,4 +32,24 @@ test "a number that's entered twice leads to both finds" {
   expect shown(lots, "JE 2") == ["JE 2a=4", "JE 2=5"]
   expect lots.is_ambiguous(number(each("JE 1", "JE 2")))
   expect not lots.is_ambiguous(number("JE 2a"))
+}
+
+fn label(lot: LotId, written: Str) -> Label { Label { lot, number: number(written) } }
+
+test "each number in a chain leads to the parts of the last" {
+  var lots = lots_of("TR 5,3,A")
+  lots.renumber([label(0, "JE 9")])
+  lots.renumber([label(0, "CG 2")])
+  lots.divide(0, [part("a", 1), part("b", 2)])
+  expect shown(lots, each("TR 5", "JE 9", "CG 2")) == ["CG 2a=1", "CG 2b=2"]
+  expect not lots.has(number(each("TR 5a", "JE 9a")))
+}
+
+test "a plain number leads to the lettered ones that a renumbering gave" {
+  var lots = lots_of("TR 1-2,3,A")
+  lots.divide(0, [part("a", 1), part("b", 2)])
+  lots.renumber([label(1, "JE 9a"), label(3, "JE 9b")])
+  expect shown(lots, "JE 9") == ["JE 9a=3", "JE 9b=2"]
+  expect shown(lots, "TR 1") == ["TR 1a=1", "JE 9b=2"]
+  expect not lots.is_ambiguous(number("JE 9"))
 }

@@ -27,6 +27,11 @@ pub fn Number.with_letters(self, letters: Str) -> Number { Number { ..self, lett
 // The number without its letters.
 pub fn Number.stem(self) -> Number { @with_letters("") }
 
+// Whether the two differ in nothing but their letters.
+pub fn Number.has_same_stem(self, other: Number) -> Bool {
+  @series == other.series and @serial == other.serial
+}
+
 // Whether this is `other` with these letters in place of its own.
 pub spec fn Number.is_lettered(self, other: Number, letters: Str) -> Bool {
   @series == other.series and @serial == other.serial and @letters == letters

@@ -104,7 +104,7 @@ fn sorted_by_text<T: Copy + Owned>(items: [T], key: fn(T) -> Text) -> List<T> {
 }
 
 fn present_with_number(lots: Lots, number: Number) -> List<LotId> {
-  lots.by_number[number].filter(id => lots.all[id].is_present() and lots.all[id].number == number)
+  lots.by_number[number].filter(id => lots.all[id].is_present() and lots.all[id].number() == number)
 }
 
 fn Layout.object(self, lots: [LotId]) -> Object {
@@ -177,12 +177,12 @@ fn Layout.follow(self, number: Number) -> List<LotId> {
 
 fn Layout.entry(self, lot: LotId) -> read Entry { @entries[@history.room.lots.all[lot].entry] }
 
-fn Layout.number(self, lot: LotId) -> Text { "{@history.room.lots.all[lot].number}" }
+fn Layout.number(self, lot: LotId) -> Text { "{@history.room.lots.all[lot].number()}" }
 
 // A component or an object is named after its lowest number, so that correcting one note doesn't
 // rename the rest. No number has brackets, so these names are unique.
 fn Layout.name(self, lot: LotId) -> Text {
-  if @entered_twice.has(@history.room.lots.all[lot].number) {
+  if @entered_twice.has(@history.room.lots.all[lot].number()) {
     "{@number(lot)} (row {@entry(lot).row})"
   } else {
     @number(lot)

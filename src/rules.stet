@@ -6,7 +6,8 @@ part of storeroom
 pub spec fn is_as_registered(entries: [Entry], room: Storeroom) -> Bool {
   room.lots.all.size == entries.size and every id, entry in entries {
     lot = room.lots.all[id]
-    lot.number == entry.number
+    lot.first_number == entry.number
+      and lot.new_numbers.is_empty()
       and lot.fragments == entry.fragments
       and lot.entry == id
       and lot.parent is none
@@ -58,7 +59,7 @@ spec fn follows_move(was: Storeroom, wanted: [Number], to: StorageBox, now: Stor
 
 spec fn follows_division(was: Storeroom, number: Number, parts: [Part], now: Storeroom) -> Bool {
   any whole, lot in was.lots.all {
-    lot.number == number and lot.is_present() and splits(was, whole, parts, now)
+    lot.number() == number and lot.is_present() and splits(was, whole, parts, now)
   }
 }
 
@@ -141,7 +142,7 @@ spec fn can_divide(room: Storeroom, number: Number, parts: [Part]) -> Bool {
     not is_given(room.lots.all, number.with_letters(part.letters))
   })
     and any whole, lot in room.lots.all {
-      lot.number == number
+      lot.number() == number
         and lot.is_present()
         and not room.is_mended(whole)
         and parts.sum(part => part.fragments) == lot.fragments

@@ -169,13 +169,13 @@ fn Storeroom.divide(edit self, named: Named, parts: [Part]) {
   Named { number, lots } = named
   id = lots[0]
   prove every at, lot in @lots.all {
-    if lot.number == number and lot.is_present() { at == id }
+    if lot.number() == number and lot.is_present() { at == id }
   } by {
     leads_to_itself(@lots, number, at, id)
   }
 
   whole = @lots.all[id]
-  if not whole.is_present() or whole.number != number { fail Refusal.already_divided(number) }
+  if not whole.is_present() or whole.number() != number { fail Refusal.already_divided(number) }
   if @component_of(id).mend_row is some(row) { fail Refusal.divides_mended(number, row) }
   in_parts = parts.sum(part => i128(part.fragments))
   if in_parts != whole.fragments {
