@@ -6,16 +6,25 @@ import ./records { Finding, Records }
 import ./register { Entry }
 
 // All that the audit needs of the notes. Keeping them whole would take a quarter more memory.
-pub data Division { row: Int, number: Number, parts: List<Part> }
+pub data Numbering { row: Int, number: Number, change: Change }
+pub type Change = divided(parts: List<Part>) | renumbered(new: Number)
 
-pub fn divisions_in(all_notes: [Note]) -> List<Division> {
-  all_notes.filter_map(note => {
-    :divide(parts) = note.action else return none
-    Division { row: note.row, number: note.numbers[0], parts }
-  })
+pub fn numberings_in(all_notes: [Note]) -> List<Numbering> {
+  var found = List<Numbering>()
+  for note in all_notes {
+    if note.action is :divide(parts) {
+      found.push(Numbering { row: note.row, number: note.numbers[0], change: :divided(parts) })
+    } else if note.action is :renumber(new_numbers) {
+      for at, number in note.numbers {
+        found.push(Numbering { row: note.row, number, change: :renumbered(new_numbers[at]) })
+      }
+    }
+  }
+
+  found
 }
 
-pub fn passes(entries: [Entry], noted: [Division], all: Records) -> Bool {
+pub fn passes(entries: [Entry], noted: [Numbering], all: Records) -> Bool {
   every_number_is_found(entries, noted, all)
     and components_match_finding_list(all)
     and all.components.sum(each => each.fragments) == entries.sum(entry => entry.fragments)
@@ -30,15 +39,21 @@ pub fn passes(entries: [Entry], noted: [Division], all: Records) -> Bool {
 }
 
 // Some fragments, their number, and the numbers that they had before it.
-data Piece { number: Number, fragments: Int, earlier: List<Text> = [] }
+data Piece {
+  number: Number,
+  fragments: Int,
+  earlier: List<Text>,
+  whole_as: Number? = none,  // the new number of something that it's a lettered part of
+}
 
 // The rows of the finding list, by old number, present number and register row.
 type Index { rows: Map<(Str, Str, Int), read Finding> }
 
 // The finding list has one row for each present piece under each number that it has had, and no
 // other rows.
-fn every_number_is_found(entries: [Entry], noted: [Division], all: Records) -> Bool {
-  var divisions = followed_divisions(noted, all) else return false
+fn every_number_is_found(entries: [Entry], noted: [Numbering], all: Records) -> Bool {
+  var followed = followed_changes(noted, all) else return false
+  var given = Set<Number>()  // by renumberings, with and without letters
   var index = Index { rows: Map() }, expected_rows = 0
   index.rows.reserve(all.finding_list.size)
   for each in all.finding_list {
@@ -46,16 +61,26 @@ fn every_number_is_found(entries: [Entry], noted: [Division], all: Records) -> B
   }
 
   for entry in entries {
-    var pieces: List<Piece> = [Piece { number: entry.number, fragments: entry.fragments }]
-    if not entry.number.letters.is_empty() { pieces[0].earlier.push("{entry.number.stem()}") }
-    while pieces.pop() is some(piece) {
-      if divisions.swap_remove(piece.number) is some(parts) {
+    var pieces: List<Piece> = [followed.piece(entry.number, entry.fragments, [])]
+    loop {
+      var piece = pieces.pop() else break
+      own_as: Number? = followed.renumberings.get(piece.number)
+      new_number = own_as else piece.whole_as?.with_letters(piece.number.letters)
+
+      // A number that was both divided and renumbered must have been divided first.
+      if followed.divisions.swap_remove(piece.number) is some(parts) {
         if parts.sum(part => i128(part.fragments)) != piece.fragments { return false }
         pieces.append(parts.map(part => Piece {
           number: piece.number.with_letters(part.letters),
           fragments: part.fragments,
           earlier: piece.earlier + ["{piece.number}"],
+          whole_as: own_as else piece.whole_as,
         }))
+      } else if new_number is some(new) {
+        if given.has(new) { return false }
+        given.extend([new, new.stem()])
+        piece.earlier.push("{piece.number}")
+        pieces.push(followed.piece(new, piece.fragments, take piece.earlier))
       } else {
         if not index.lists(piece, entry.row) { return false }
         expected_rows += 1 + piece.earlier.size
@@ -63,7 +88,9 @@ fn every_number_is_found(entries: [Entry], noted: [Division], all: Records) -> B
     }
   }
 
-  divisions.is_empty() and all.finding_list.size == expected_rows
+  followed.divisions.is_empty()
+    and followed.renumberings.all((_, new) => given.has(new))
+    and all.finding_list.size == expected_rows
 }
 
 // Whether each of a present piece's numbers leads to all its fragments, in the same component.
@@ -76,19 +103,34 @@ fn Index.lists(self, piece: Piece, register_row: Int) -> Bool {
   })
 }
 
-// The parts of each number whose division isn't reported as set aside, or none if a number has two.
-fn followed_divisions(noted: [Division], all: Records) -> Map<Number, [Part]>? {
-  var set_aside = Set<Int>(), divisions = Map<Number, [Part]>()
+// What the notes that aren't reported as set aside did to each number.
+type Followed { divisions: Map<Number, [Part]>, renumberings: Map<Number, read Number> }
+
+// Returns none if a number was divided twice, or renumbered twice.
+fn followed_changes(noted: [Numbering], all: Records) -> Followed? {
+  var set_aside = Set<Int>(), followed = Followed { divisions: Map(), renumberings: Map() }
   for each in all.contradictions {
     if each.outcome == "set aside" { set_aside.add(each.row) }
   }
 
   for each in noted {
     if set_aside.has(each.row) { continue }
-    if divisions.put(each.number, each.parts) is not none { return none }
+    is_repeat = match each.change {
+      :divided(parts) => followed.divisions.put(each.number, parts) is not none
+      :renumbered(new) => followed.renumberings.put(each.number, new) is not none
+    }
+
+    if is_repeat { return none }
   }
 
-  divisions
+  followed
+}
+
+// A piece that the register or a renumbering calls JE 5a is also part of JE 5.
+fn Followed.piece(self, number: Number, fragments: Int, take earlier: List<Text>) -> Piece {
+  if number.letters.is_empty() { return Piece { number, fragments, earlier } }
+  earlier.push("{number.stem()}")
+  Piece { number, fragments, earlier, whole_as: @renumberings.get(number.stem()) }
 }
 
 // Each component is listed once, holds the fragments of its present numbers, and has the same box

@@ -8,7 +8,7 @@ type Slip = lost_finding | lost_component | wrong_count | wrong_box | wrong_obje
 test "the example passes, and doesn't after any slip" {
   (entries, all_notes) = (register.parse(register_text), notes.parse(notes_text))
   var all = records.build(entries, history.replay(entries, all_notes))
-  expect passes(entries, divisions_in(all_notes), all)
+  expect passes(entries, numberings_in(all_notes), all)
 
   match each(Slip.all) {
     :lost_finding => _ = all.finding_list.remove(1)
@@ -19,7 +19,7 @@ test "the example passes, and doesn't after any slip" {
     :repeated_box => all.boxes.push(all.boxes[0])
   }
 
-  expect not passes(entries, divisions_in(all_notes), all)
+  expect not passes(entries, numberings_in(all_notes), all)
 }
 
 // JE 5b is made by one division and split by a second, and plain JE 6 isn't in the register.
@@ -32,7 +32,7 @@ fn twice_divided() -> (List<Entry>, List<Note>, Records) {
     1932,divide,JE 5b,e-f=1
     """)
   all = records.build(entries, history.replay(entries, all_notes))
-  expect passes(entries, divisions_in(all_notes), all) and all.finding_list.size == 14
+  expect passes(entries, numberings_in(all_notes), all) and all.finding_list.size == 14
   (entries, all_notes, all)
 }
 
@@ -40,7 +40,7 @@ test "a finding list that has lost any number doesn't pass" {
   (entries, all_notes, all) = twice_divided()
   lost = each("JE 5", "JE 5a", "JE 5b", "JE 5c", "JE 6", "JE 6a")
   finding_list = all.finding_list.filter(it => it.old_number != lost)
-  expect not passes(entries, divisions_in(all_notes), Records { ..all, finding_list })
+  expect not passes(entries, numberings_in(all_notes), Records { ..all, finding_list })
 }
 
 type RowSlip = lost | repeated | other_number | extra_number | other_count | other_row | other_piece
@@ -69,12 +69,12 @@ test "a slip in any one row of the finding list doesn't pass" {
     }
   }
 
-  expect not passes(entries, divisions_in(all_notes), Records { ..all, finding_list: rows })
+  expect not passes(entries, numberings_in(all_notes), Records { ..all, finding_list: rows })
 }
 
 test "a division that was neither made nor reported doesn't pass" {
   (entries, all_notes, all) = twice_divided()
   lost =
     notes.parse("date,action,numbers,parts\n1929,divide,{each("JE 5", "JE 6a", "JE 7")},x=1;y=2")
-  expect not passes(entries, divisions_in(lost + all_notes), all)
+  expect not passes(entries, numberings_in(lost + all_notes), all)
 }

@@ -15,7 +15,7 @@ import ./sheet
 // be read, and with 3 if the records can't be written.
 data Options {
   register: cli.File,  // a CSV file with the columns number, fragments, box and description
-  // a CSV file with the columns date, action, numbers, parts, from, to and remark
+  // a CSV file with the columns date, action, numbers, as, parts, from, to and remark
   notes: cli.File?,
   out: cli.File,  // the folder for the records, which replace those of an earlier run
 }
@@ -72,9 +72,11 @@ fn main() -> u8 {
 
   (some(entries), some(all_notes)) = (loaded_entries, loaded_notes) else return 2
 
-  divisions = audit.divisions_in(all_notes)
+  numberings = audit.numberings_in(all_notes)
   all = records.build(entries, history.replay(entries, all_notes))
-  if not audit.passes(entries, divisions, all) { panic("the records don't add up to the register") }
+  if not audit.passes(entries, numberings, all) {
+    panic("the records don't add up to the register")
+  }
 
   folder = options.out.path()
   var inputs: List<Path> = [options.register.path()]

@@ -355,7 +355,7 @@ fn remodel(register_csv: Str, notes_csv: Str) -> Records {
   entries = register.parse(register_csv)
   all_notes = notes.parse(notes_csv)
   all = records.build(entries, history.replay(entries, all_notes))
-  expect audit.passes(entries, audit.divisions_in(all_notes), all)
+  expect audit.passes(entries, audit.numberings_in(all_notes), all)
   all
 }
 

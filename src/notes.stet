@@ -17,6 +17,7 @@ pub type Action =
   | join                                     // pieces belong to one object, but stay separate
   | possible_join                            // pieces may belong to one object
   | move(from: StorageBox?, to: StorageBox)  // pieces go to another box
+  | renumber(new_numbers: List<Number>)      // each number gives way to the new one in its position
 
 pub data Note { row: Int, date: Period, numbers: List<Number>, action: Action, remark: Text }
 
@@ -27,6 +28,7 @@ table Verb      | word: Str       | columns: [Str] {
   join          | "join"          | []
   possible_join | "possible join" | []
   move          | "move"          | ["from", "to"]
+  renumber      | "renumber"      | ["as"]
 }
 
 const list_separators = ascii_set(",;+")
@@ -35,7 +37,7 @@ pub fn parse(text: Str) -> List<Note> {
   // Other columns are refused, since one such as "certainty" could change what a note means.
   columns = Columns {
     required: ["date", "action", "numbers"],
-    optional: ["parts", "from", "to", "remark"],
+    optional: ["as", "parts", "from", "to", "remark"],
   }
 
   var notes = List<Note>()
@@ -68,13 +70,14 @@ fn read_note(row: Row) -> Note {
   date = read_period(numbers.tidy(written))
     else fail BadRow { message: "\"{written}\" isn't a date such as 1932-05-17, 1932-05 or 1932" }
   verb = read_verb(row.required_cell("action"))
-  for column in ["parts", "from", "to"] {
+  for column in ["as", "parts", "from", "to"] {
     if not row.cell(column).is_empty() and not verb.columns.has(column) {
       fail BadRow { message: "a {verb.word} doesn't use the {column} column" }
     }
   }
 
-  named = Set.of(items(row.required_cell("numbers")).flat_map(sheet.read_numbers)).keys()
+  listed = read_list(row.required_cell("numbers"))
+  named = Set.of(listed).keys()
   if verb is :divide and named.size > 1 { fail BadRow { message: "a divide takes one number" } }
   if verb is :join | :possible_join and named.size < 2 {
     fail BadRow { message: "a {verb.word} needs at least two numbers" }
@@ -86,6 +89,7 @@ fn read_note(row: Row) -> Note {
     :join => :join
     :possible_join => :possible_join
     :move => :move(optional_box(row.cell("from")), StorageBox(row.required_cell("to")))
+    :renumber => :renumber(read_new_numbers(row.required_cell("as"), listed))
   }
 
   Note { row: row.position, date, numbers: named, action, remark: row.cell("remark") }
@@ -137,6 +141,41 @@ fn read_parts(cell: Str) -> List<Part> {
   if parts.size < 2 { fail BadRow { message: "a divide needs at least two parts" } }
   parts
 }
+
+// Reads the numbers that pair off with `old_numbers`.
+fn read_new_numbers(cell: Str, old_numbers: [Number]) -> List<Number> {
+  new_numbers = read_list(cell)
+  if new_numbers.size != old_numbers.size {
+    fail BadRow {
+      message: "the numbers column lists {old_numbers.size}, but the as column lists {new_numbers.size}",
+    }
+  }
+
+  _ = without_repeats(old_numbers, "numbers")
+  given = without_repeats(new_numbers, "as")
+  for number in new_numbers {
+    if not number.letters.is_empty() and given.has(number.stem()) {
+      fail BadRow { message: "the as column has both {number.stem()} and its part {number}" }
+    }
+  }
+
+  new_numbers
+}
+
+fn without_repeats(listed: [Number], column: Str) -> Set<Number> {
+  var seen = Set<Number>()
+  for number in listed {
+    if seen.has(number) {
+      fail BadRow { message: "the {column} column lists {number} twice" }
+    }
+
+    seen.add(number)
+  }
+
+  seen
+}
+
+fn read_list(cell: Str) -> List<Number> { items(cell).flat_map(sheet.read_numbers) }
 
 fn items(cell: Str) -> List<Str> { cell.split_in(list_separators).map(unicode.trim) }
 

@@ -49,7 +49,8 @@ test "a date that could be misread is refused" {
 }
 
 test "a note that doesn't fit its action is refused" {
-  expect mistake("1932,glue,1") == `"glue" isn't one of divide, mend, join, possible join, move`
+  expect mistake("1932,glue,1")
+    == `"glue" isn't one of divide, mend, join, possible join, move, renumber`
   expect mistake("1932,join,1+1") == "a join needs at least two numbers"
   expect mistake("1932,join,1+2,,,Box 1") == "a join doesn't use the to column"
   expect mistake("1932,join,1+2?").starts_with(`"2?" isn't a number`)
@@ -59,6 +60,43 @@ test "a note that doesn't fit its action is refused" {
   expect mistake("1932,divide,1,a-b=1;b=1") == "part b is listed twice"
   expect mistake("1932,divide,1,a;b") == `"a" isn't a part and its count, such as a=12`
   expect mistake("1932,divide,1,a=0;b=1") == `"0" isn't a count of one or more fragments`
+}
+
+fn renumbering_mistake(cells: Str) -> Text {
+  _ = parse("date,action,numbers,as,parts,from,to\n1925,{cells}") catch e {
+    return e.mistakes[0].message
+  }
+
+  "no mistake"
+}
+
+test "old and new numbers pair off in the order written" {
+  note = parse("date,action,numbers,as\n1925,Renumber,TR 3 + TR 1-2,JE 12; JE 9a-b")[0]
+  :renumber(new_numbers) = note.action else panic("not a renumbering")
+  expect "{note.numbers} {new_numbers}" == "[TR 3, TR 1, TR 2] [JE 12, JE 9a, JE 9b]"
+}
+
+test "a renumbering whose numbers don't pair off is refused" {
+  (cells, message) = each(
+    ("1", "the as column is blank"),
+    ("1-3,7-8", "the numbers column lists 3, but the as column lists 2"),
+    ("1,7-8", "the numbers column lists 1, but the as column lists 2"),
+    ("1+1,7", "the numbers column lists 2, but the as column lists 1"),
+    ("1-2+2,7-9", "the numbers column lists 2 twice"),
+    ("1-3,JE 7-8+je7", "the as column lists JE 7 twice"),
+    ("1-2,7+7a", "the as column has both 7 and its part 7a"),
+    ("1-2,7a+7", "the as column has both 7 and its part 7a"),
+    ("1,7,a-b=1", "a renumber doesn't use the parts column"),
+    ("1,7,,A", "a renumber doesn't use the from column"),
+    ("1,7,,,A", "a renumber doesn't use the to column"),
+  )
+
+  expect renumbering_mistake("renumber,{cells}") == message
+}
+
+test "no other action uses the as column" {
+  verb = each("divide", "mend", "join", "possible join", "move")
+  expect renumbering_mistake("{verb},1,7") == "a {verb} doesn't use the as column"
 }
 
 test "a cell with only an invisible mark doesn't name a box" {

@@ -14,6 +14,10 @@ pub type Refusal =
   | parts_apart(number: Number, apart: Apart)
   | divides_mended(number: Number, mend_row: Int)
   | mend_has_no_box(boxes: List<Text>)
+  | number_in_use(number: Number)
+  | already_renumbered(number: Number, present: Number)
+  | named_twice(present: Number)
+  | doubted_renumbering
 
 pub table Apart | words: Str {
   boxes         | "in different boxes"
@@ -55,6 +59,15 @@ pub fn Refusal.explain(self) -> (Text, Text) {
     )
     :parts_apart(number, apart) =>
       ("parts apart", "The parts of {number} were {apart.words}. Name the parts that are meant.")
+    :number_in_use(number) =>
+      ("number in use", "{number.stem()} had already been given by an earlier note.")
+    :already_renumbered(number, present) => (
+      "already renumbered",
+      "{number} leads to a piece that had already been renumbered, and was by then {present}.",
+    )
+    :named_twice(present) => ("named twice", "Two of the old numbers lead to {present}.")
+    :doubted_renumbering =>
+      ("doubted renumbering", "The remark doubts this renumbering, so no number was changed.")
   }
 }
 

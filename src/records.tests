@@ -1,3 +1,4 @@
+import ./audit
 import ./notes
 
 fn records_of(register_rows: [Str], note_rows: [Str]) -> Records {
@@ -52,4 +53,22 @@ test "a possible join follows its numbers through later divisions" {
 test "finds with the same number get different names" {
   expect records_of(["1,1,A", "1,2,B"], []).finding_list.map(it => it.line())
     == ["1|2|1|1|1 (row 2)|1 (row 2)|A", "1|3|2|1|1 (row 3)|1 (row 3)|B"]
+}
+
+test "a renumbered piece is named by its new number, and found under all of them" {
+  entries = register.parse("number,fragments,box,description\n1,3,A,Jar\n2,1,B,Lid")
+  all_notes = notes.parse("""
+    date,action,numbers,as,parts
+    1920,divide,1,,a=2;b=1
+    1921,join,1a+2
+    1922,renumber,1,5
+    1923,renumber,5b,7
+    """)
+  all = build(entries, history.replay(entries, all_notes))
+  expect all.finding_list.map(it => it.line()) == [
+    "1|2|2|5a|5a|2|A", "1|2|1|7|7|7|A", "1a|2|2|5a|5a|2|A", "1b|2|1|7|7|7|A", "2|3|1|2|2|2|B",
+    "5|2|2|5a|5a|2|A", "5|2|1|7|7|7|A", "5a|2|2|5a|5a|2|A", "5b|2|1|7|7|7|A", "7|2|1|7|7|7|A",
+  ]
+  expect all.objects.map(it => "{it.object}|{it.description}") == ["2|Lid; Jar", "7|Jar"]
+  expect audit.passes(entries, audit.numberings_in(all_notes), all)
 }

@@ -29,6 +29,7 @@ pub spec fn takes_effect(was: Storeroom, note: Note, now: Storeroom) -> Bool {
     :mend(to) if not note.is_doubted() => follows_mend(was, note.numbers, to, now)
     :join | :mend(_) | :possible_join => identical(now, was)
     :move(_, to) => follows_move(was, note.numbers, to, now)
+    :renumber(new_numbers) => follows_renumbering(was, note.numbers, new_numbers, now)
   }
 }
 
@@ -118,6 +119,36 @@ spec fn follows_mend(was: Storeroom, wanted: [Number], to: StorageBox?, now: Sto
     }
 }
 
+// Each piece that an old number leads to takes the new one. A part of it keeps its own letters.
+spec fn follows_renumbering(
+  was: Storeroom,
+  wanted: [Number],
+  new_numbers: [Number],
+  now: Storeroom,
+) -> Bool {
+  all = was.lots.all
+  identical(now.components, was.components)
+    and identical(now.objects, was.objects)
+    and identical(now.details, was.details)
+    and now.lots.all.size == all.size
+    and new_numbers.size == wanted.size
+    and (every id, lot in all {
+      now.lots.all[id] == lot or any number in wanted { leads_to(all, number, id) }
+    })
+    and every at, number in wanted {
+      every id, lot in all {
+        if leads_to(all, number, id) {
+          now.lots.all[id].is_renumbered(lot, successor(lot.number(), number, new_numbers[at]))
+        }
+      }
+    }
+}
+
+// What the piece that bears `present` is called once `number` has become `new`.
+spec fn successor(present: Number, number: Number, new: Number) -> Number {
+  if present == number { new } else { new.with_letters(present.letters) }
+}
+
 // Whether a note can be followed. Any other is set aside.
 pub spec fn can_follow(room: Storeroom, note: Note) -> Bool {
   all = room.lots.all
@@ -129,6 +160,7 @@ pub spec fn can_follow(room: Storeroom, note: Note) -> Bool {
     :mend(to) => each_is_together(all, room.components, note.numbers)
       and (to is not none or all_are_in_one_box(room, note.numbers))
     :move(_, _) => every number in note.numbers { are_in_one_box(room, number, number) }
+    :renumber(new_numbers) => can_renumber(all, note, new_numbers)
   }
 }
 
@@ -147,6 +179,35 @@ spec fn can_divide(room: Storeroom, number: Number, parts: [Part]) -> Bool {
         and not room.is_mended(whole)
         and parts.sum(part => part.fragments) == lot.fragments
     }
+}
+
+spec fn can_renumber(all: [Lot], note: Note, new_numbers: [Number]) -> Bool {
+  not remarks.has_doubt(note.remark)
+    and new_numbers.size == note.numbers.size
+    and (every at, number in note.numbers { can_become(all, number, new_numbers[at]) })
+    and lead_to_different_pieces(all, note.numbers)
+}
+
+// The new number is unused. No piece of the old one has been renumbered or was entered twice, and
+// if it's in parts, the new one leaves room for their letters.
+spec fn can_become(all: [Lot], number: Number, new: Number) -> Bool {
+  not is_given(all, new.stem()) and every id, lot in all {
+    if leads_to(all, number, id) {
+      lot.number().has_same_stem(number)
+        and not is_given_twice(all, lot.number())
+        and (lot.number() == number or new.letters.is_empty())
+    }
+  }
+}
+
+spec fn lead_to_different_pieces(all: [Lot], wanted: [Number]) -> Bool {
+  every later, number in wanted {
+    every earlier in 0..later {
+      every id in 0..all.size {
+        not (leads_to(all, number, id) and leads_to(all, wanted[earlier], id))
+      }
+    }
+  }
 }
 
 // Whether each number leads to just one component, or just one object.

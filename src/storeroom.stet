@@ -4,7 +4,9 @@ part rules
 
 import time { Date }
 import ./groups { Groups }
-import ./lots { Lot, LotId, Lots, is_division, is_given, is_given_twice, leads_to, leads_to_itself }
+import ./lots {
+  Label, Lot, LotId, Lots, is_division, is_given, is_given_twice, leads_to, leads_to_itself,
+}
 import ./notes { Note, Part }
 import ./numbers { Number }
 import ./problems { Doubt, Refusal }
@@ -100,6 +102,7 @@ pub fn Storeroom.apply(edit self, note: Note) -> List<Doubt> {
     :join if note.is_doubted() => return [:doubted_join]
     :join => @join(named, note)
     :possible_join => {}
+    :renumber(new_numbers) => @renumber(named, new_numbers, note)
   }
 
   []
@@ -166,6 +169,7 @@ fn Storeroom.divide(edit self, named: Named, parts: [Part]) {
   claim keeps_objects(old @objects, @objects) and keeps_boxes(old self, self)
   claim if succeeds { follows_division(old self, named.number, parts, self) }
 
+  @check_not_renumbered(named)
   Named { number, lots } = named
   id = lots[0]
   prove every at, lot in @lots.all {
@@ -209,6 +213,60 @@ fn Storeroom.divide(edit self, named: Named, parts: [Part]) {
   }
 
   prove splits(old self, id, parts, self)
+}
+
+fn Storeroom.renumber(edit self, named: [Named], new_numbers: [Number], note: Note) {
+  proved require stands_for(named, @lots.all, note.numbers)
+  require new_numbers.size == named.size
+  claim if fails { identical(self, old self) }
+  claim @lots.registered == old @lots.registered
+  claim succeeds == can_renumber(old @lots.all, note, new_numbers)
+  claim if succeeds {
+    follows_renumbering(old self, note.numbers, new_numbers, self)
+  }
+
+  if remarks.has_doubt(note.remark) { fail Refusal.doubted_renumbering }
+  var labels = List<Label>(), seen = Set<LotId>()
+  for at, each in named {
+    for label in @labels_for(each, new_numbers[at]) {
+      if seen.has(label.lot) { fail Refusal.named_twice(@lots.all[label.lot].number()) }
+      seen.add(label.lot)
+      labels.push(label)
+    }
+  }
+
+  @lots.renumber(labels)
+}
+
+// What each piece of one old number is to be called.
+fn Storeroom.labels_for(self, named: Named, new: Number) -> List<Label> {
+  @check_not_renumbered(named)
+  if @lots.has(new.stem()) { fail Refusal.number_in_use(new) }
+  for lot in named.lots {
+    present = @lots.all[lot].number()
+    if @lots.is_ambiguous(present) { fail Refusal.ambiguous_number(present) }
+    if present != named.number and not new.letters.is_empty() {
+      fail Refusal.already_divided(named.number)
+    }
+  }
+
+  named.lots.map(lot => {
+    present = @lots.all[lot].number()
+    Label {
+      lot,
+      number: if present == named.number { new } else { new.with_letters(present.letters) },
+    }
+  })
+}
+
+// A division only changes a piece's letters, and a renumbering never goes back to an old number.
+fn Storeroom.check_not_renumbered(self, named: Named) {
+  for lot in named.lots {
+    present = @lots.all[lot].number()
+    if not present.has_same_stem(named.number) {
+      fail Refusal.already_renumbered(named.number, present)
+    }
+  }
 }
 
 fn Storeroom.join(edit self, named: [Named], note: Note) {
