@@ -68,8 +68,9 @@ pub fn replay(entries: [Entry], all_notes: [Note]) -> History {
     if note.action is :possible_join or note.is_doubted() { possible_joins.push(note) }
   }
 
-  contradictions = repeated_numbers(room.lots, entries)
-    + objections.map(((row, date, objection)) => about_note(row, date, objection, room.lots))
+  contradictions = repeated_numbers(room.lots, entries) + objections.map(
+    ((row, date, objection)) => about_note(row, date, objection, room.lots, entries)
+  )
   History { room, possible_joins, contradictions, stages }
 }
 
@@ -92,12 +93,18 @@ spec fn is_set_aside(in_order: [Note], stages: [Storeroom], row: Int) -> Bool {
   }
 }
 
-fn about_note(row: Int, date: Str, objection: Objection, lots: Lots) -> Contradiction {
+fn about_note(
+  row: Int,
+  date: Str,
+  objection: Objection,
+  lots: Lots,
+  entries: [Entry],
+) -> Contradiction {
   claim result.sheet == "notes" and result.row == row
   claim (result.outcome == "set aside") == (objection is :refused(_))
 
   ((kind, detail), outcome) = match objection {
-    :refused(refusal) => (with_hindsight(refusal, lots), "set aside")
+    :refused(refusal) => (with_hindsight(refusal, lots, entries).explain(), "set aside")
     :doubted(doubt) => (
       doubt.explain(),
       if doubt is :doubted_join | :doubted_mend { "kept as possible" } else { "applied" },
@@ -107,13 +114,25 @@ fn about_note(row: Int, date: Str, objection: Objection, lots: Lots) -> Contradi
   Contradiction { sheet: "notes", row, date, kind, outcome, detail }
 }
 
-// A number that turns up later points to a wrong date, and not to a wrong number.
-fn with_hindsight(refusal: Refusal, lots: Lots) -> (Text, Text) {
-  if refusal is :unknown_number(unknown) and unknown.all(number => lots.has(number)) {
-    return Refusal.numbered_later(unknown).explain()
+// Adds what the storeroom couldn't know when it refused the note.
+fn with_hindsight(refusal: Refusal, lots: Lots, entries: [Entry]) -> Refusal {
+  match refusal {
+    // A number that turns up later points to a wrong date, and not to a wrong number.
+    :unknown_number(early) if early.all(number => lots.has(number)) => {
+      if early.any(number => lots.is_new_number(number)) {
+        :renumbered_later(early)
+      } else {
+        :divided_later(early)
+      }
+    }
+    :number_in_use(number) if not lots.is_new_number(number.stem()) => {
+      // The first entry with just this number, or else the first with any letters.
+      is_entered = lots.has(number) and lots.first_given(number).parent is none
+      entry = entries[lots.first_given(if is_entered { number } else { number.stem() }).entry]
+      :number_in_register(entry.number, entry.row)
+    }
+    else => refusal
   }
-
-  refusal.explain()
 }
 
 fn repeated_numbers(lots: Lots, entries: [Entry]) -> List<Contradiction> {

@@ -40,3 +40,109 @@ test "possible and doubted joins are kept, unless they're set aside" {
   expect history.possible_joins.map(note => note.row) == [2, 4]
   expect history.contradictions.map(it => it.outcome) == ["set aside", "kept as possible"]
 }
+
+// Each row has the columns date, action, numbers, as, parts, from, to and remark.
+fn with_renumberings(register_rows: Str, note_rows: [Str]) -> History {
+  replay(
+    register.parse("number,fragments,box,description\n{register_rows}"),
+    notes.parse("date,action,numbers,as,parts,from,to,remark\n{note_rows.join("\n")}"),
+  )
+}
+
+test "a note that's dated before a renumbering doesn't blame a division" {
+  (named, words) = each(
+    ("7", "anything was numbered 7"),
+    ("7a", "anything was numbered 7a"),
+    ("8", "anything was numbered 8"),
+    ("1a+7", "anything was numbered 1a, 7"),
+    ("1a", "the division that made 1a"),
+    ("8c", "the division that made 8c"),
+  )
+
+  history = with_renumberings("1-2,2,A", [
+    "1920,move,{named},,,,B",
+    "1930,divide,1,,a-b=1",
+    "1931,renumber,1-2,7-8",
+    "1932,divide,8,,c-d=1",
+  ])
+  expect history.summary() == ["notes 2, too early, set aside: This note comes before {words}."]
+}
+
+test "a new number that's in the register is reported with its row" {
+  (new, entered, row) = each(
+    ("2", "2", 3),
+    ("2a", "2", 3),
+    ("2x", "2", 3),
+    ("3", "3a", 4),
+    ("3b", "3b", 5),
+    ("3c", "3a", 4),
+  )
+
+  history = with_renumberings("1,1,A\n2,2,A\n3a,1,A\n3b,1,A", [
+    "1920,divide,2,,a-b=1",
+    "1921,renumber,2+3b,7-8",
+    "1922,renumber,1,{new}",
+  ])
+  expect history.summary() == [
+    "notes 4, number in use, set aside: {entered} is already in the register, in row {row}. If that's the same find, it may be counted twice.",
+  ]
+}
+
+test "a number that a note gave is in use, even if nothing bears it now" {
+  history = with_renumberings("1-2,1,A", [
+    "1920,renumber,1,{each("7", "7a")}",
+    "1921,renumber,7,8",
+    "1922,renumber,{each("2", "8")},{each("7", "7a", "7b")}",
+  ])
+  expect history.summary()
+    == ["notes 4, number in use, set aside: 7 had already been given by an earlier note."]
+}
+
+test "a renumbering with one pair that can't be followed changes no number" {
+  (cells, kind, detail) = each(
+    ("renumber,1+6,20-21", "unknown number", "Nothing had been numbered 6."),
+    ("renumber,1+20,20-21", "unknown number", "Nothing had been numbered 20."),
+    (
+      "renumber,1+2,20-21",
+      "already renumbered",
+      "2 leads to a piece that had already been renumbered, and was by then 9.",
+    ),
+    (
+      "renumber,1+2b,20-21",
+      "already renumbered",
+      "2b leads to a piece that had already been renumbered, and was by then 9.",
+    ),
+    (
+      "divide,2b,,c-d=1",
+      "already renumbered",
+      "2b leads to a piece that had already been renumbered, and was by then 9.",
+    ),
+    ("renumber,1+3,20+21a", "already divided", "3 was already in lettered parts."),
+    ("renumber,1+3+3b,20-22", "named twice", "Two of the old numbers lead to 3b."),
+    (
+      "renumber,1+4,20-21",
+      "ambiguous number",
+      "4a is in the register more than once, so it's not clear which is meant.",
+    ),
+    (
+      "renumber,1+4a,20-21",
+      "ambiguous number",
+      "4a is in the register more than once, so it's not clear which is meant.",
+    ),
+    (
+      "renumber,1,20,,,,probably",
+      "doubted renumbering",
+      "The remark doubts this renumbering, so no number was changed.",
+    ),
+  )
+
+  history = with_renumberings("1,1,A\n2,3,A\n3a-b,1,A\n4a-b,1,A\n4a,1,A", [
+    "1920,divide,2,,a=1;b=2",
+    "1921,renumber,2b,9",
+    "1922,{cells}",
+  ])
+  expect history.summary()[1..] == ["notes 4, {kind}, set aside: {detail}"]
+  expect history.possible_joins == []
+  expect history.room.lots.all.filter(lot => lot.is_present()).map(lot => "{lot.number()}")
+    == ["1", "3a", "3b", "4a", "4b", "4a", "2a", "9"]
+}

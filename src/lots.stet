@@ -247,6 +247,14 @@ pub fn Lots.has(self, number: Number) -> Bool {
   @by_number.has(number)
 }
 
+// The lot that was first given this number, which has to be known.
+pub fn Lots.first_given(self, number: Number) -> read Lot { @all[@by_number[number][0]] }
+
+// Whether a number that's been given came from a renumbering.
+pub fn Lots.is_new_number(self, number: Number) -> Bool {
+  not @first_given(number).first_number.has_same_stem(number)
+}
+
 // Whether the register gives this number twice, or both as a whole and as lettered parts.
 pub fn Lots.is_ambiguous(self, number: Number) -> Bool {
   claim result == is_given_twice(@all, number)

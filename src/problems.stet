@@ -6,7 +6,8 @@ const max_listed = 10
 // Why a note was set aside. Such a note changes nothing.
 pub type Refusal =
   | unknown_number(numbers: List<Number>)
-  | numbered_later(numbers: List<Number>)
+  | divided_later(numbers: List<Number>)
+  | renumbered_later(numbers: List<Number>)
   | ambiguous_number(number: Number)
   | already_divided(number: Number)
   | count_mismatch(number: Number, fragments: Int, in_parts: i128)
@@ -15,6 +16,7 @@ pub type Refusal =
   | divides_mended(number: Number, mend_row: Int)
   | mend_has_no_box(boxes: List<Text>)
   | number_in_use(number: Number)
+  | number_in_register(number: Number, row: Int)
   | already_renumbered(number: Number, present: Number)
   | named_twice(present: Number)
   | doubted_renumbering
@@ -37,8 +39,10 @@ pub type Doubt =
 pub fn Refusal.explain(self) -> (Text, Text) {
   match self {
     :unknown_number(unknown) => ("unknown number", "Nothing had been numbered {listed(unknown)}.")
-    :numbered_later(early) =>
+    :divided_later(early) =>
       ("too early", "This note comes before the division that made {listed(early)}.")
+    :renumbered_later(early) =>
+      ("too early", "This note comes before anything was numbered {listed(early)}.")
     :ambiguous_number(number) => (
       "ambiguous number",
       "{number} is in the register more than once, so it's not clear which is meant.",
@@ -61,6 +65,10 @@ pub fn Refusal.explain(self) -> (Text, Text) {
       ("parts apart", "The parts of {number} were {apart.words}. Name the parts that are meant.")
     :number_in_use(number) =>
       ("number in use", "{number.stem()} had already been given by an earlier note.")
+    :number_in_register(number, row) => (
+      "number in use",
+      "{number} is already in the register, in row {row}. If that's the same find, it may be counted twice.",
+    )
     :already_renumbered(number, present) => (
       "already renumbered",
       "{number} leads to a piece that had already been renumbered, and was by then {present}.",
