@@ -36,6 +36,20 @@ fn twice_divided() -> (List<Entry>, List<Note>, Records) {
   (entries, all_notes, all)
 }
 
+// The same, with JE 5 renumbered in its parts, and then one of those parts and JE 6a by themselves.
+fn renumbered() -> (List<Entry>, List<Note>, Records) {
+  (entries, divisions, _) = twice_divided()
+  renumberings = notes.parse("""
+    date,action,numbers,as
+    1933,renumber,JE 5,CG 1
+    1934,renumber,CG 1c + JE 6a,CG 2 + CG 3a
+    """)
+  all_notes = divisions + renumberings.map(note => Note { ..note, row: note.row + divisions.size })
+  all = records.build(entries, history.replay(entries, all_notes))
+  expect passes(entries, numberings_in(all_notes), all) and all.finding_list.size == 23
+  (entries, all_notes, all)
+}
+
 test "a finding list that has lost any number doesn't pass" {
   (entries, all_notes, all) = twice_divided()
   lost = each("JE 5", "JE 5a", "JE 5b", "JE 5c", "JE 6", "JE 6a")
@@ -46,11 +60,11 @@ test "a finding list that has lost any number doesn't pass" {
 type RowSlip = lost | repeated | other_number | extra_number | other_count | other_row | other_piece
 
 test "a slip in any one row of the finding list doesn't pass" {
-  (entries, all_notes, all) = twice_divided()
+  (entries, all_notes, all) = if each(false, true) { renumbered() } else { twice_divided() }
   var rows = copy all.finding_list
   at = each(0..rows.size)
   row = copy rows[at]
-  stranger = if row.present_number == "JE 5a" { "JE 6" } else { "JE 5a" }
+  stranger = if row.present_number is "JE 5a" | "CG 1a" { "JE 6" } else { "JE 5a" }
   match each(RowSlip.all) {
     :lost => _ = rows.remove(at)
     :repeated => rows.push(row)
@@ -76,5 +90,12 @@ test "a division that was neither made nor reported doesn't pass" {
   (entries, all_notes, all) = twice_divided()
   lost =
     notes.parse("date,action,numbers,parts\n1929,divide,{each("JE 5", "JE 6a", "JE 7")},x=1;y=2")
+  expect not passes(entries, numberings_in(lost + all_notes), all)
+}
+
+test "a renumbering that was neither made nor reported doesn't pass" {
+  (entries, all_notes, all) = renumbered()
+  pair = each("JE 6b,CG 7", "JE 6,CG 7", "JE 5,CG 7", "JE 5b,CG 7", "JE 7,CG 7", "CG 2,CG 1c")
+  lost = notes.parse("date,action,numbers,as\n1935,renumber,{pair}")
   expect not passes(entries, numberings_in(lost + all_notes), all)
 }

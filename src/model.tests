@@ -34,10 +34,18 @@ const doubting_remarks: [Str] = [
   "perhaps its lid", "or maybe not",
 ]
 
-// Numbers have one digit and at most one letter here, so they sort as text does.
+// Numbers have one digit and at most one letter here, so they sort as text does. New ones may also
+// have a series.
+fn stem(number: Str) -> Text { number[..number.size - letter_of(number).size] }
+
+fn letter_of(number: Str) -> Str {
+  if number[number.size - 1].is_digit() { "" } else { number[number.size - 1..] }
+}
+
 // `numbers` are all those that it has had, ending with its present one.
 data Fragment {
   numbers: List<Text>,
+  superseded: List<Text> = [],  // those that it had before it was last renumbered
   row: Int,
   description: Text,
   box: Text,
@@ -118,7 +126,7 @@ fn Model.agree(self, named: [Text], key: fn(Fragment) -> Text) -> Bool {
 // Each of these returns whether the note could be followed.
 fn Model.divide(edit self, number: Text, parts: [(Text, Int)]) -> Bool {
   if not @agree([number], _ => "") { return false }
-  var new_numbers = parts.flat_map(((letter, count)) => List.filled(count, "{number[..1]}{letter}"))
+  var new_numbers = parts.flat_map(((letter, count)) => List.filled(count, stem(number) + letter))
   bag = @under([number])
   if bag.size != new_numbers.size or bag.any(it => it.is_mended or it.number() != number) {
     return false
@@ -131,6 +139,27 @@ fn Model.divide(edit self, number: Text, parts: [(Text, Int)]) -> Bool {
     fragment.numbers.push(part)
     fragment.piece = part
     if not fragment.is_joined { fragment.object = part }
+  }
+
+  true
+}
+
+fn Model.renumber(edit self, named: [Text], new_numbers: [Text]) -> Bool {
+  if not @agree(named, _ => "") { return false }
+  if not @under(new_numbers.map(stem)).is_empty() { return false }
+  for fragment in @fragments {
+    if named.count(number => fragment.numbers.has(number)) > 1 { return false }
+    at = named.find_where(number => fragment.numbers.has(number)) else continue
+    if fragment.superseded.has(named[at]) { return false }
+    if not @rival_rows(fragment.number()).is_empty() { return false }
+    if fragment.number() != named[at] and letter_of(new_numbers[at]) != "" { return false }
+  }
+
+  for edit fragment in @fragments {
+    at = named.find_where(number => fragment.numbers.has(number)) else continue
+    kept: Text = if fragment.number() == named[at] { "" } else { letter_of(fragment.number()) }
+    fragment.superseded = fragment.numbers
+    fragment.numbers.extend([stem(new_numbers[at]), new_numbers[at] + kept])
   }
 
   true
@@ -200,7 +229,21 @@ fn Model.doubt(self, number: Text, from: Str?, to: Str, date: When) -> Text? {
 // A note's cells after its date, and what should come of it.
 data Step { cells: Text, is_followed: Bool, is_firm: Bool = true, doubts: List<Text> = [] }
 
-type Verb = divide | join | possible_join | mend | move
+type Verb = divide | join | possible_join | mend | move | renumber
+
+// Most are free, but some are in the register or have been drawn before.
+fn random_new_numbers(edit rng: random.Rng, count: Int) -> List<Text> {
+  series = ["", "CG ", "JE ", "TR "][rng.below(4)]
+  n = rng.below(9)
+  is_one_stem = rng.below(3) == 0
+  List.filled_by(count, at => {
+    if is_one_stem {
+      "{series}{n}{["b", "a"][at]}"
+    } else {
+      "{series}{n + at}{["", "", "c"][rng.below(3)]}"
+    }
+  })
+}
 
 // Applies a random note. Most make sense, so that a history gets somewhere.
 fn Model.random_note(edit self, edit rng: random.Rng, verbs: [Verb], row: Int, date: When) -> Step {
@@ -257,6 +300,13 @@ fn Model.random_note(edit self, edit rng: random.Rng, verbs: [Verb], row: Int, d
         cells: "move,{named.join("+")},,{other_box else ""},{box},{remark}",
         is_followed: @move(named, box, date),
         doubts: doubts.map(kind => "applied, {kind}"),
+      }
+    }
+    :renumber => {
+      new_numbers = random_new_numbers(edit rng, named.size)
+      Step {
+        cells: "renumber,{named.join("+")},,,,{remark},{new_numbers.join("+")}",
+        is_followed: not is_doubted and @renumber(named, new_numbers),
       }
     }
   }
@@ -362,7 +412,7 @@ fn remodel(register_csv: Str, notes_csv: Str) -> Records {
 fn with_rows(entries: [Text], rows: [Text]) -> Records {
   remodel(
     "number,fragments,box,description\n{entries.join("\n")}",
-    "date,action,numbers,parts,from,to,remark\n{rows.join("\n")}",
+    "date,action,numbers,parts,from,to,remark,as\n{rows.join("\n")}",
   )
 }
 
@@ -371,12 +421,24 @@ fn with_rows(entries: [Text], rows: [Text]) -> Records {
 fn outline(it: history.Contradiction, dated: [When]) -> Text {
   var kind = if it.outcome == "set aside" { "" } else { ", {it.kind}" }
   if it.kind == "uncertain order" {
-    ["Row", written_row, "puts", number, ..] = it.detail.words().list() else panic("{it.detail}")
+    words = it.detail.cut_text(" in another box").0.words().list()
+    ["Row", written_row, "puts", ..] = words else panic("{it.detail}")
+    number = words[3..].join(" ")
     row = written_row.to_int() else panic("{it.detail}")
     kind.add(" of {number} and a note of up to {dated[row - 2].last}")
   }
 
   "{it.sheet} {it.row} {it.date} {it.outcome}{kind}"
+}
+
+// The register row and the count of fragments that each number leads to.
+fn totals(all: Records) -> Map<(Text, Int), Int> {
+  var found = Map<(Text, Int), Int>()
+  for it in all.finding_list {
+    found.get_or_insert((it.old_number, it.register_row), 0) += it.fragments
+  }
+
+  found
 }
 
 // Each note's action is drawn from `verbs`.
@@ -406,6 +468,12 @@ fn check_random_history(edit rng: random.Rng, verbs: [Verb]) {
   // Neither a possible join nor a note that's set aside leaves any trace on the records.
   firm = with_rows(entries, firm_rows)
   expect firm.objects == all.objects and firm.components == all.components
+
+  // No note after the first day of 1930 changes what an earlier number stands for.
+  early_rows = dated.map(((at, date)) => if date.first <= 1930_01_01 { copy rows[at] } else { "" })
+  early = totals(with_rows(entries, early_rows))
+  early_numbers = Set.of(early.keys().map(key => key.0))
+  expect totals(all).filter((key, _) => early_numbers.has(key.0)) == early
 }
 
 test "random histories match the model, in any order of rows" (seed: u32) {
@@ -419,6 +487,15 @@ test "random histories of moves and mends match the model" (seed: u32) {
   var rng = random.new(seed)
   for _ in 0..10 {
     check_random_history(edit rng, [:divide, :mend, :mend, :move, :move, :move])
+  }
+}
+
+test "random histories with renumberings match the model" (seed: u32) {
+  var rng = random.new(seed)
+  others: List<Verb> = [:divide, :divide, :join, :possible_join, :mend, :move, :move]
+  for _ in 0..5 {
+    check_random_history(edit rng, others + List.filled(4, Verb.renumber))
+    check_random_history(edit rng, [:divide, :renumber, :renumber])
   }
 }
 
