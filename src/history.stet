@@ -2,12 +2,12 @@
 part harm
 
 import csv { Csv }
-import ./lots { Lots, leads_to, leads_to_same_find }
+import ./lots { Lots, descends, leads_to }
 import ./notes { Note }
 import ./numbers { Number }
 import ./problems { Doubt, Refusal }
 import ./register { Entry }
-import ./storeroom { Storeroom, can_follow, is_as_registered, takes_effect }
+import ./storeroom { Storeroom, can_follow, is_as_registered, merges, takes_effect, touches }
 
 pub data Contradiction is Csv {
   sheet: Text,

@@ -205,40 +205,51 @@ pub fn Lots.divide(edit self, id: LotId, parts: [Part]) {
   }
 }
 
-// A present lot, and the number that it's to bear.
-pub data Label { lot: LotId, number: Number }
-
 // Whether this is `was` with this number added, and nothing else changed.
 pub spec fn Lot.is_renumbered(self, was: Lot, number: Number) -> Bool {
   self == Lot { ..was, new_numbers: @new_numbers } and @new_numbers == was.new_numbers + [number]
 }
 
-pub fn Lots.renumber(edit self, labels: [Label]) {
-  proved require every at, label in labels {
-    label.lot < @all.size
-      and @all[label.lot].is_present()
-      and not @by_number.has(label.number.stem())
-      and every earlier in labels[..at] { earlier.lot != label.lot }
+// Gives each of these present lots its new number.
+pub fn Lots.renumber(edit self, labels: Map<LotId, Number>) {
+  proved require every id, number in labels {
+    id < @all.size and @all[id].is_present() and not @by_number.has(number.stem())
   }
 
   claim @registered == old @registered
-  claim is_relabeling(old @all, labels, @all)
-
-  for label in labels {
-    @all[label.lot].new_numbers.push(label.number)
-    file_with_stem(edit @by_number, label.number, label.lot)
-  }
-}
-
-// Whether `now` is `was` with each label's number given to its lot.
-pub spec fn is_relabeling(was: [Lot], labels: [Label], now: [Lot]) -> Bool {
-  now.size == was.size
-    and (every label in labels {
-      label.lot < was.size and now[label.lot].is_renumbered(was[label.lot], label.number)
-    })
-    and every id, lot in was {
-      now[id] == lot or any label in labels { label.lot == id }
+  claim @all.size == (old @all).size
+  claim every id, lot in old @all {
+    if labels.get(id) is some(number) {
+      @all[id].is_renumbered(lot, number)
+    } else {
+      @all[id] == lot
     }
+  }
+
+  for id, number in labels {
+    invariant @all.size == (old @all).size and is_indexed(@all, @by_number)
+    invariant every other, lot in old @all {
+      if labels.get(other) is some(new) and not _rest.has(other) {
+        @all[other].is_renumbered(lot, new)
+      } else {
+        @all[other] == lot
+      }
+    }
+
+    invariant every given, ids in @by_number {
+      if (old @by_number).has(given) {
+        ids == (old @by_number)[given]
+      } else {
+        every other in ids { labels.has(other) and not _rest.has(other) }
+      }
+    }
+
+    invariant every given, _ in old @by_number { @by_number.has(given) }
+    invariant every given, _ in @by_number { @by_number.has(given.stem()) }
+
+    @all[id].new_numbers.push(number)
+    file_with_stem(edit @by_number, number, id)
+  }
 }
 
 pub fn Lots.has(self, number: Number) -> Bool {
@@ -301,7 +312,7 @@ pub fn Lots.follow(self, number: Number) -> List<LotId> {
         not (descends(@all, other, done) and descends(@all, other, id))
       }
     } by {
-      siblings_share_nothing(@all, other, done, id)
+      peers_share_nothing(self, other, done, id)
     }
 
     found.append(@present(id))
@@ -392,18 +403,33 @@ proof fn holds_descendants(all: [Lot], family: [LotId], id: Int, ancestor: LotId
   }
 }
 
-// No lot comes from two parts of one division, or from two entries of the register.
-proof fn siblings_share_nothing(all: [Lot], id: Int, a: LotId, b: LotId) {
-  require a < all.size, b < all.size, a != b, all[a].parent == all[b].parent
-  require every other, lot in all {
-    if lot.parent is some(up) { up < other }
-  }
+// No lot comes from two others that were present at the same time.
+proof fn peers_share_nothing(lots: Lots, id: Int, a: LotId, b: LotId) {
+  require a < lots.all.size, b < lots.all.size, a != b
+  require lots.all[a].is_present() or b < lots.all[a].first_part
+  require lots.all[b].is_present() or a < lots.all[b].first_part
 
-  claim not (descends(all, id, a) and descends(all, id, b))
+  claim not (descends(lots.all, id, a) and descends(lots.all, id, b))
   decreases id
 
-  if 0 <= id < all.size and all[id].parent is some(up) and up < id {
-    siblings_share_nothing(all, up, a, b)
+  comes_after_division(lots, a, b)
+  comes_after_division(lots, b, a)
+  if 0 <= id < lots.all.size and lots.all[id].parent is some(up) {
+    peers_share_nothing(lots, up, a, b)
+  }
+}
+
+proof fn comes_after_division(lots: Lots, id: Int, ancestor: LotId) {
+  require ancestor < lots.all.size
+
+  claim if id != ancestor and descends(lots.all, id, ancestor) {
+    not lots.all[ancestor].is_present() and id >= lots.all[ancestor].first_part
+  }
+
+  decreases id
+
+  if 0 <= id < lots.all.size and lots.all[id].parent is some(up) {
+    comes_after_division(lots, up, ancestor)
   }
 }
 
@@ -426,29 +452,4 @@ proof fn has_no_descendants(lots: Lots, id: Int, other: Int) {
   if 0 <= other < lots.all.size and lots.all[other].parent is some(up) {
     has_no_descendants(lots, id, up)
   }
-}
-
-// A number only leads to lots whose numbers differ from it in their letters.
-pub proof fn leads_to_same_find(lots: Lots, number: Number, id: Int) {
-  require 0 <= id < lots.all.size
-
-  claim if leads_to(lots.all, number, id) { number.has_same_stem(lots.all[id].number()) }
-
-  prove every given, lot in lots.all {
-    if descends(lots.all, id, given) { lot.number().has_same_stem(lots.all[id].number()) }
-  } by {
-    keeps_stem(lots, id, given)
-  }
-}
-
-proof fn keeps_stem(lots: Lots, id: Int, ancestor: Int) {
-  require 0 <= id < lots.all.size, 0 <= ancestor < lots.all.size
-
-  claim if descends(lots.all, id, ancestor) {
-    lots.all[ancestor].number().has_same_stem(lots.all[id].number())
-  }
-
-  decreases id
-
-  if lots.all[id].parent is some(up) { keeps_stem(lots, up, ancestor) }
 }

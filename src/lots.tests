@@ -34,12 +34,14 @@ test "a number that's entered twice leads to both finds" {
   expect not lots.is_ambiguous(number("JE 2a"))
 }
 
-fn label(lot: LotId, written: Str) -> Label { Label { lot, number: number(written) } }
+fn labels(pairs: [(LotId, Str)]) -> Map<LotId, Number> {
+  Map.of(pairs, ((lot, written)) => (lot, number(written)))
+}
 
 test "each number in a chain leads to the parts of the last" {
   var lots = lots_of("TR 5,3,A")
-  lots.renumber([label(0, "JE 9")])
-  lots.renumber([label(0, "CG 2")])
+  lots.renumber(labels([(0, "JE 9")]))
+  lots.renumber(labels([(0, "CG 2")]))
   lots.divide(0, [part("a", 1), part("b", 2)])
   expect shown(lots, each("TR 5", "JE 9", "CG 2")) == ["CG 2a=1", "CG 2b=2"]
   expect not lots.has(number(each("TR 5a", "JE 9a")))
@@ -48,7 +50,7 @@ test "each number in a chain leads to the parts of the last" {
 test "a plain number leads to the lettered ones that a renumbering gave" {
   var lots = lots_of("TR 1-2,3,A")
   lots.divide(0, [part("a", 1), part("b", 2)])
-  lots.renumber([label(1, "JE 9a"), label(3, "JE 9b")])
+  lots.renumber(labels([(1, "JE 9a"), (3, "JE 9b")]))
   expect shown(lots, "JE 9") == ["JE 9a=3", "JE 9b=2"]
   expect shown(lots, "TR 1") == ["TR 1a=1", "JE 9b=2"]
   expect not lots.is_ambiguous(number("JE 9"))

@@ -34,7 +34,7 @@ pub spec fn takes_effect(was: Storeroom, note: Note, now: Storeroom) -> Bool {
 }
 
 // Whether one of the numbers leads to this lot, or to another in its component or object.
-spec fn touches(all: [Lot], groups: Groups, wanted: [Number], lot: Int) -> Bool {
+pub spec fn touches(all: [Lot], groups: Groups, wanted: [Number], lot: Int) -> Bool {
   0 <= lot < groups.leaders.size and any number in wanted {
     any other, leader in groups.leaders {
       leader == groups.leaders[lot] and leads_to(all, number, other)
@@ -87,7 +87,7 @@ spec fn splits(was: Storeroom, whole: Int, parts: [Part], now: Storeroom) -> Boo
 }
 
 // The groups that the numbers lead to become one. No other group changes.
-spec fn merges(all: [Lot], was: Groups, wanted: [Number], now: Groups) -> Bool {
+pub spec fn merges(all: [Lot], was: Groups, wanted: [Number], now: Groups) -> Bool {
   now.leaders.size == was.leaders.size and every a in 0..was.leaders.size {
     every b in 0..was.leaders.size {
       are_both_named = touches(all, was, wanted, a) and touches(all, was, wanted, b)

@@ -4,9 +4,7 @@ part rules
 
 import time { Date }
 import ./groups { Groups }
-import ./lots {
-  Label, Lot, LotId, Lots, is_division, is_given, is_given_twice, leads_to, leads_to_itself,
-}
+import ./lots { Lot, LotId, Lots, is_division, is_given, is_given_twice, leads_to, leads_to_itself }
 import ./notes { Note, Part }
 import ./numbers { Number }
 import ./problems { Doubt, Refusal }
@@ -169,15 +167,17 @@ fn Storeroom.divide(edit self, named: Named, parts: [Part]) {
   claim keeps_objects(old @objects, @objects) and keeps_boxes(old self, self)
   claim if succeeds { follows_division(old self, named.number, parts, self) }
 
-  @check_not_renumbered(named)
   Named { number, lots } = named
   id = lots[0]
   prove every at, lot in @lots.all {
-    if lot.number() == number and lot.is_present() { at == id }
+    every other in lots {
+      if lot.number() == number and lot.is_present() { at == other }
+    }
   } by {
-    leads_to_itself(@lots, number, at, id)
+    leads_to_itself(@lots, number, at, other)
   }
 
+  @check_not_renumbered(named)
   whole = @lots.all[id]
   if not whole.is_present() or whole.number() != number { fail Refusal.already_divided(number) }
   if @component_of(id).mend_row is some(row) { fail Refusal.divides_mended(number, row) }
@@ -226,20 +226,33 @@ fn Storeroom.renumber(edit self, named: [Named], new_numbers: [Number], note: No
   }
 
   if remarks.has_doubt(note.remark) { fail Refusal.doubted_renumbering }
-  var labels = List<Label>(), seen = Set<LotId>()
   for at, each in named {
-    for label in @labels_for(each, new_numbers[at]) {
-      if seen.has(label.lot) { fail Refusal.named_twice(@lots.all[label.lot].number()) }
-      seen.add(label.lot)
-      labels.push(label)
+    invariant every done in 0..at { can_become(@lots.all, note.numbers[done], new_numbers[done]) }
+
+    @check_pair(each, new_numbers[at])
+  }
+
+  labels = @labels(named, new_numbers, note)
+  prove every _, number in labels {
+    any at in 0..named.size { number.has_same_stem(new_numbers[at]) }
+  }
+
+  prove every new in new_numbers { not @lots.by_number.has(new.stem()) }
+  prove every at, number in note.numbers {
+    every id, lot in @lots.all {
+      if leads_to(@lots.all, number, id) {
+        labels.get(id) == successor(lot.number(), number, new_numbers[at])
+      }
     }
   }
 
   @lots.renumber(labels)
 }
 
-// What each piece of one old number is to be called.
-fn Storeroom.labels_for(self, named: Named, new: Number) -> List<Label> {
+fn Storeroom.check_pair(self, named: Named, new: Number) {
+  proved require stands_for([named], @lots.all, [named.number])
+  claim succeeds == can_become(@lots.all, named.number, new)
+
   @check_not_renumbered(named)
   if @lots.has(new.stem()) { fail Refusal.number_in_use(new) }
   for lot in named.lots {
@@ -249,14 +262,6 @@ fn Storeroom.labels_for(self, named: Named, new: Number) -> List<Label> {
       fail Refusal.already_divided(named.number)
     }
   }
-
-  named.lots.map(lot => {
-    present = @lots.all[lot].number()
-    Label {
-      lot,
-      number: if present == named.number { new } else { new.with_letters(present.letters) },
-    }
-  })
 }
 
 // A division only changes a piece's letters, and a renumbering never goes back to an old number.
@@ -267,6 +272,58 @@ fn Storeroom.check_not_renumbered(self, named: Named) {
       fail Refusal.already_renumbered(named.number, present)
     }
   }
+}
+
+// What each piece of the old numbers is to be called.
+fn Storeroom.labels(self, named: [Named], new_numbers: [Number], note: Note) -> Map<LotId, Number> {
+  proved require stands_for(named, @lots.all, note.numbers) and new_numbers.size == named.size
+  claim succeeds == lead_to_different_pieces(@lots.all, note.numbers)
+  claim if succeeds { are_labels(result, @lots.all, named, new_numbers) }
+
+  var labels = Map<LotId, Number>()
+  for at, each in named {
+    invariant are_labels(labels, @lots.all, named[..at], new_numbers)
+    invariant lead_to_different_pieces(@lots.all, note.numbers[..at])
+
+    if each.lots.first_where(lot => labels.has(lot)) is some(lot) {
+      fail Refusal.named_twice(@lots.all[lot].number())
+    }
+
+    new = new_numbers[at]
+    spec before = labels
+    for done, lot in each.lots {
+      invariant every id: LotId {
+        if each.lots[..done].has(id) {
+          labels.get(id) == successor(@lots.all[id].number(), each.number, new)
+        } else {
+          labels.get(id) == before.get(id)
+        }
+      }
+
+      present = @lots.all[lot].number()
+      labels[lot] = if present == each.number { new } else { new.with_letters(present.letters) }
+    }
+  }
+
+  labels
+}
+
+spec fn are_labels(
+  labels: Map<LotId, Number>,
+  all: [Lot],
+  named: [Named],
+  new_numbers: [Number],
+) -> Bool {
+  named.size <= new_numbers.size
+    and (every id, _ in labels {
+      any each in named { each.lots.has(id) }
+    })
+    and every at, each in named {
+      every id in each.lots {
+        id < all.size
+          and labels.get(id) == successor(all[id].number(), each.number, new_numbers[at])
+      }
+    }
 }
 
 fn Storeroom.join(edit self, named: [Named], note: Note) {
