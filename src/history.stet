@@ -1,8 +1,8 @@
 // Replays the notes over the register, from the earliest to the latest.
-part harm
+part harm, lineage
 
 import csv { Csv }
-import ./lots { Lots, descends, leads_to }
+import ./lots { Lot, Lots, descends, is_given, leads_to }
 import ./notes { Note }
 import ./numbers { Number }
 import ./problems { Doubt, Refusal }

@@ -144,6 +144,11 @@ fn read_parts(cell: Str) -> List<Part> {
 
 // Reads the numbers that pair off with `old_numbers`.
 fn read_new_numbers(cell: Str, old_numbers: [Number]) -> List<Number> {
+  // Each old number has one new one, and no two have the same.
+  claim if succeeds {
+    result.size == old_numbers.size and are_distinct(old_numbers) and are_distinct(result)
+  }
+
   new_numbers = read_list(cell)
   if new_numbers.size != old_numbers.size {
     fail BadRow {
@@ -162,7 +167,13 @@ fn read_new_numbers(cell: Str, old_numbers: [Number]) -> List<Number> {
   new_numbers
 }
 
+spec fn are_distinct(listed: [Number]) -> Bool {
+  every later, number in listed { not listed[..later].has(number) }
+}
+
 fn without_repeats(listed: [Number], column: Str) -> Set<Number> {
+  claim if succeeds { are_distinct(listed) }
+
   var seen = Set<Number>()
   for number in listed {
     if seen.has(number) {

@@ -82,6 +82,16 @@ pub fn Storeroom.apply(edit self, note: Note) -> List<Doubt> {
   // Only a move or a mend changes where anything is.
   claim if note.action is not :move(_, _) | :mend(_) { keeps_boxes(old self, self) }
 
+  // A renumbering changes no piece's count or box, nor what shares a component or an object.
+  claim if note.action is :renumber(_) {
+    @lots.all.size == (old @lots.all).size
+      and (every id, lot in old @lots.all {
+        @lots.all[id].present_fragments() == lot.present_fragments()
+          and @lots.all[id].entry == lot.entry
+      })
+      and identical(self, Storeroom { ..old self, lots: @lots })
+  }
+
   // A report of uncertain order changes nothing: the pieces go to the note's box all the same.
   claim if succeeds
       and result.any(doubt => doubt is :uncertain_move(_, _) | :uncertain_mend(_, _)) {
