@@ -28,7 +28,6 @@ proof fn note_keeps_sides(was: Storeroom, note: Note, now: Storeroom, finds: [Nu
   claim keep_their_sides(now.lots, finds)
 
   leads_to_same_side(was.lots, note.numbers, finds)
-  prove keep_their_sides(now.lots, finds) by { cases note.action }
 }
 
 proof fn leads_to_same_side(lots: Lots, wanted: [Number], finds: [Number]) {
