@@ -1,8 +1,8 @@
 # Find Registers Into Objects
 
-`remodel` turns an antiquities register of bagged, divided and mended finds into objects, their
-physical components and their boxes. It also writes a finding list for the old numbers, and a list
-of contradictions.
+`remodel` turns an antiquities register of bagged, divided, mended and renumbered finds into
+objects, their physical components and their boxes. It also writes a finding list for the old
+numbers, and a list of contradictions.
 
     stet release -o out/remodel
     out/remodel example/register.csv example/notes.csv --out records
@@ -23,9 +23,9 @@ ignored. A number is written like `JE 1202`, `JE 1202a` or `TR 14.6.24.12`, and 
 counts as one fragment. A slash never makes a range or a list, so `JE 1201/1202` is one number, just
 as `SR 4/11234` is. If it means two finds, write `JE 1201-1202`.
 
-**The notes,** which may be left out, have `date`, `action` and `numbers`, and any of `parts`,
-`from`, `to` and `remark`. A date is `1932-05-17`, `1932-05` or `1932`. Separate numbers and ranges
-with `+`, `;` or `,`.
+**The notes,** which may be left out, have `date`, `action` and `numbers`, and any of `as`,
+`parts`, `from`, `to` and `remark`. A date is `1932-05-17`, `1932-05` or `1932`. Separate numbers
+and ranges with `+`, `;` or `,`.
 
 | action | What happened | Other columns |
 |-|-|-|
@@ -34,6 +34,13 @@ with `+`, `;` or `,`.
 | `join` | Pieces belong to one object, but remain separate components | |
 | `possible join` or `join?` | Pieces may belong together. Nothing is merged | |
 | `move` | Pieces went to another box | `to`, and `from` if it's known |
+| `renumber` | Finds were given new numbers | `as`, the new numbers, in the same order as the old |
+
+Enter a renumbered find in the register once, under its first number. `TR 1-3` as `JE 10-12` makes
+TR 2 into JE 11, and a number that's in lettered parts keeps their letters. The records then use the
+new number, and the finding list has them all. Later moves, mends and joins may use any of them, but
+a division or another renumbering has to use the latest. A renumbering whose remark has doubt is set
+aside.
 
 A `join`, or a `mend` of two or more numbers, whose remark has doubt, such as "possibly?", is kept
 as a possible join and reported. Nothing is merged, mended or moved.
@@ -49,7 +56,7 @@ order.
 | components.csv | physical piece or bag, with its object, its one box and its numbers |
 | boxes.csv | box that holds something, with its totals |
 | possible_joins.csv | object on each side of a possible join |
-| finding_list.csv | old number and present part of it, with its component, object and box |
+| finding_list.csv | number, old or new, and present piece that it leads to, with its component, object and box |
 | contradictions.csv | contradiction, with its row and what was done about it |
 
 The folder also gets `.remodel-checksums`, by which the next run knows its own tables. If you've
@@ -64,7 +71,10 @@ A note that can't be followed is *set aside* whole. [NOTES.md](NOTES.md) says wh
   parts of each divided number add up to it.
 - Each piece is in one component, and each component is in one box and one object.
 - An old number leads to each present piece that came from it, once, and to no others. That covers
-  the numbers that divisions gave, and plain `JE 5` where the register lists `JE 5a-c`.
+  the numbers that divisions and renumberings gave, and plain `JE 5` where the register or a
+  renumbering lists `JE 5a-c`.
+- A number, once given, leads to the same fragments whatever notes follow: in the end it leads to
+  just what's left of the pieces that it led to at any earlier turn.
 - Each entry starts as an object of its own, in the register's box. Each note then has one turn, in
   date order, and notes of the same day go in the order of their rows.
 - A note is set aside just when [NOTES.md](NOTES.md) says that it can't be followed, or it's a firm
@@ -80,17 +90,22 @@ A note that can't be followed is *set aside* whole. [NOTES.md](NOTES.md) says wh
   - A firm mend makes their components one, and their objects. The mended piece goes to the note's
     box, or if it gives none, stays in the box that they shared.
   - A move takes them to its box, with whatever is mended to them.
+  - A renumbering gives each the new number that's paired with its old one, and a part of the old
+    one keeps its letters. It changes no piece's count, register row or box, nor which pieces share
+    a component or an object, nor what's been mended, nor which note put a piece in its box.
 - No note whose remark has doubt makes two objects one, whatever its action.
 - A note whose order is found to be uncertain still puts its pieces in its box, and moves no others.
-- So pieces of `JE 5` and `JE 6` are one object only if a chain of firm joins and mends links those
-  numbers or their parts. And if no move or mend names `JE 5` or a part of it, all of it is still
-  where the register put it.
+- So pieces of `JE 5` and `JE 6` are one object only if a chain of firm joins, firm mends and
+  renumberings links those numbers or their parts. And if no move or mend names `JE 5`, a number
+  that renumberings link to it, or a part of one of those, all of it is still where the register put
+  it.
 
 The proofs start from the rows as they were read, and stop at the storeroom and the list of
 contradictions, before the tables are made. They take as given which remarks have doubt, and which
 spellings are the same number or box. They don't rule out a crash, or running out of memory.
 [src/rules.stet](src/rules.stet) has the exact rule for each kind of note. Of the reading, it's only
-proved that a division's list of parts is never accepted with a letter twice.
+proved that a division's list of parts is never accepted with a letter twice, nor a renumbering's
+two lists if they differ in length or either repeats a number.
 
 **Checked on every run,** before anything is saved:
 - The finding list has one row for each present piece under each number that it has had, with its
@@ -109,6 +124,7 @@ third has passed first. The checks themselves are only tested, and so is how lat
   known by a list of words, so the sure way to keep a join from merging is `possible join`.
 - The reason that's given for setting a note aside, and the other contradictions: numbers entered
   twice, moves from the wrong box, moves and mends of uncertain order, and doubted joins and mends.
+- That a renumbering never leaves two pieces with the same number.
 - The exit codes, and the words of each refusal.
 - That the tables show the storeroom's objects, components and boxes, and how they're written out.
   Random registers and histories, with repeated numbers and tied dates, are compared in all six
@@ -119,3 +135,4 @@ third has passed first. The checks themselves are only tested, and so is how lat
 
 200,000 numbers with 300,000 notes take about 3 seconds and 750 MB. Memory grows with the numbers
 that the notes' ranges cover, so 100 moves of a 100,000-number range take about 2 GB.
+Renumbering 100,000 numbers takes about a second.
