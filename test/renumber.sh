@@ -1,6 +1,6 @@
 #!/bin/sh
-# Renumbers 100,000 numbers in three ways. Each run takes seconds, and would take minutes if its time
-# grew with the square of the numbers.
+# Renumbers 100,000 numbers in three ways. Each run takes seconds, and would take minutes if its
+# time grew with the square of the numbers.
 set -eu
 
 # Runs the command on the notes from standard input, and checks its summary and its finding list.
