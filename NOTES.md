@@ -1,7 +1,12 @@
 # Notes
 
 ## Open questions
-None.
+- May a find go back with letters that once meant other fragments? The ticket ignores letters, so
+  after `TR 1-2` has been `JE 9a-b`, it would let `TR 2 + TR 1` go back to `JE 9a-b`. An old label
+  `JE 9a` would then lead to another piece, against rule 8. So such a note is `number in use`.
+- Does rule 13 cover a note that tries to go back, but is set aside for another fault? It's taken
+  not to. If `JE 10 + JE 11` as `TR 1 + TR 3` fails only for TR 3, the report now names TR 3, where
+  it used to name TR 1.
 
 ## Rules that must always hold
 1. No fragment is lost or invented. The count in the register survives every division and mend.
@@ -16,6 +21,10 @@ None.
 8. A number, once given, leads to the same fragments whatever notes follow.
 9. A renumbering changes no piece's count or box, nor which pieces share a component or an object.
 10. Sheets with no renumbering give the same records as they did before there was such a note.
+11. The finding list has a piece just once under each number, however often it has borne it.
+12. A renumbering never leaves two pieces with the same number.
+13. Sheets in which no find goes back give the same records and reports as they did before one
+    could.
 
 ## Other rules
 Numbers and boxes
@@ -86,14 +95,24 @@ Renumbering
   only the new number.
 - A note that uses a new number before it's given is `too early`. Its report blames a division only
   if divisions made all the numbers that came too early.
+- A find may go back to an earlier number, whether the register or a note first gave it. Ignoring
+  letters, no piece may bear that number just before the note's turn, and it has to lead to all the
+  pieces that the note gives it to, and to no others. So one part of a bag can't take the bag's old
+  number, and the parts of a number have to go back in one note.
+- Each piece that goes back takes letters that the number has never had, or that were given to that
+  very piece. That holds both for letters that are written and for those that a part keeps.
+- Going back is otherwise like any renumbering. The cancelled number is then an old one, and the
+  find may go back to that too.
 - If any pair can't be followed, the whole note is set aside, with one report. Besides an unknown
   number, the reasons are these. Where several apply, any one is given.
   - `number in use`: the new number, ignoring letters, is in the register or was given by an earlier
-    note, even if nothing bears it now. If it's in the register, the report warns that the find may
-    be counted twice, and gives the first row with that very number, or else with any letters.
+    note, and the find can't go back to it. If it's in the register, the report warns that the find
+    may be counted twice, and gives the first row with that very number, or else with any letters.
   - `already renumbered`: the old number leads to a piece that has been renumbered since that number
-    was given. The report gives the number that the piece bore when the note's turn came. A division
-    that names such a number is set aside likewise.
+    was last given. The report gives the number that the piece bore when the note's turn came. A
+    division that names such a number is set aside likewise. Going back gives the plain number again,
+    but only the letters that the pieces then take. So `JE 9a` is still an old number if its piece
+    came back as `JE 9c`, or if it was in parts when they came back.
   - `already divided`: the old number is in parts, and the new one has letters.
   - `named twice`: two of the old numbers lead to the same piece.
   - `ambiguous number`: the old number, or one of its parts, was entered twice.
