@@ -9,9 +9,12 @@ import ./register { Entry }
 pub data Numbering { row: Int, number: Number, change: Change }
 pub type Change = divided(parts: List<Part>) | renumbered(new: Number)
 
+// Returns them in date order.
 pub fn numberings_in(all_notes: [Note]) -> List<Numbering> {
-  var found = List<Numbering>()
-  for note in all_notes {
+  var found = List<Numbering>(), order = List.filled_by(all_notes.size, at => at)
+  order.sort_by(at => (all_notes[at].date.first, all_notes[at].row))
+  for position in order {
+    note = all_notes[position]
     if note.action is :divide(parts) {
       found.push(Numbering { row: note.row, number: note.numbers[0], change: :divided(parts) })
     } else if note.action is :renumber(new_numbers) {
@@ -38,12 +41,13 @@ pub fn passes(entries: [Entry], noted: [Numbering], all: Records) -> Bool {
     )
 }
 
-// Some fragments, their number, and the numbers that they had before it.
+// Some fragments and their number. A turn is a position in the list of numberings.
 data Piece {
   number: Number,
   fragments: Int,
-  earlier: List<Text>,
-  whole_as: Number? = none,  // the new number of something that it's a lettered part of
+  numbers: Set<Text>,  // all that it has had, with its present one
+  since: Size,         // the first turn after it got its number
+  whole_turn: Size?,   // the next turn that names something that it's a lettered part of
 }
 
 // The rows of the finding list, by old number, present number and register row.
@@ -52,7 +56,8 @@ type Index { rows: Map<(Str, Str, Int), read Finding> }
 // The finding list has one row for each present piece under each number that it has had, and no
 // other rows.
 fn every_number_is_found(entries: [Entry], noted: [Numbering], all: Records) -> Bool {
-  var followed = followed_changes(noted, all) else return false
+  followed = followed_turns(noted, all)
+  var is_made = List.filled(noted.size, false)
   var given = Set<Number>()  // by renumberings, with and without letters
   var index = Index { rows: Map() }, expected_rows = 0
   index.rows.reserve(all.finding_list.size)
@@ -61,76 +66,96 @@ fn every_number_is_found(entries: [Entry], noted: [Numbering], all: Records) -> 
   }
 
   for entry in entries {
-    var pieces: List<Piece> = [followed.piece(entry.number, entry.fragments, [])]
+    var pieces: List<Piece> = [followed.piece(entry.number, entry.fragments, Set(), 0)]
     loop {
       var piece = pieces.pop() else break
-      own_as: Number? = followed.renumberings.get(piece.number)
-      new_number = own_as else piece.whole_as?.with_letters(piece.number.letters)
-
-      // A number that was both divided and renumbered must have been divided first.
-      if followed.divisions.swap_remove(piece.number) is some(parts) {
-        if parts.sum(part => i128(part.fragments)) != piece.fragments { return false }
-        pieces.append(parts.map(part => Piece {
-          number: piece.number.with_letters(part.letters),
-          fragments: part.fragments,
-          earlier: piece.earlier + ["{piece.number}"],
-          whole_as: own_as else piece.whole_as,
-        }))
-      } else if new_number is some(new) {
-        if given.has(new) { return false }
-        given.extend([new, new.stem()])
-        piece.earlier.push("{piece.number}")
-        pieces.push(followed.piece(new, piece.fragments, take piece.earlier))
-      } else {
+      turn = earlier(followed.next(piece.number, piece.since), piece.whole_turn) else {
         if not index.lists(piece, entry.row) { return false }
-        expected_rows += 1 + piece.earlier.size
+        expected_rows += piece.numbers.size
+        continue
       }
+
+      is_part = turn == piece.whole_turn
+      match noted[turn].change {
+        :divided(parts) => {
+          if is_part or is_made[turn] { return false }
+          if parts.sum(part => i128(part.fragments)) != piece.fragments { return false }
+          whole_turn = earlier(followed.next(piece.number, turn + 1), piece.whole_turn)
+          pieces.append(parts.map(part => piece.part(part, turn + 1, whole_turn)))
+        }
+        :renumbered(written) => {
+          new = written.with_letters(if is_part { piece.number.letters } else { written.letters })
+          if given.has(new) { return false }
+          given.extend([new, new.stem()])
+          pieces.push(followed.piece(new, piece.fragments, take piece.numbers, turn + 1))
+        }
+      }
+
+      is_made[turn] = true
     }
   }
 
-  followed.divisions.is_empty()
-    and followed.renumberings.all((_, new) => given.has(new))
+  followed.turns.all((_, turns) => turns.all(turn => is_made[turn]))
     and all.finding_list.size == expected_rows
+}
+
+fn earlier(a: Size?, b: Size?) -> Size? {
+  if (a, b) is (some(first), some(second)) { min(first, second) } else { a else b }
+}
+
+fn Piece.part(self, part: Part, since: Size, whole_turn: Size?) -> Piece {
+  number = @number.with_letters(part.letters)
+  var numbers = copy @numbers
+  numbers.add("{number}")
+  Piece { number, fragments: part.fragments, numbers, since, whole_turn }
 }
 
 // Whether each of a present piece's numbers leads to all its fragments, in the same component.
 fn Index.lists(self, piece: Piece, register_row: Int) -> Bool {
   number = "{piece.number}"
   own = @rows.get((number, number, register_row)) else return false
-  own.fragments == piece.fragments and piece.earlier.all(old_number => {
+  piece.numbers.all(old_number => {
     other = @rows.get((old_number, number, register_row)) else return false
-    other.fragments == own.fragments and other.component == own.component
+    other.fragments == piece.fragments and other.component == own.component
   })
 }
 
-// What the notes that aren't reported as set aside did to each number.
-type Followed { divisions: Map<Number, [Part]>, renumberings: Map<Number, read Number> }
+// The turns that name each number, in order, apart from those that are reported as set aside.
+type Followed { turns: Map<Number, List<Size>> }
 
-// Returns none if a number was divided twice, or renumbered twice.
-fn followed_changes(noted: [Numbering], all: Records) -> Followed? {
-  var set_aside = Set<Int>(), followed = Followed { divisions: Map(), renumberings: Map() }
+fn followed_turns(noted: [Numbering], all: Records) -> Followed {
+  var set_aside = Set<Int>(), followed = Followed { turns: Map() }
   for each in all.contradictions {
     if each.outcome == "set aside" { set_aside.add(each.row) }
   }
 
-  for each in noted {
-    if set_aside.has(each.row) { continue }
-    is_repeat = match each.change {
-      :divided(parts) => followed.divisions.put(each.number, parts) is not none
-      :renumbered(new) => followed.renumberings.put(each.number, new) is not none
-    }
-
-    if is_repeat { return none }
+  for turn, each in noted {
+    if not set_aside.has(each.row) { followed.turns.get_or_insert(each.number, []).push(turn) }
   }
 
   followed
 }
 
+fn Followed.next(self, number: Number, since: Size) -> Size? {
+  turns = try @turns.get(number)
+  turns.get(turns.partition_point(turn => turn < since))
+}
+
 // A piece that the register or a renumbering calls JE 5a is also part of JE 5.
-fn Followed.piece(self, number: Number, fragments: Int, take earlier: List<Text>) -> Piece {
-  if number.letters.is_empty() { return Piece { number, fragments, earlier } }
-  earlier.push("{number.stem()}")
-  Piece { number, fragments, earlier, whole_as: @renumberings.get(number.stem()) }
+fn Followed.piece(
+  self,
+  number: Number,
+  fragments: Int,
+  take numbers: Set<Text>,
+  since: Size,
+) -> Piece {
+  numbers.add("{number}")
+  if number.letters.is_empty() {
+    return Piece { number, fragments, numbers, since, whole_turn: none }
+  }
+
+  numbers.add("{number.stem()}")
+  Piece { number, fragments, numbers, since, whole_turn: @next(number.stem(), since) }
 }
 
 // Each component is listed once, holds the fragments of its present numbers, and has the same box

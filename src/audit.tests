@@ -1,3 +1,4 @@
+import time
 import ./history
 
 const register_text: Str = embed "../example/register.csv"
@@ -98,4 +99,11 @@ test "a renumbering that was neither made nor reported doesn't pass" {
   pair = each("JE 6b,CG 7", "JE 6,CG 7", "JE 5,CG 7", "JE 5b,CG 7", "JE 7,CG 7", "CG 2,CG 1c")
   lost = notes.parse("date,action,numbers,as\n1935,renumber,{pair}")
   expect not passes(entries, numberings_in(lost + all_notes), all)
+}
+
+test "a change that was made before its number was given doesn't pass" {
+  (entries, all_notes, all) = renumbered()
+  var misdated = copy all_notes
+  misdated[each(1, 4)].date.first = time.Date.parse("1900-01-01") else panic("no date")
+  expect not passes(entries, numberings_in(misdated), all)
 }
