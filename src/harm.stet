@@ -17,7 +17,9 @@ spec fn renumbers_across(note: Note, finds: [Number]) -> Bool {
 // Whether each lot's numbers are all among the finds, or none of them is.
 spec fn keep_their_sides(lots: Lots, finds: [Number]) -> Bool {
   every lot in lots.all {
-    every new in lot.new_numbers { is_among(new, finds) == is_among(lot.first_number, finds) }
+    every label in lot.labels {
+      is_among(label.number, finds) == is_among(lot.first_number, finds)
+    }
   }
 }
 

@@ -84,8 +84,8 @@ proof fn note_keeps_number(was: Storeroom, note: Note, now: Storeroom, number: N
     prove is_given(was.lots.all, number.stem())
     prove every new in new_numbers { not new.has_same_stem(number) }
     prove every id, lot in was.lots.all {
-      now.lots.all[id] == lot or any new: Number {
-        now.lots.all[id].is_renumbered(lot, new) and not new.has_same_stem(number)
+      now.lots.all[id] == lot or any label: Label {
+        now.lots.all[id].is_renumbered(lot, label) and not label.number.has_same_stem(number)
       }
     }
   }

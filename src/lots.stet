@@ -1,6 +1,6 @@
 // A lot is the fragments that one number was given to, by the register or by a division. Lots are
 // never removed, so an old number can always be followed down to the present ones. A renumbering
-// gives a lot a further number, and makes no new lot.
+// gives a lot a further number, or an earlier one again, and makes no new lot.
 import ./groups { has_no_repeats }
 import ./notes { Part }
 import ./numbers { Number }
@@ -9,9 +9,13 @@ import ./register { Count, Entry }
 // A position in `Lots.all`.
 pub type LotId = Size
 
+// A number that a renumbering gave. If the find went back to it, then the number without its
+// letters led to the lot already, though perhaps through the whole that the lot came from.
+pub data Label { number: Number, is_back: Bool }
+
 pub data Lot {
   first_number: Number,
-  new_numbers: List<Number> = [],  // those that renumberings gave it, in order
+  labels: List<Label> = [],  // in order
   fragments: Count,
   entry: Size,  // the position of the register entry that its fragments came from
   parent: LotId? = none,
@@ -22,7 +26,7 @@ pub data Lot {
 
 // The number that it bears now, or bore when it was divided.
 pub fn Lot.number(self) -> read Number {
-  if @new_numbers.is_empty() { @first_number } else { @new_numbers[@new_numbers.size - 1] }
+  if @labels.is_empty() { @first_number } else { @labels[@labels.size - 1].number }
 }
 
 pub fn Lot.is_present(self) -> Bool { @parts_end == 0 }
@@ -32,11 +36,13 @@ pub spec fn Lot.present_fragments(self) -> Int {
 }
 
 // Whether the lot was given this number. What the register or a renumbering calls JE 5a is also
-// part of JE 5.
+// part of JE 5, which stays with the lots that it was first given to.
 pub spec fn Lot.answers_to(self, number: Number) -> Bool {
   @first_number == number
     or (@parent is none and number.is_stem_of(@first_number))
-    or any new in @new_numbers { new == number or number.is_stem_of(new) }
+    or any label in @labels {
+      label.number == number or (not label.is_back and number.is_stem_of(label.number))
+    }
 }
 
 pub spec fn is_given(all: [Lot], number: Number) -> Bool {
@@ -170,7 +176,7 @@ pub spec fn is_division(was: [Lot], id: Int, parts: [Part], now: [Lot]) -> Bool 
         and lot.entry == was[id].entry
         and lot.is_present()
         and lot.first_number.is_lettered(was[id].number(), part.letters)
-        and lot.new_numbers.is_empty()
+        and lot.labels.is_empty()
     }
 }
 
@@ -205,28 +211,32 @@ pub fn Lots.divide(edit self, id: LotId, parts: [Part]) {
   }
 }
 
-// Whether this is `was` with this number added, and nothing else changed.
-pub spec fn Lot.is_renumbered(self, was: Lot, number: Number) -> Bool {
-  self == Lot { ..was, new_numbers: @new_numbers } and @new_numbers == was.new_numbers + [number]
+// Whether this is `was` with this label added, and nothing else changed.
+pub spec fn Lot.is_renumbered(self, was: Lot, label: Label) -> Bool {
+  self == Lot { ..was, labels: @labels } and @labels == was.labels + [label]
+}
+
+// Whether no lot but this one was ever given this very number.
+pub spec fn is_free_for(all: [Lot], number: Number, id: Int) -> Bool {
+  every other, lot in all { other == id or not lot.answers_to(number) }
 }
 
 // Gives each of these present lots its new number.
-pub fn Lots.renumber(edit self, labels: Map<LotId, Number>) {
-  proved require every id, number in labels {
-    id < @all.size and @all[id].is_present() and not @by_number.has(number.stem())
+pub fn Lots.renumber(edit self, labels: Map<LotId, Label>) {
+  proved require every id, label in labels {
+    id < @all.size
+      and @all[id].is_present()
+      and label.is_back == @by_number.has(label.number.stem())
+      and is_free_for(@all, label.number, id)
   }
 
   claim @registered == old @registered
   claim @all.size == (old @all).size
   claim every id, lot in old @all {
-    if labels.get(id) is some(number) {
-      @all[id].is_renumbered(lot, number)
-    } else {
-      @all[id] == lot
-    }
+    if labels.get(id) is some(label) { @all[id].is_renumbered(lot, label) } else { @all[id] == lot }
   }
 
-  for id, number in labels {
+  for id, label in labels {
     invariant @all.size == (old @all).size and is_indexed(@all, @by_number)
     invariant every other, lot in old @all {
       if labels.get(other) is some(new) and not _rest.has(other) {
@@ -247,8 +257,12 @@ pub fn Lots.renumber(edit self, labels: Map<LotId, Number>) {
     invariant every given, _ in old @by_number { @by_number.has(given) }
     invariant every given, _ in @by_number { @by_number.has(given.stem()) }
 
-    @all[id].new_numbers.push(number)
-    file_with_stem(edit @by_number, number, id)
+    @all[id].labels.push(label)
+    if label.is_back {
+      @by_number.get_or_insert(label.number, []).push_unique(id)
+    } else {
+      file_with_stem(edit @by_number, label.number, id)
+    }
   }
 }
 
@@ -258,12 +272,20 @@ pub fn Lots.has(self, number: Number) -> Bool {
   @by_number.has(number)
 }
 
+pub fn Lots.is_free_for(self, number: Number, id: LotId) -> Bool {
+  claim result == is_free_for(@all, number, id)
+
+  ids = @by_number.get(number) else return true
+  ids.all(other => other == id)
+}
+
 // The lot that was first given this number, which has to be known.
 pub fn Lots.first_given(self, number: Number) -> read Lot { @all[@by_number[number][0]] }
 
-// Whether a number that's been given came from a renumbering.
+// Whether a number that's been given first came from a renumbering.
 pub fn Lots.is_new_number(self, number: Number) -> Bool {
-  not @first_given(number).first_number.has_same_stem(number)
+  first = @first_given(number).first_number
+  first != number and first.stem() != number
 }
 
 // Whether the register gives this number twice, or both as a whole and as lettered parts.

@@ -7,7 +7,7 @@ pub spec fn is_as_registered(entries: [Entry], room: Storeroom) -> Bool {
   room.lots.all.size == entries.size and every id, entry in entries {
     lot = room.lots.all[id]
     lot.first_number == entry.number
-      and lot.new_numbers.is_empty()
+      and lot.labels.is_empty()
       and lot.fragments == entry.fragments
       and lot.entry == id
       and lot.parent is none
@@ -138,7 +138,7 @@ spec fn follows_renumbering(
     and every at, number in wanted {
       every id, lot in all {
         if leads_to(all, number, id) {
-          now.lots.all[id].is_renumbered(lot, successor(lot.number(), number, new_numbers[at]))
+          now.lots.all[id].is_renumbered(lot, label_for(all, id, number, new_numbers[at]))
         }
       }
     }
@@ -147,6 +147,12 @@ spec fn follows_renumbering(
 // What the piece that bears `present` is called once `number` has become `new`.
 spec fn successor(present: Number, number: Number, new: Number) -> Number {
   if present == number { new } else { new.with_letters(present.letters) }
+}
+
+spec fn label_for(all: [Lot], id: Int, number: Number, new: Number) -> Label {
+  require 0 <= id < all.size
+
+  Label { number: successor(all[id].number(), number, new), is_back: is_given(all, new.stem()) }
 }
 
 // Whether a note can be followed. Any other is set aside.

@@ -4,7 +4,9 @@ part rules
 
 import time { Date }
 import ./groups { Groups }
-import ./lots { Lot, LotId, Lots, is_division, is_given, is_given_twice, leads_to, leads_to_itself }
+import ./lots {
+  Label, Lot, LotId, Lots, is_division, is_given, is_given_twice, leads_to, leads_to_itself,
+}
 import ./notes { Note, Part }
 import ./numbers { Number }
 import ./problems { Doubt, Refusal }
@@ -243,15 +245,15 @@ fn Storeroom.renumber(edit self, named: [Named], new_numbers: [Number], note: No
   }
 
   labels = @labels(named, new_numbers, note)
-  prove every _, number in labels {
-    any at in 0..named.size { number.has_same_stem(new_numbers[at]) }
+  prove every _, label in labels {
+    any at in 0..named.size { label.number.has_same_stem(new_numbers[at]) }
   }
 
   prove every new in new_numbers { not @lots.by_number.has(new.stem()) }
   prove every at, number in note.numbers {
-    every id, lot in @lots.all {
+    every id in 0..@lots.all.size {
       if leads_to(@lots.all, number, id) {
-        labels.get(id) == successor(lot.number(), number, new_numbers[at])
+        labels.get(id) == label_for(@lots.all, id, number, new_numbers[at])
       }
     }
   }
@@ -285,12 +287,12 @@ fn Storeroom.check_not_renumbered(self, named: Named) {
 }
 
 // What each piece of the old numbers is to be called.
-fn Storeroom.labels(self, named: [Named], new_numbers: [Number], note: Note) -> Map<LotId, Number> {
+fn Storeroom.labels(self, named: [Named], new_numbers: [Number], note: Note) -> Map<LotId, Label> {
   proved require stands_for(named, @lots.all, note.numbers) and new_numbers.size == named.size
   claim succeeds == lead_to_different_pieces(@lots.all, note.numbers)
   claim if succeeds { are_labels(result, @lots.all, named, new_numbers) }
 
-  var labels = Map<LotId, Number>()
+  var labels = Map<LotId, Label>()
   for at, each in named {
     invariant are_labels(labels, @lots.all, named[..at], new_numbers)
     invariant lead_to_different_pieces(@lots.all, note.numbers[..at])
@@ -300,26 +302,32 @@ fn Storeroom.labels(self, named: [Named], new_numbers: [Number], note: Note) -> 
     }
 
     new = new_numbers[at]
+    is_back = @lots.has(new.stem())
     spec before = labels
     for done, lot in each.lots {
       invariant every id: LotId {
         if each.lots[..done].has(id) {
-          labels.get(id) == successor(@lots.all[id].number(), each.number, new)
+          labels.get(id) == label_for(@lots.all, id, each.number, new)
         } else {
           labels.get(id) == before.get(id)
         }
       }
 
-      present = @lots.all[lot].number()
-      labels[lot] = if present == each.number { new } else { new.with_letters(present.letters) }
+      labels[lot] = Label { number: @next_number(lot, each.number, new), is_back }
     }
   }
 
   labels
 }
 
+// A part of the old number keeps its letters.
+fn Storeroom.next_number(self, lot: LotId, number: Number, new: Number) -> Number {
+  present = @lots.all[lot].number()
+  if present == number { new } else { new.with_letters(present.letters) }
+}
+
 spec fn are_labels(
-  labels: Map<LotId, Number>,
+  labels: Map<LotId, Label>,
   all: [Lot],
   named: [Named],
   new_numbers: [Number],
@@ -330,8 +338,7 @@ spec fn are_labels(
     })
     and every at, each in named {
       every id in each.lots {
-        id < all.size
-          and labels.get(id) == successor(all[id].number(), each.number, new_numbers[at])
+        id < all.size and labels.get(id) == label_for(all, id, each.number, new_numbers[at])
       }
     }
 }
