@@ -85,7 +85,7 @@ fn every_number_is_found(entries: [Entry], noted: [Numbering], all: Records) -> 
         }
         :renumbered(written) => {
           new = written.with_letters(if is_part { piece.number.letters } else { written.letters })
-          if given.has(new) { return false }
+          if given.has(new) and not piece.numbers.has("{new}") { return false }
           given.extend([new, new.stem()])
           pieces.push(followed.piece(new, piece.fragments, take piece.numbers, turn + 1))
         }

@@ -127,7 +127,9 @@ fn with_hindsight(refusal: Refusal, lots: Lots, entries: [Entry]) -> Refusal {
     }
     :number_in_use(number) if not lots.is_new_number(number.stem()) => {
       // The first entry with just this number, or else the first with any letters.
-      is_entered = lots.has(number) and lots.first_given(number).parent is none
+      is_entered = lots.has(number)
+        and not lots.is_new_number(number)
+        and lots.first_given(number).parent is none
       entry = entries[lots.first_given(if is_entered { number } else { number.stem() }).entry]
       :number_in_register(entry.number, entry.row)
     }

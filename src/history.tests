@@ -9,6 +9,10 @@ fn History.summary(self) -> List<Text> {
   @contradictions.map(it => "{it.sheet} {it.row}, {it.kind}, {it.outcome}: {it.detail}")
 }
 
+fn History.present(self) -> List<Text> {
+  @room.lots.all.filter(lot => lot.is_present()).map(lot => "{lot.number()}")
+}
+
 test "notes take effect by date, and not by row" {
   history = history_of("1,2,A", "1950,move,1a,,B,C\n1940,move,1a,,A,B\n1930,divide,1,a-b=1")
   expect history.summary() == []
@@ -88,11 +92,11 @@ test "a new number that's in the register is reported with its row" {
   ]
 }
 
-test "a number that a note gave is in use, even if nothing bears it now" {
+test "a number that a note gave is in use for other finds, even if nothing bears it now" {
   history = with_renumberings("1-2,1,A", [
     "1920,renumber,1,{each("7", "7a")}",
     "1921,renumber,7,8",
-    "1922,renumber,{each("2", "8")},{each("7", "7a", "7b")}",
+    "1922,renumber,2,{each("7", "7a", "7b")}",
   ])
   expect history.summary()
     == ["notes 4, number in use, set aside: 7 had already been given by an earlier note."]
@@ -143,6 +147,15 @@ test "a renumbering with one pair that can't be followed changes no number" {
   ])
   expect history.summary()[1..] == ["notes 4, {kind}, set aside: {detail}"]
   expect history.possible_joins == []
-  expect history.room.lots.all.filter(lot => lot.is_present()).map(lot => "{lot.number()}")
-    == ["1", "3a", "3b", "4a", "4b", "4a", "2a", "9"]
+  expect history.present() == ["1", "3a", "3b", "4a", "4b", "4a", "2a", "9"]
+}
+
+test "a find may go back to a number that a note gave, with any letters" {
+  (first, again) = (each("7", "7a"), each("7", "7a", "7b"))
+  history = with_renumberings("1-2,1,A", [
+    "1920,renumber,1,{first}",
+    "1921,renumber,{first},8",
+    "1922,renumber,8,{again}",
+  ])
+  expect history.summary() == [] and history.present() == [again, "2"]
 }

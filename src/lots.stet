@@ -73,6 +73,25 @@ pub spec fn descends(all: [Lot], id: Int, ancestor: Int) -> Bool {
   0 <= id < all.size and all[id].parent is some(up) and up < id and descends(all, up, ancestor)
 }
 
+// Whether this lot, which the number leads to, hasn't been renumbered since that was last given.
+pub spec fn is_current(all: [Lot], number: Number, id: Int) -> Bool {
+  0 <= id < all.size
+    and all[id].number().has_same_stem(number)
+    and (number.letters.is_empty() or is_cut_from(all, id, number))
+}
+
+// Whether the lot bears this number, or nothing but divisions part it from one that bore it last.
+spec fn is_cut_from(all: [Lot], id: Int, number: Number) -> Bool {
+  decreases id
+
+  if id < 0 or id >= all.size { return false }
+  if all[id].number() == number { return true }
+  all[id].labels.is_empty()
+    and all[id].parent is some(up)
+    and up < id
+    and is_cut_from(all, up, number)
+}
+
 pub type Lots {
   pub readonly all: List<Lot>,
   pub readonly registered: Int,  // the register's total of fragments
@@ -279,6 +298,25 @@ pub fn Lots.is_free_for(self, number: Number, id: LotId) -> Bool {
   ids.all(other => other == id)
 }
 
+// Whether a number that leads to this lot was last given since the lot was last renumbered. Going
+// back gives the plain number again, but only the letters that the pieces then take.
+pub fn Lots.is_current(self, number: Number, id: LotId) -> Bool {
+  require id < @all.size
+  claim result == is_current(@all, number, id)
+
+  if not @all[id].number().has_same_stem(number) { return false }
+  if number.letters.is_empty() { return true }
+  var at = id
+  while @all[at].number() != number {
+    invariant at < @all.size and is_cut_from(@all, at, number) == is_cut_from(@all, id, number)
+
+    if not @all[at].labels.is_empty() { return false }
+    at = @all[at].parent else return false
+  }
+
+  true
+}
+
 // The lot that was first given this number, which has to be known.
 pub fn Lots.first_given(self, number: Number) -> read Lot { @all[@by_number[number][0]] }
 
@@ -341,6 +379,30 @@ pub fn Lots.follow(self, number: Number) -> List<LotId> {
   }
 
   found
+}
+
+// Whether the number leads to these lots, and to no others.
+pub fn Lots.leads_just_to(self, number: Number, pieces: Set<LotId>) -> Bool {
+  claim result == every id: LotId { pieces.has(id) == leads_to(@all, number, id) }
+
+  // This comes first, so that a few pieces aren't compared with every part of a large bag.
+  ids = @by_number.get(number) else return pieces.is_empty()
+  ids.all(id => @is_within(id, pieces)) and Set.of(@follow(number)).has_all(pieces)
+}
+
+// Whether these pieces have all of this lot's fragments.
+fn Lots.is_within(self, id: LotId, pieces: Set<LotId>) -> Bool {
+  require id < @all.size
+  claim result == every other, lot in @all {
+    if lot.is_present() and descends(@all, other, id) { pieces.has(other) }
+  }
+
+  if @all[id].is_present() { return pieces.has(id) }
+  for part in @all[id].first_part..@all[id].parts_end {
+    if not @is_within(part, pieces) { return false }
+  }
+
+  true
 }
 
 // Returns the undivided lots that hold this lot's fragments today.

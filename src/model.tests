@@ -45,7 +45,7 @@ fn letter_of(number: Str) -> Str {
 // `numbers` are all those that it has had, ending with its present one.
 data Fragment {
   numbers: List<Text>,
-  superseded: List<Text> = [],  // those that it had before it was last renumbered
+  superseded: List<Text> = [],  // those that its last renumbering didn't give it again
   row: Int,
   description: Text,
   box: Text,
@@ -146,7 +146,7 @@ fn Model.divide(edit self, number: Text, parts: [(Text, Int)]) -> Bool {
 
 fn Model.renumber(edit self, named: [Text], new_numbers: [Text]) -> Bool {
   if not @agree(named, _ => "") { return false }
-  if not @under(new_numbers.map(stem)).is_empty() { return false }
+  if not new_numbers.all(new => @may_give(stem(new), named, new_numbers)) { return false }
   for fragment in @fragments {
     if named.count(number => fragment.numbers.has(number)) > 1 { return false }
     at = named.find_where(number => fragment.numbers.has(number)) else continue
@@ -155,14 +155,36 @@ fn Model.renumber(edit self, named: [Text], new_numbers: [Text]) -> Bool {
     if fragment.number() != named[at] and letter_of(new_numbers[at]) != "" { return false }
   }
 
+  // Even with its letters, a number has to go on standing for the same fragments.
+  labels = @fragments.map(it => it.next_number(named, new_numbers))
+  for label in labels.filter_map(it => copy it) {
+    if @under([label]).is_empty() { continue }
+    for at, fragment in @fragments {
+      if fragment.numbers.has(label) != (labels[at] == label) { return false }
+    }
+  }
+
   for edit fragment in @fragments {
-    at = named.find_where(number => fragment.numbers.has(number)) else continue
-    kept: Text = if fragment.number() == named[at] { "" } else { letter_of(fragment.number()) }
-    fragment.superseded = fragment.numbers
-    fragment.numbers.extend([stem(new_numbers[at]), new_numbers[at] + kept])
+    label = fragment.next_number(named, new_numbers) else continue
+    fragment.superseded = fragment.numbers.filter(it => it != label and it != stem(label))
+    fragment.numbers.extend([stem(label), label])
   }
 
   true
+}
+
+fn Fragment.next_number(self, named: [Text], new_numbers: [Text]) -> Text? {
+  at = try named.find_where(number => @numbers.has(number))
+  kept: Text = if @number() == named[at] { "" } else { letter_of(@number()) }
+  new_numbers[at] + kept
+}
+
+// Whether a plain number is unused, or nothing bears it and it leads to just what's to take it.
+fn Model.may_give(self, number: Text, named: [Text], new_numbers: [Text]) -> Bool {
+  @under([number]).is_empty() or @fragments.all(fragment => {
+    is_taker = fragment.next_number(named, new_numbers) is some(new) and stem(new) == number
+    stem(fragment.number()) != number and fragment.numbers.has(number) == is_taker
+  })
 }
 
 fn Model.join(edit self, named: [Text]) -> Bool {
@@ -229,7 +251,7 @@ fn Model.doubt(self, number: Text, from: Str?, to: Str, date: When) -> Text? {
 // A note's cells after its date, and what should come of it.
 data Step { cells: Text, is_followed: Bool, is_firm: Bool = true, doubts: List<Text> = [] }
 
-type Verb = divide | join | possible_join | mend | move | renumber
+type Verb = divide | join | possible_join | mend | move | renumber | go_back
 
 // Most are free, but some are in the register or have been drawn before.
 fn random_new_numbers(edit rng: random.Rng, count: Int) -> List<Text> {
@@ -243,6 +265,26 @@ fn random_new_numbers(edit rng: random.Rng, count: Int) -> List<Text> {
       "{series}{n + at}{["", "", "c"][rng.below(3)]}"
     }
   })
+}
+
+// Pairs one or two numbers of a find with an earlier one. That may be plain, or have any letters.
+fn Model.random_way_back(self, edit rng: random.Rng) -> (List<Text>, List<Text>) {
+  fragment = @fragments[rng.below(@fragments.size)]
+  earlier = fragment.numbers[rng.below(fragment.numbers.size)]
+  var present = distinct(@under([stem(earlier)]), it => it.number())
+  rng.shuffle(edit present)
+  if present.size > 1 and rng.below(2) == 0 {
+    letters = [["a", "b"], ["b", "a"], ["b", "c"], ["y", "x"]][rng.below(4)]
+    return (copy present[..2], letters.map(letter => stem(earlier) + letter))
+  }
+
+  named: Text = match rng.below(4) {
+    0 => fragment.numbers[rng.below(fragment.numbers.size)]
+    1 => fragment.number()
+    else => stem(fragment.number())
+  }
+
+  ([named], [[copy earlier, stem(earlier), stem(earlier), stem(earlier) + "c"][rng.below(4)]])
 }
 
 // Applies a random note. Most make sense, so that a history gets somewhere.
@@ -307,6 +349,13 @@ fn Model.random_note(edit self, edit rng: random.Rng, verbs: [Verb], row: Int, d
       Step {
         cells: "renumber,{named.join("+")},,,,{remark},{new_numbers.join("+")}",
         is_followed: not is_doubted and @renumber(named, new_numbers),
+      }
+    }
+    :go_back => {
+      (old_numbers, new_numbers) = @random_way_back(edit rng)
+      Step {
+        cells: "renumber,{old_numbers.join("+")},,,,,{new_numbers.join("+")}",
+        is_followed: @renumber(old_numbers, new_numbers),
       }
     }
   }
@@ -442,9 +491,9 @@ fn totals(all: Records) -> Map<(Text, Int), Int> {
 }
 
 // Each note's action is drawn from `verbs`.
-fn check_random_history(edit rng: random.Rng, verbs: [Verb]) {
+fn check_random_history(edit rng: random.Rng, verbs: [Verb], max_entries: Int = 6) {
   var model = Model {}
-  entries = List.filled_by(1 + rng.below(6), at => model.random_entry(edit rng, at + 2))
+  entries = List.filled_by(1 + rng.below(max_entries), at => model.random_entry(edit rng, at + 2))
   dated = List.filled_by(rng.below(25), at => (at, dates[rng.below(dates.size)]))
 
   var rows: List<Text> = List.filled(dated.size, "")
@@ -496,6 +545,16 @@ test "random histories with renumberings match the model" (seed: u32) {
   for _ in 0..5 {
     check_random_history(edit rng, others + List.filled(4, Verb.renumber))
     check_random_history(edit rng, [:divide, :renumber, :renumber])
+  }
+}
+
+// With few entries, a find is often renumbered several times.
+test "random histories in which finds go back match the model" (seed: u32) {
+  var rng = random.new(seed)
+  verbs: List<Verb> = [:divide, :renumber, :renumber, :go_back, :go_back]
+  for _ in 0..4 {
+    check_random_history(edit rng, verbs, max_entries: 2)
+    check_random_history(edit rng, verbs + [:join, :possible_join, :mend, :move], max_entries: 3)
   }
 }
 

@@ -190,16 +190,34 @@ spec fn can_divide(room: Storeroom, number: Number, parts: [Part]) -> Bool {
 spec fn can_renumber(all: [Lot], note: Note, new_numbers: [Number]) -> Bool {
   not remarks.has_doubt(note.remark)
     and new_numbers.size == note.numbers.size
+    and (every new in new_numbers { is_available(all, note.numbers, new_numbers, new.stem()) })
     and (every at, number in note.numbers { can_become(all, number, new_numbers[at]) })
     and lead_to_different_pieces(all, note.numbers)
 }
 
-// The new number is unused. No piece of the old one has been renumbered or was entered twice, and
-// if it's in parts, the new one leaves room for their letters.
+// A plain number is unused, or else the find goes back to it. Then it leads to just the pieces that
+// the note gives it to, and none of them bears it.
+spec fn is_available(all: [Lot], wanted: [Number], new_numbers: [Number], stem: Number) -> Bool {
+  not is_given(all, stem) or every id, lot in all {
+    leads_to(all, stem, id) == takes(all, wanted, new_numbers, stem, id)
+      and not (leads_to(all, stem, id) and lot.number().has_same_stem(stem))
+  }
+}
+
+// Whether the note gives this plain number to the lot, with letters or without.
+spec fn takes(all: [Lot], wanted: [Number], new_numbers: [Number], stem: Number, id: Int) -> Bool {
+  any at, number in wanted {
+    at < new_numbers.size and new_numbers[at].stem() == stem and leads_to(all, number, id)
+  }
+}
+
+// No piece of the old number has been renumbered or was entered twice, or would take a number and
+// letters that another lot has had. If it's in parts, the new one leaves room for their letters.
 spec fn can_become(all: [Lot], number: Number, new: Number) -> Bool {
-  not is_given(all, new.stem()) and every id, lot in all {
+  every id, lot in all {
     if leads_to(all, number, id) {
-      lot.number().has_same_stem(number)
+      is_current(all, number, id)
+        and is_free_for(all, successor(lot.number(), number, new), id)
         and not is_given_twice(all, lot.number())
         and (lot.number() == number or new.letters.is_empty())
     }

@@ -5,7 +5,8 @@ part rules
 import time { Date }
 import ./groups { Groups }
 import ./lots {
-  Label, Lot, LotId, Lots, is_division, is_given, is_given_twice, leads_to, leads_to_itself,
+  Label, Lot, LotId, Lots, is_current, is_division, is_free_for, is_given, is_given_twice, leads_to,
+  leads_to_itself,
 }
 import ./notes { Note, Part }
 import ./numbers { Number }
@@ -238,18 +239,17 @@ fn Storeroom.renumber(edit self, named: [Named], new_numbers: [Number], note: No
   }
 
   if remarks.has_doubt(note.remark) { fail Refusal.doubted_renumbering }
+  in_use = @numbers_in_use(named, new_numbers, note)
   for at, each in named {
-    invariant every done in 0..at { can_become(@lots.all, note.numbers[done], new_numbers[done]) }
+    invariant every done in 0..at {
+      is_available(@lots.all, note.numbers, new_numbers, new_numbers[done].stem())
+        and can_become(@lots.all, note.numbers[done], new_numbers[done])
+    }
 
-    @check_pair(each, new_numbers[at])
+    @check_pair(each, new_numbers[at], in_use)
   }
 
   labels = @labels(named, new_numbers, note)
-  prove every _, label in labels {
-    any at in 0..named.size { label.number.has_same_stem(new_numbers[at]) }
-  }
-
-  prove every new in new_numbers { not @lots.by_number.has(new.stem()) }
   prove every at, number in note.numbers {
     every id in 0..@lots.all.size {
       if leads_to(@lots.all, number, id) {
@@ -261,12 +261,43 @@ fn Storeroom.renumber(edit self, named: [Named], new_numbers: [Number], note: No
   @lots.renumber(labels)
 }
 
-fn Storeroom.check_pair(self, named: Named, new: Number) {
+// The new numbers, without their letters, that have been given and can't be gone back to.
+fn Storeroom.numbers_in_use(
+  self,
+  named: [Named],
+  new_numbers: [Number],
+  note: Note,
+) -> Set<Number> {
+  proved require stands_for(named, @lots.all, note.numbers) and new_numbers.size == named.size
+  claim every new in new_numbers {
+    result.has(new.stem()) != is_available(@lots.all, note.numbers, new_numbers, new.stem())
+  }
+
+  var takers = Map<Number, Set<LotId>>()
+  for at, each in named {
+    stem = new_numbers[at].stem()
+    if @lots.has(stem) { takers.get_or_insert(stem, Set()).extend(each.lots) }
+  }
+
+  var in_use = Set<Number>()
+  for stem, pieces in takers {
+    is_borne = pieces.any(lot => @lots.all[lot].number().has_same_stem(stem))
+    if is_borne or not @lots.leads_just_to(stem, pieces) { in_use.add(stem) }
+  }
+
+  in_use
+}
+
+fn Storeroom.check_pair(self, named: Named, new: Number, in_use: Set<Number>) {
   proved require stands_for([named], @lots.all, [named.number])
-  claim succeeds == can_become(@lots.all, named.number, new)
+  claim succeeds == (not in_use.has(new.stem()) and can_become(@lots.all, named.number, new))
 
   @check_not_renumbered(named)
-  if @lots.has(new.stem()) { fail Refusal.number_in_use(new) }
+  if in_use.has(new.stem())
+      or not named.lots.all(lot => @lots.is_free_for(@next_number(lot, named.number, new), lot)) {
+    fail Refusal.number_in_use(new)
+  }
+
   for lot in named.lots {
     present = @lots.all[lot].number()
     if @lots.is_ambiguous(present) { fail Refusal.ambiguous_number(present) }
@@ -276,12 +307,10 @@ fn Storeroom.check_pair(self, named: Named, new: Number) {
   }
 }
 
-// A division only changes a piece's letters, and a renumbering never goes back to an old number.
 fn Storeroom.check_not_renumbered(self, named: Named) {
   for lot in named.lots {
-    present = @lots.all[lot].number()
-    if not present.has_same_stem(named.number) {
-      fail Refusal.already_renumbered(named.number, present)
+    if not @lots.is_current(named.number, lot) {
+      fail Refusal.already_renumbered(named.number, @lots.all[lot].number())
     }
   }
 }
