@@ -51,6 +51,21 @@ fn renumbered() -> (List<Entry>, List<Note>, Records) {
   (entries, all_notes, all)
 }
 
+// The same as the first, with JE 5 and JE 6 there and back, and a part of JE 5 away again.
+fn gone_back() -> (List<Entry>, List<Note>, Records) {
+  (entries, divisions, _) = twice_divided()
+  renumberings = notes.parse("""
+    date,action,numbers,as
+    1935,renumber,JE 5c,CG 2
+    1933,renumber,JE 5-6,CG 1 + CG 3
+    1934,renumber,CG 1 + CG 3a-c,JE 5 + JE 6a-b + JE 6d
+    """)
+  all_notes = divisions + renumberings.map(note => Note { ..note, row: note.row + divisions.size })
+  all = records.build(entries, history.replay(entries, all_notes))
+  expect passes(entries, numberings_in(all_notes), all) and all.finding_list.size == 28
+  (entries, all_notes, all)
+}
+
 test "a finding list that has lost any number doesn't pass" {
   (entries, all_notes, all) = twice_divided()
   lost = each("JE 5", "JE 5a", "JE 5b", "JE 5c", "JE 6", "JE 6a")
@@ -61,7 +76,12 @@ test "a finding list that has lost any number doesn't pass" {
 type RowSlip = lost | repeated | other_number | extra_number | other_count | other_row | other_piece
 
 test "a slip in any one row of the finding list doesn't pass" {
-  (entries, all_notes, all) = if each(false, true) { renumbered() } else { twice_divided() }
+  (entries, all_notes, all) = match each(0..3) {
+    0 => twice_divided()
+    1 => renumbered()
+    else => gone_back()
+  }
+
   var rows = copy all.finding_list
   at = each(0..rows.size)
   row = copy rows[at]
@@ -106,4 +126,11 @@ test "a change that was made before its number was given doesn't pass" {
   var misdated = copy all_notes
   misdated[each(1, 4)].date.first = time.Date.parse("1900-01-01") else panic("no date")
   expect not passes(entries, numberings_in(misdated), all)
+}
+
+test "a going back that was neither made nor reported doesn't pass" {
+  (entries, all_notes, all) = gone_back()
+  pair = each("JE 6,CG 3", "CG 2,JE 5c", "CG 3,JE 6", "JE 6a,CG 3a")
+  lost = notes.parse("date,action,numbers,as\n1936,renumber,{pair}")
+  expect not passes(entries, numberings_in(lost + all_notes), all)
 }

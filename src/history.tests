@@ -159,3 +159,105 @@ test "a find may go back to a number that a note gave, with any letters" {
   ])
   expect history.summary() == [] and history.present() == [again, "2"]
 }
+
+fn History.kinds(self) -> List<Text> { @contradictions.map(it => "{it.row}: {it.kind}") }
+
+test "letters that meant other fragments can't be given again" {
+  (rows, present): (List<Str>, List<Text>) = match each(0..4) {
+    // They're swapped.
+    0 => (
+      ["1920,renumber,1-2,7a-b", "1921,renumber,7a-b,1-2", "1922,renumber,2+1,7a-b"],
+      ["1", "2"],
+    )
+    // 7a was the whole bag.
+    1 => (
+      ["1920,renumber,1,7a", "1921,renumber,7a,1", "1922,divide,1,,a=1;b=2", "1923,renumber,1,7"],
+      ["2", "1a", "1b"],
+    )
+    // 7a was the other part.
+    2 => (
+      [
+        "1920,divide,1,,a=1;b=2", "1921,renumber,1,7", "1922,renumber,7a-b,8b+8a",
+        "1923,renumber,8,7",
+      ],
+      ["2", "8b", "8a"],
+    )
+    // 1b was divided, and its letter was free under the new number.
+    else => (
+      [
+        "1920,divide,1,,a=1;b=2",
+        "1921,divide,1b,,c-d=1",
+        "1922,renumber,1a+1c-d,7b-d",
+        "1923,renumber,7,1",
+      ],
+      ["2", "7b", "7c", "7d"],
+    )
+  }
+
+  history = with_renumberings("1-2,3,A", rows)
+  expect history.kinds() == ["{rows.size + 1}: number in use"] and history.present() == present
+}
+
+test "a number goes back to all its pieces at once, and to no others" {
+  (cells, present) = each(
+    ("7,1", "2 1a 1b"),
+    ("7a-b,1x-y", "2 1x 1y"),
+    ("7a-b+2,1a-b+8", "8 1a 1b"),
+    ("7a,1a", "2 7a 7b"),
+    ("7a+2,1a-b", "2 7a 7b"),
+    ("7a-b+2,1a-c", "2 7a 7b"),
+    ("7+2,2+1", "2 7a 7b"),
+  )
+
+  history = with_renumberings("1-2,2,A", [
+    "1920,renumber,1,7",
+    "1921,divide,7,,a-b=1",
+    "1922,renumber,{cells}",
+  ])
+  expect history.present().join(" ") == present
+  expect history.kinds() == if present == "2 7a 7b" { ["4: number in use"] } else { [] }
+}
+
+test "a note that could go back is set aside for the fault that it has" {
+  (cells, start) = each(
+    ("7,1a", "already divided, set aside: 7 was"),
+    ("7+7a,1+8", "named twice, set aside: Two of the old numbers lead to 7a"),
+    ("7+2,1+3", "number in use, set aside: 3 is already in the register, in row 4"),
+    ("1,1", "already renumbered, set aside: 1 leads"),
+  )
+
+  history = with_renumberings("1,2,A\n2,1,A\n3,1,A", [
+    "1920,renumber,1,7",
+    "1921,divide,7,,a-b=1",
+    "1922,renumber,{cells}",
+  ])
+  expect history.summary().size == 1 and history.summary()[0].starts_with("notes 4, {start}")
+}
+
+test "letters that a find didn't come back with are still an old number" {
+  history = with_renumberings("1a,2,A\n2,4,A", [
+    "1920,divide,2,,a=1;b=3",
+    "1920,divide,2b,,c=1;d=2",
+    "1921,renumber,1a+2,7-8",
+    "1922,renumber,7-8,{each("1", "1c")}+2",
+    "1923,divide,2d,,e-f=1",
+    "1924,{each("renumber,1a,9", "divide,1a,,x-y=1", "renumber,2b,9")}",
+    "1925,renumber,2d,10",
+    "1926,move,1a+2b,,,,B",
+  ])
+  expect history.kinds() == ["7: already renumbered"]
+  expect history.present()[1..] == ["2a", "2c", "10e", "10f"]
+}
+
+test "letters that a find came back with aren't blamed on a division or a register row" {
+  history = with_renumberings("1a,1,A\n1b,1,A\n2,1,A", [
+    "1910,move,1c,,,,B",
+    "1920,renumber,1a-b,7-8",
+    "1921,renumber,7-8,1a+1c",
+    "1922,renumber,2,1c",
+  ])
+  expect history.summary() == [
+    "notes 2, too early, set aside: This note comes before anything was numbered 1c.",
+    "notes 5, number in use, set aside: 1a is already in the register, in row 2. If that's the same find, it may be counted twice.",
+  ]
+}
