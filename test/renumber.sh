@@ -1,6 +1,6 @@
 #!/bin/sh
-# Renumbers 100,000 numbers in three ways. Each run takes seconds, and would take minutes if its
-# time grew with the square of the numbers.
+# Renumbers 100,000 numbers in several ways, and takes them back. Each run takes seconds, and would
+# take minutes if its time grew with the square of the numbers.
 set -eu
 
 # Runs the command on the notes from standard input, and checks its summary and its finding list.
@@ -32,3 +32,35 @@ awk 'BEGIN {
   print "1925,renumber,TR 1,JE 1"
   for (n = 1; n < 100000; n++) printf "1930,renumber,JE %d,JE %d\n", n, n + 1
 }' | check '200,000 fragments, 100,000 objects, 100,000 components' 200000 'TR 1,2,2,JE 100000,'
+
+# A range goes back, with each number in parts.
+awk 'BEGIN {
+  print "1925,renumber,TR 1-100000,JE 1-100000"
+  for (n = 1; n <= 100000; n++) printf "1930,divide,JE %d,,a-b=1\n", n
+  print "1935,renumber,JE 1-100000,TR 1-100000"
+}' | check '200,000 fragments, 200,000 objects, 200,000 components' 800000 'JE 77777b,2,1,TR 77777b,'
+
+# The parts of one number go back to a range, and the range to those parts.
+printf '%s\n' '1925,renumber,TR 1-100000,JE 1a-eqxd' '1926,renumber,JE 1a-eqxd,TR 1-100000' \
+  '1927,renumber,TR 1-100000,JE 1a-eqxd' |
+  check '200,000 fragments, 100,000 objects, 100,000 components' 300000 'TR 27,2,2,JE 1aa,'
+
+# One find goes back along a whole chain.
+awk 'BEGIN {
+  print "1925,renumber,TR 1,JE 1"
+  for (n = 1; n < 100000; n++) printf "1930,renumber,JE %d,JE %d\n", n, n + 1
+  for (n = 100000; n > 1; n--) printf "1935,renumber,JE %d,JE %d\n", n, n - 1
+}' | check '200,000 fragments, 100,000 objects, 100,000 components' 200000 'JE 100000,2,2,JE 1,'
+
+# Each of a bag's 100,000 parts tries to go back by itself, and is set aside.
+printf 'number,fragments,box,description\nTR 1,100000,Box 1,Beads\n' > register.csv
+awk 'BEGIN {
+  print "date,action,numbers,as,parts"
+  print "1925,divide,TR 1,,a-eqxd=1"
+  print "1930,renumber,TR 1a-eqxd,JE 1-100000"
+  for (n = 1; n <= 100000; n++) printf "1935,renumber,JE %d,TR 1\n", n
+}' > notes.csv
+code=0
+timeout 60 "$PROGRAM" register.csv notes.csv --out records > out || code=$?
+test "$code" -eq 1
+test "$(grep -c ',number in use,' records/contradictions.csv)" -eq 100000
