@@ -2,7 +2,7 @@
 part harm, lineage
 
 import csv { Csv }
-import ./lots { Label, Lot, Lots, descends, is_given, leads_to }
+import ./lots { Label, Lot, Lots, descends, is_free_for, is_given, leads_to }
 import ./notes { Note }
 import ./numbers { Number }
 import ./problems { Doubt, Refusal }

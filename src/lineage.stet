@@ -79,13 +79,12 @@ proof fn note_keeps_number(was: Storeroom, note: Note, now: Storeroom, number: N
   claim grows_from(was.lots.all, now.lots.all) by { cases note.action }
   claim keeps_number(was.lots.all, now.lots.all, number) by { cases note.action }
 
-  if note.action is :renumber(new_numbers) and can_follow(was, note) {
-    prove was.lots.by_number.has(number.stem())
-    prove is_given(was.lots.all, number.stem())
-    prove every new in new_numbers { not new.has_same_stem(number) }
+  if note.action is :renumber(_) and can_follow(was, note) {
     prove every id, lot in was.lots.all {
       now.lots.all[id] == lot or any label: Label {
-        now.lots.all[id].is_renumbered(lot, label) and not label.number.has_same_stem(number)
+        now.lots.all[id].is_renumbered(lot, label)
+          and label.is_back == is_given(was.lots.all, label.number.stem())
+          and is_free_for(was.lots.all, label.number, id)
       }
     }
   }

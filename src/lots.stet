@@ -397,8 +397,22 @@ fn Lots.is_within(self, id: LotId, pieces: Set<LotId>) -> Bool {
     if lot.is_present() and descends(@all, other, id) { pieces.has(other) }
   }
 
+  prove every other in 0..@all.size {
+    descends(@all, other, id)
+      == (other == id
+        or any part in @all[id].first_part..@all[id].parts_end { descends(@all, other, part) })
+  } by {
+    descends_by_a_part(self, other, id)
+  }
+
   if @all[id].is_present() { return pieces.has(id) }
   for part in @all[id].first_part..@all[id].parts_end {
+    invariant every done in @all[id].first_part..part {
+      every other, lot in @all {
+        if lot.is_present() and descends(@all, other, done) { pieces.has(other) }
+      }
+    }
+
     if not @is_within(part, pieces) { return false }
   }
 
@@ -485,6 +499,20 @@ proof fn holds_descendants(all: [Lot], family: [LotId], id: Int, ancestor: LotId
   if 0 <= id < all.size and all[id].parent is some(up) and up < id {
     holds_descendants(all, family, up, ancestor)
   }
+}
+
+// Whatever was divided from a lot came from one of its parts.
+proof fn descends_by_a_part(lots: Lots, id: Int, ancestor: LotId) {
+  require 0 <= id < lots.all.size, ancestor < lots.all.size
+
+  claim descends(lots.all, id, ancestor)
+    == (id == ancestor or any part in lots.all[ancestor].first_part..lots.all[ancestor].parts_end {
+      descends(lots.all, id, part)
+    })
+
+  decreases id
+
+  if lots.all[id].parent is some(up) { descends_by_a_part(lots, up, ancestor) }
 }
 
 // No lot comes from two others that were present at the same time.

@@ -258,6 +258,13 @@ fn Storeroom.renumber(edit self, named: [Named], new_numbers: [Number], note: No
     }
   }
 
+  prove every id, label in labels {
+    any at, number in note.numbers {
+      leads_to(@lots.all, number, id) and label == label_for(@lots.all, id, number, new_numbers[at])
+    }
+  }
+
+  prove every new in new_numbers { @lots.has(new.stem()) == @lots.by_number.has(new.stem()) }
   @lots.renumber(labels)
 }
 
@@ -275,12 +282,29 @@ fn Storeroom.numbers_in_use(
 
   var takers = Map<Number, Set<LotId>>()
   for at, each in named {
+    invariant every new in new_numbers[..at] {
+      takers.has(new.stem()) == is_given(@lots.all, new.stem())
+    }
+
+    invariant every stem, pieces in takers {
+      is_given(@lots.all, stem) and every id: LotId {
+        pieces.has(id) == takes(@lots.all, note.numbers[..at], new_numbers, stem, id)
+      }
+    }
+
     stem = new_numbers[at].stem()
     if @lots.has(stem) { takers.get_or_insert(stem, Set()).extend(each.lots) }
   }
 
   var in_use = Set<Number>()
   for stem, pieces in takers {
+    invariant every done: Number {
+      in_use.has(done)
+        == (takers.has(done)
+          and not _rest.has(done)
+          and not is_available(@lots.all, note.numbers, new_numbers, done))
+    }
+
     is_borne = pieces.any(lot => @lots.all[lot].number().has_same_stem(stem))
     if is_borne or not @lots.leads_just_to(stem, pieces) { in_use.add(stem) }
   }
