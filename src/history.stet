@@ -1,13 +1,15 @@
 // Replays the notes over the register, from the earliest to the latest.
-part harm, lineage
+part bearers, harm, lineage
 
 import csv { Csv }
-import ./lots { Label, Lot, Lots, descends, is_free_for, is_given, leads_to }
+import ./lots { Label, Lot, Lots, descends, is_free_for, is_given, leads_to, leads_to_itself }
 import ./notes { Note }
 import ./numbers { Number }
 import ./problems { Doubt, Refusal }
 import ./register { Entry }
-import ./storeroom { Storeroom, can_follow, is_as_registered, merges, takes_effect, touches }
+import ./storeroom {
+  Storeroom, can_become, can_follow, is_as_registered, merges, successor, takes_effect, touches,
+}
 
 pub data Contradiction is Csv {
   sheet: Text,

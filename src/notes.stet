@@ -144,9 +144,9 @@ fn read_parts(cell: Str) -> List<Part> {
 
 // Reads the numbers that pair off with `old_numbers`.
 fn read_new_numbers(cell: Str, old_numbers: [Number]) -> List<Number> {
-  // Each old number has one new one, and no two have the same.
+  // Each old number has one new one, and no two have the same, or a number and its own part.
   claim if succeeds {
-    result.size == old_numbers.size and are_distinct(old_numbers) and are_distinct(result)
+    result.size == old_numbers.size and are_distinct(old_numbers) and never_overlap(result)
   }
 
   new_numbers = read_list(cell)
@@ -158,7 +158,11 @@ fn read_new_numbers(cell: Str, old_numbers: [Number]) -> List<Number> {
 
   _ = without_repeats(old_numbers, "numbers")
   given = without_repeats(new_numbers, "as")
-  for number in new_numbers {
+  for at, number in new_numbers {
+    invariant every done in new_numbers[..at] {
+      done.letters.is_empty() or not given.has(done.stem())
+    }
+
     if not number.letters.is_empty() and given.has(number.stem()) {
       fail BadRow { message: "the as column has both {number.stem()} and its part {number}" }
     }
@@ -171,8 +175,15 @@ spec fn are_distinct(listed: [Number]) -> Bool {
   every later, number in listed { not listed[..later].has(number) }
 }
 
+pub spec fn never_overlap(listed: [Number]) -> Bool {
+  are_distinct(listed)
+    and every number in listed { number.letters.is_empty() or not listed.has(number.stem()) }
+}
+
 fn without_repeats(listed: [Number], column: Str) -> Set<Number> {
-  claim if succeeds { are_distinct(listed) }
+  claim if succeeds {
+    are_distinct(listed) and every number in listed { result.has(number) }
+  }
 
   var seen = Set<Number>()
   for number in listed {

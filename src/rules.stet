@@ -145,7 +145,7 @@ spec fn follows_renumbering(
 }
 
 // What the piece that bears `present` is called once `number` has become `new`.
-spec fn successor(present: Number, number: Number, new: Number) -> Number {
+pub spec fn successor(present: Number, number: Number, new: Number) -> Number {
   if present == number { new } else { new.with_letters(present.letters) }
 }
 
@@ -213,7 +213,7 @@ spec fn takes(all: [Lot], wanted: [Number], new_numbers: [Number], stem: Number,
 
 // No piece of the old number has been renumbered or was entered twice, or would take a number and
 // letters that another lot has had. If it's in parts, the new one leaves room for their letters.
-spec fn can_become(all: [Lot], number: Number, new: Number) -> Bool {
+pub spec fn can_become(all: [Lot], number: Number, new: Number) -> Bool {
   every id, lot in all {
     if leads_to(all, number, id) {
       is_current(all, number, id)

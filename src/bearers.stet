@@ -1,0 +1,130 @@
+// Which pieces bear a number, now that a find may go back to one. Like the claims in harm.stet,
+// these are a check on the rule for a renumbering.
+part of history
+
+// No piece that a renumbering touches then has the same number as another. The list of new numbers
+// is one that the notes sheet would accept.
+pub proof fn renumbering_repeats_no_number(was: Storeroom, note: Note, now: Storeroom) {
+  require takes_effect(was, note, now)
+  require note.action is :renumber(new_numbers) and notes.never_overlap(new_numbers)
+
+  claim every a, lot in now.lots.all {
+    every b, other in now.lots.all {
+      if a != b and lot.number() == other.number() { lot == was.lots.all[a] }
+    }
+  }
+
+  all = was.lots.all
+  if note.action is :renumber(new_numbers) and can_follow(was, note) {
+    prove every id, lot in all {
+      now.lots.all[id] == lot or any at, number in note.numbers {
+        leads_to(all, number, id)
+          and now.lots.all[id].number() == successor(lot.number(), number, new_numbers[at])
+          and is_free_for(all, now.lots.all[id].number(), id)
+      }
+    }
+
+    prove every lot in all { lot.answers_to(lot.number()) }
+    prove every i, first in note.numbers {
+      every j, second in note.numbers {
+        every a, lot in all {
+          every b, other in all {
+            if a != b and leads_to(all, first, a) and leads_to(all, second, b) {
+              successor(lot.number(), first, new_numbers[i])
+                != successor(other.number(), second, new_numbers[j])
+            }
+          }
+        }
+      }
+    } by {
+      successors_differ(was.lots, note.numbers, new_numbers, i, j, a, b)
+    }
+  }
+}
+
+// Lots a and b are pieces of the old numbers in positions i and j, which may be the same.
+proof fn successors_differ(
+  lots: Lots,
+  wanted: [Number],
+  new_numbers: [Number],
+  i: Size,
+  j: Size,
+  a: Size,
+  b: Size,
+) {
+  require new_numbers.size == wanted.size, notes.never_overlap(new_numbers)
+  require i < wanted.size, j < wanted.size, a != b
+  require leads_to(lots.all, wanted[i], a), can_become(lots.all, wanted[i], new_numbers[i])
+  require leads_to(lots.all, wanted[j], b), can_become(lots.all, wanted[j], new_numbers[j])
+
+  claim successor(lots.all[a].number(), wanted[i], new_numbers[i])
+    != successor(lots.all[b].number(), wanted[j], new_numbers[j])
+
+  if i == j {
+    prove lots.all[b].answers_to(lots.all[b].number())
+    prove lots.all[a].number() != lots.all[b].number()
+    if lots.all[a].number() == wanted[i] { leads_to_itself(lots, wanted[i], a, b) }
+    if lots.all[b].number() == wanted[i] { leads_to_itself(lots, wanted[i], b, a) }
+  } else {
+    prove new_numbers[i] != new_numbers[j]
+    prove new_numbers[i].stem() != new_numbers[j] and new_numbers[j].stem() != new_numbers[i]
+  }
+}
+
+// At every turn, each piece can be found under its number without the letters. So if none of the
+// pieces that a number leads to bears it, as the rule for going back asks, then no piece does.
+pub proof fn plain_numbers_lead_to_their_bearers(
+  entries: [Entry],
+  in_order: [Note],
+  stages: [Storeroom],
+  last: Storeroom,
+  turn: Size,
+) {
+  require is_replay(entries, in_order, stages, last), turn < stages.size
+
+  claim are_found_without_letters(stages[turn].lots.all)
+  decreases turn
+
+  if turn > 0 {
+    plain_numbers_lead_to_their_bearers(entries, in_order, stages, last, turn - 1)
+    note_keeps_bearers(stages[turn - 1], in_order[turn - 1], stages[turn])
+  }
+}
+
+spec fn are_found_without_letters(all: [Lot]) -> Bool {
+  every id, lot in all {
+    if lot.is_present() { leads_to(all, lot.number().stem(), id) }
+  }
+}
+
+proof fn note_keeps_bearers(was: Storeroom, note: Note, now: Storeroom) {
+  require takes_effect(was, note, now), are_found_without_letters(was.lots.all)
+
+  claim are_found_without_letters(now.lots.all) by { cases note.action }
+
+  prove grows_from(was.lots.all, now.lots.all) by { cases note.action }
+  prove every id in 0..was.lots.all.size {
+    every given in 0..was.lots.all.size {
+      descends(now.lots.all, id, given) == descends(was.lots.all, id, given)
+    }
+  } by {
+    descends_through(was.lots, now.lots, id, given)
+  }
+
+  if note.action is :renumber(new_numbers) and can_follow(was, note) {
+    prove every id, lot in was.lots.all {
+      now.lots.all[id] == lot or any at, number in note.numbers {
+        leads_to(was.lots.all, number, id)
+          and now.lots.all[id].number().stem() == new_numbers[at].stem()
+          and (leads_to(was.lots.all, new_numbers[at].stem(), id)
+            or now.lots.all[id].answers_to(new_numbers[at].stem()))
+      }
+    }
+
+    prove every number: Number {
+      every id, lot in was.lots.all {
+        if lot.answers_to(number) { now.lots.all[id].answers_to(number) }
+      }
+    }
+  }
+}
