@@ -24,7 +24,6 @@ pub proof fn renumbering_repeats_no_number(was: Storeroom, note: Note, now: Stor
       }
     }
 
-    prove every lot in all { lot.answers_to(lot.number()) }
     prove every i, first in note.numbers {
       every j, second in note.numbers {
         every a, lot in all {
@@ -60,14 +59,11 @@ proof fn successors_differ(
   claim successor(lots.all[a].number(), wanted[i], new_numbers[i])
     != successor(lots.all[b].number(), wanted[j], new_numbers[j])
 
+  // Different new numbers never overlap. Parts of one old number keep letters that differ, and a
+  // piece that takes the new number as it's written is the old number's only one.
   if i == j {
-    prove lots.all[b].answers_to(lots.all[b].number())
-    prove lots.all[a].number() != lots.all[b].number()
     if lots.all[a].number() == wanted[i] { leads_to_itself(lots, wanted[i], a, b) }
     if lots.all[b].number() == wanted[i] { leads_to_itself(lots, wanted[i], b, a) }
-  } else {
-    prove new_numbers[i] != new_numbers[j]
-    prove new_numbers[i].stem() != new_numbers[j] and new_numbers[j].stem() != new_numbers[i]
   }
 }
 

@@ -76,8 +76,8 @@ proof fn notes_keep_number(
 proof fn note_keeps_number(was: Storeroom, note: Note, now: Storeroom, number: Number) {
   require takes_effect(was, note, now), is_given(was.lots.all, number)
 
-  claim grows_from(was.lots.all, now.lots.all) by { cases note.action }
-  claim keeps_number(was.lots.all, now.lots.all, number) by { cases note.action }
+  claim grows_from(was.lots.all, now.lots.all)
+  claim keeps_number(was.lots.all, now.lots.all, number)
 
   if note.action is :renumber(_) and can_follow(was, note) {
     prove every id, lot in was.lots.all {

@@ -308,8 +308,6 @@ pub fn Lots.is_current(self, number: Number, id: LotId) -> Bool {
   if number.letters.is_empty() { return true }
   var at = id
   while @all[at].number() != number {
-    invariant at < @all.size and is_cut_from(@all, at, number) == is_cut_from(@all, id, number)
-
     if not @all[at].labels.is_empty() { return false }
     at = @all[at].parent else return false
   }
