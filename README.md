@@ -42,6 +42,11 @@ new number, and the finding list has them all. Later moves, mends and joins may 
 a division or another renumbering has to use the latest. A renumbering whose remark has doubt is set
 aside.
 
+To cancel a number, keep its note and renumber the find back, as in `JE 9` as `TR 5`. A find may go
+back to any number that it has had, if no piece bears it now and the note gives it to just the
+pieces that it leads to. So one part of a bag can't take the bag's old number, and no piece can take
+letters that meant another. The cancelled number stays in the finding list, like any old one.
+
 A `join`, or a `mend` of two or more numbers, whose remark has doubt, such as "possibly?", is kept
 as a possible join and reported. Nothing is merged, mended or moved.
 
@@ -74,7 +79,9 @@ A note that can't be followed is *set aside* whole. [NOTES.md](NOTES.md) says wh
   the numbers that divisions and renumberings gave, and plain `JE 5` where the register or a
   renumbering lists `JE 5a-c`.
 - A number, once given, leads to the same fragments whatever notes follow: in the end it leads to
-  just what's left of the pieces that it led to at any earlier turn.
+  just what's left of the pieces that it led to at any earlier turn. That holds with letters too,
+  and however often a find goes back to it.
+- A renumbering never leaves a piece that it renumbers with the same number as another.
 - Each entry starts as an object of its own, in the register's box. Each note then has one turn, in
   date order, and notes of the same day go in the order of their rows.
 - A note is set aside just when [NOTES.md](NOTES.md) says that it can't be followed, or it's a firm
@@ -105,11 +112,12 @@ contradictions, before the tables are made. They take as given which remarks hav
 spellings are the same number or box. They don't rule out a crash, or running out of memory.
 [src/rules.stet](src/rules.stet) has the exact rule for each kind of note. Of the reading, it's only
 proved that a division's list of parts is never accepted with a letter twice, nor a renumbering's
-two lists if they differ in length or either repeats a number.
+two lists if they differ in length, either repeats a number, or the new ones have a number both with
+and without letters.
 
 **Checked on every run,** before anything is saved:
-- The finding list has one row for each present piece under each number that it has had, with its
-  count, and no other rows.
+- The finding list has one row for each present piece under each number that it has had, however
+  often, with its count, and no other rows.
 - Each component is listed once and agrees with the finding list about its box and object, and the
   fragments of the objects and of the boxes add up.
 - The output folder holds nothing but what an earlier run wrote, going by its checksums. That's
@@ -124,7 +132,6 @@ third has passed first. The checks themselves are only tested, and so is how lat
   known by a list of words, so the sure way to keep a join from merging is `possible join`.
 - The reason that's given for setting a note aside, and the other contradictions: numbers entered
   twice, moves from the wrong box, moves and mends of uncertain order, and doubted joins and mends.
-- That a renumbering never leaves two pieces with the same number.
 - The exit codes, and the words of each refusal.
 - That the tables show the storeroom's objects, components and boxes, and how they're written out.
   Random registers and histories, with repeated numbers and tied dates, are compared in all six
@@ -135,4 +142,4 @@ third has passed first. The checks themselves are only tested, and so is how lat
 
 200,000 numbers with 300,000 notes take about 3 seconds and 750 MB. Memory grows with the numbers
 that the notes' ranges cover, so 100 moves of a 100,000-number range take about 2 GB.
-Renumbering 100,000 numbers takes about a second.
+Renumbering 100,000 numbers takes about a second, and so does taking them back.
