@@ -110,9 +110,9 @@ Renumbering
     may be counted twice, and gives the first row with that very number, or else with any letters.
   - `already renumbered`: the old number leads to a piece that has been renumbered since that number
     was last given. The report gives the number that the piece bore when the note's turn came. A
-    division that names such a number is set aside likewise. Going back gives the plain number again,
-    but only the letters that the pieces then take. So `JE 9a` is still an old number if its piece
-    came back as `JE 9c`, or if it was in parts when they came back.
+    division that names such a number is set aside likewise. Going back gives the plain number
+    again, but only the letters that the pieces then take. So `JE 9a` is still an old number if its
+    piece came back as `JE 9c`, or if it was in parts when they came back.
   - `already divided`: the old number is in parts, and the new one has letters.
   - `named twice`: two of the old numbers lead to the same piece.
   - `ambiguous number`: the old number, or one of its parts, was entered twice.

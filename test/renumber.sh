@@ -38,7 +38,8 @@ awk 'BEGIN {
   print "1925,renumber,TR 1-100000,JE 1-100000"
   for (n = 1; n <= 100000; n++) printf "1930,divide,JE %d,,a-b=1\n", n
   print "1935,renumber,JE 1-100000,TR 1-100000"
-}' | check '200,000 fragments, 200,000 objects, 200,000 components' 800000 'JE 77777b,2,1,TR 77777b,'
+}' | check '200,000 fragments, 200,000 objects, 200,000 components' 800000 \
+  'JE 77777b,2,1,TR 77777b,'
 
 # The parts of one number go back to a range, and the range to those parts.
 printf '%s\n' '1925,renumber,TR 1-100000,JE 1a-eqxd' '1926,renumber,JE 1a-eqxd,TR 1-100000' \
