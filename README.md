@@ -43,9 +43,10 @@ a division or another renumbering has to use the latest. A renumbering whose rem
 aside.
 
 To cancel a number, keep its note and renumber the find back, as in `JE 9` as `TR 5`. A find may go
-back to any number that it has had, if no piece bears it now and the note gives it to just the
-pieces that it leads to. So one part of a bag can't take the bag's old number, and no piece can take
-letters that meant another. The cancelled number stays in the finding list, like any old one.
+back to any number that it has had, if, ignoring letters, no piece bears it now and the note gives
+it to just the pieces that it leads to. So one part of a bag can't go back by itself, either to
+`TR 5` or to its own `TR 5b`. Nor can a piece take letters that meant another. The cancelled number
+stays in the finding list, like any old one.
 
 A `join`, or a `mend` of two or more numbers, whose remark has doubt, such as "possibly?", is kept
 as a possible join and reported. Nothing is merged, mended or moved.
@@ -71,19 +72,21 @@ names out of the folder, and run it again.
 A note that can't be followed is *set aside* whole. [NOTES.md](NOTES.md) says when.
 
 ## How far it can be trusted
-**Proved,** of the storeroom that's built from the sheets once they've been read:
+**Proved,** of the *storeroom*, which is the program's picture of the pieces after it has read the
+sheets and before it makes the tables:
 - Whatever the notes say, the present pieces hold as many fragments as the register did, and the
   parts of each divided number add up to it.
 - Each piece is in one component, and each component is in one box and one object.
 - An old number leads to each present piece that came from it, once, and to no others. That covers
   the numbers that divisions and renumberings gave, and plain `JE 5` where the register or a
   renumbering lists `JE 5a-c`.
-- A number, once given, leads to the same fragments whatever notes follow: in the end it leads to
-  just what's left of the pieces that it led to at any earlier turn. That holds with letters too,
-  and however often a find goes back to it.
-- A renumbering never leaves a piece that it renumbers with the same number as another.
-- Each entry starts as an object of its own, in the register's box. Each note then has one turn, in
+- A number, once given, leads to the same fragments whatever notes follow. That holds with letters
+  too, and however often a find goes back to it.
+- A renumbering never gives a piece a number that another piece bears.
+- Each entry starts as an object of its own, in the register's box. Each note is then taken once, in
   date order, and notes of the same day go in the order of their rows.
+- A possible join changes nothing. Nor does a join, or a mend of two or more numbers, whose remark
+  has doubt. Other joins and mends are *firm*.
 - A note is set aside just when [NOTES.md](NOTES.md) says that it can't be followed, or it's a firm
   mend of pieces in different boxes with no `to`. It then changes nothing, and its row is among the
   contradictions. No other row is reported as set aside.
@@ -91,8 +94,6 @@ A note that can't be followed is *set aside* whole. [NOTES.md](NOTES.md) says wh
   number, count, component, object or box:
   - A division gives each part its letters and its count, in the box that the whole was in. The
     parts are separate objects, unless the whole had been joined, when they stay in its object.
-  - A possible join changes nothing. Nor does a join, or a mend of two or more numbers, whose remark
-    has doubt. Other joins and mends are *firm*.
   - A firm join makes their objects one, and moves nothing.
   - A firm mend makes their components one, and their objects. The mended piece goes to the note's
     box, or if it gives none, stays in the box that they shared.
@@ -107,13 +108,15 @@ A note that can't be followed is *set aside* whole. [NOTES.md](NOTES.md) says wh
   that renumberings link to it, or a part of one of those, all of it is still where the register put
   it.
 
-The proofs start from the rows as they were read, and stop at the storeroom and the list of
-contradictions, before the tables are made. They take as given which remarks have doubt, and which
-spellings are the same number or box. They don't rule out a crash, or running out of memory.
-[src/rules.stet](src/rules.stet) has the exact rule for each kind of note. Of the reading, it's only
-proved that a division's list of parts is never accepted with a letter twice, nor a renumbering's
-two lists if they differ in length, either repeats a number, or the new ones have a number both with
-and without letters.
+The proofs start from the rows as they were read, so they can't tell if a row was misread or missed.
+They take as given which remarks have doubt, and which spellings are the same number or box. They
+rule out taking a doubted join or mend for a firm one. The reverse mistake, which would leave pieces
+unjoined, is only tested for. They don't rule out a crash, or running out of memory.
+[src/rules.stet](src/rules.stet) has the exact rule for each kind of note.
+
+Of the reading, only two refusals are proved. A division can't list a letter twice. A renumbering
+can't have lists of different lengths, repeat a number in either, or give a number both with and
+without letters.
 
 **Checked on every run,** before anything is saved:
 - The finding list has one row for each present piece under each number that it has had, however
@@ -132,6 +135,7 @@ third has passed first. The checks themselves are only tested, and so is how lat
   known by a list of words, so the sure way to keep a join from merging is `possible join`.
 - The reason that's given for setting a note aside, and the other contradictions: numbers entered
   twice, moves from the wrong box, moves and mends of uncertain order, and doubted joins and mends.
+- That each possible join, and each doubted join or mend, is listed in possible_joins.csv.
 - The exit codes, and the words of each refusal.
 - That the tables show the storeroom's objects, components and boxes, and how they're written out.
   Random registers and histories, with repeated numbers and tied dates, are compared in all six
