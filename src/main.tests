@@ -719,3 +719,27 @@ test "a note that goes back is set aside whole" with scenarios {
     expect kinds() == ["3: number in use", "4: doubted renumbering"]
   })
 }
+
+fn refused(sheet_name: Str, row: Int, message: Str) -> CommandResult {
+  CommandResult { exit_code: 2, stderr: "remodel: {sheet_name}.csv, row {row}: {message}\n" }
+}
+
+const no_ditto = "a cell begins with a line break or a separator. A quotation mark can't stand for ditto, so write the cell out"
+
+test "a ditto mark that would hide a find is refused" with scenarios {
+  with_tool(() => {
+    expect run_on(["JE 1,1,Box 1,Sherd", `JE 2,1,Box 1,"`, `JE 3,1,Box 1,"`], [])
+      == refused("register", 3, no_ditto)
+    expect read_file("records/objects.csv") is none
+  })
+}
+
+test "a ditto mark that would hide a move is refused" with scenarios {
+  with_tool(() => {
+    outcome = run_with_as(
+      ["JE 1-3,1,Box 1,Sherd"],
+      ["1932,move,JE 1,,,Box 1,Box 2,", `1932,move,JE 2,,,",Box 2,`, `1932,move,JE 3,,,",Box 2,`],
+    )
+    expect outcome == refused("notes", 3, no_ditto)
+  })
+}
