@@ -20,11 +20,12 @@
 7. A report of uncertain order never changes where anything is recorded.
 8. A number, once given, leads to the same fragments whatever notes follow.
 9. A renumbering changes no piece's count or box, nor which pieces share a component or an object.
-10. Sheets with no renumbering give the same records as they did before there was such a note.
+10. Sheets with no renumbering give the same records as they did before there was such a note. This
+    gives way to the rule below for ditto marks.
 11. The finding list has a piece just once under each number, however often it has borne it.
 12. A renumbering never leaves two pieces with the same number.
 13. Sheets in which no find goes back give the same records and reports as they did before one
-    could.
+    could. This gives way as rule 10 does.
 
 ## Other rules
 Numbers and boxes
@@ -45,6 +46,9 @@ Numbers and boxes
 - Latin letters at the end of a number are always a part's, even `bis` or the `ff` of `JE 100ff`.
   After z come aa and ab.
 - A cell that holds only spaces and invisible marks is blank.
+- A sheet is refused if any cell that isn't blank, even a heading or one in a column that's ignored,
+  begins with a line break or the sheet's separator. Spaces and invisible marks before that don't
+  count. Such a cell is what two quotation marks make when they're typed for ditto.
 - A column that's read may have its heading only once. The register's other columns may repeat.
 - A register row needs a box. Write something like `unlocated` if none is known.
 - A number that's entered twice, or both whole and as lettered parts, is reported. All its entries

@@ -16,6 +16,8 @@ row as far as the first that isn't valid CSV.
 
 ## What it reads
 Both sheets are UTF-8 CSV with a row of headings. [example/](example) has one of each.
+A quotation mark can't stand for ditto, since CSV takes all that lies between two of them for one
+cell. So a sheet is refused if a cell that isn't blank begins with a line break or the separator.
 
 **The register** has the columns `number`, `fragments`, `box` and `description`, and others are
 ignored. A number is written like `JE 1202`, `JE 1202a` or `TR 14.6.24.12`, and a range like

@@ -30,7 +30,8 @@ pub fn Row.required_cell(self, column: Str) -> Str {
 
 // Calls `read_row` for each row that isn't blank. If any has a mistake, fails with all of them.
 pub fn read_rows(text: Str, columns: Columns, read_row: fn(Row) fails BadRow) {
-  var reader = csv.reader(text, csv.guess_separator(text))
+  separator = csv.guess_separator(text)
+  var reader = csv.reader(text, separator)
   var headings: List<Text>? = none, mistakes = List<Mistake>()
   loop {
     has_row = reader.next() catch e {
@@ -43,6 +44,7 @@ pub fn read_rows(text: Str, columns: Columns, read_row: fn(Row) fails BadRow) {
     row = reader.row_number
     if headings is some(names) {
       {
+        check_no_ditto(reader.row, separator)
         check_width(names, reader.row)
         read_row(Row { position: row, headings: names, cells: reader.row })
       } catch e {
@@ -50,7 +52,10 @@ pub fn read_rows(text: Str, columns: Columns, read_row: fn(Row) fails BadRow) {
       }
     } else {
       names = reader.row.map(heading => unicode.name_key(numbers.tidy(heading)))
-      check_headings(names, columns) catch e {
+      {
+        check_no_ditto(reader.row, separator)
+        check_headings(names, columns)
+      } catch e {
         fail Unreadable { mistakes: [Mistake { row, message: e.message }] }
       }
 
@@ -66,8 +71,24 @@ pub fn read_rows(text: Str, columns: Columns, read_row: fn(Row) fails BadRow) {
 }
 
 // A cell that looks empty may still hold marks that set the direction of text.
-fn is_blank(cell: Str) -> Bool {
-  cell.chars.all(char => char.is_space() or unicode.is_default_ignorable(char))
+fn is_blank(cell: Str) -> Bool { cell.chars.all(is_invisible) }
+
+fn is_invisible(char: Char) -> Bool { char.is_space() or unicode.is_default_ignorable(char) }
+
+// A quotation mark that's typed for ditto opens a cell, which swallows all up to the next one. That
+// cell begins with what was meant to end it.
+fn check_no_ditto(cells: [Text], separator: csv.Separator) {
+  for cell in cells {
+    (margin, rest) = unicode.split_prefix_where(cell, is_invisible)
+    first = rest.get(0) else continue
+
+    // The separator may be a tab, which is part of the margin.
+    if first == separator or margin.has(separator) or margin.has('\n') or margin.has('\r') {
+      fail BadRow {
+        message: "a cell begins with a line break or a separator. A quotation mark can't stand for ditto, so write the cell out",
+      }
+    }
+  }
 }
 
 fn check_headings(headings: [Text], columns: Columns) {

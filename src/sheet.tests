@@ -27,6 +27,10 @@ test "wherever ditto marks are typed, each row is read or the sheet is refused" 
   }
 }
 
+test "a ditto mark is refused among the headings too" {
+  expect names_in("name,\"\nfirst,\"\nsecond,x\n") is none
+}
+
 test "a quoted cell that's blank, or begins with anything else, is read" {
   separator = each(separators)
   other = if separator == "," { ";" } else { "," }
