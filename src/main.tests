@@ -743,3 +743,31 @@ test "a ditto mark that would hide a move is refused" with scenarios {
     expect outcome == refused("notes", 3, no_ditto)
   })
 }
+
+fn not_parts(written: Str) -> Text {
+  "\"{written}\" goes past az, or may be in Roman numerals. Enter those parts a row each"
+}
+
+test "a range of Roman numerals in the register is refused" with scenarios {
+  with_tool(() => {
+    expect run_on(["JE 5 i-iv,1,Box 1,Beads"], []) == refused("register", 2, not_parts("JE 5 i-iv"))
+    expect run_on(["JE 4a-c,1,Box 1,Beads", "JE 5 I-V,1,Box 1,Beads"], [])
+      == refused("register", 3, not_parts("JE 5 I-V"))
+  })
+}
+
+test "other ranges of letters, single numerals and the notes' ranges are read" with scenarios {
+  with_tool(() => {
+    entries = [
+      "JE 5a-az,1,Box 1,\"Beads,\nblue, green, red, and white\"",
+      "JE 6i-k,2,Box 1,Sherds",
+      "JE 7 iv,1,Box 1,Lid",
+      "JE 8,54,Box 1,Flints",
+    ]
+    outcome =
+      run_with_as(entries, ["1932,divide,JE 8,,a-bb=1,,,", "1933,move,JE 5 i-v,,,Box 1,Box 2,"])
+    expect outcome == CommandResult {
+      stdout: "113 fragments, 110 objects, 110 components, 2 boxes, 0 contradictions\n",
+    }
+  })
+}
