@@ -76,3 +76,42 @@ test "counts that can't be added up are refused" {
   expect summary(headings + "JE 1,9223372036854775807,A,\nJE 2,1,A,\n")
     == ["row 3: the register's fragments are too many to add up"]
 }
+
+// How many numbers a row gives, or none if it's told to enter its parts a row each.
+fn count_of(written: Str) -> Int? {
+  entries = parse("{headings}{written},1,A,") catch e {
+    expect e.mistakes is [only] and only.row == 2 and only.message.ends_with("a row each")
+    return none
+  }
+
+  entries.size
+}
+
+fn numeral(value: Int) -> Text {
+  ["", "x", "xx", "xxx", "xl"][value / 10]
+    + ["", "i", "ii", "iii", "iv", "v", "vi", "vii", "viii", "ix"][value % 10]
+}
+
+// Fifty is l, and i-l is an ordinary range of letters.
+test "no range of Roman numerals below fifty is taken for letters" {
+  (between, is_upper) = (each("-", " – ", " to ", "-JE 5"), each(false, true))
+  for first in 1..50 {
+    for last in first + 1..50 {
+      written = "JE 5 {numeral(first)}{between}{numeral(last)}"
+      expect (written, count_of(if is_upper { written.upper_ascii() } else { written }))
+        == (written, none)
+    }
+  }
+}
+
+test "any other range of letters is read, as far as az" {
+  letters = numbers.expand_letters("a-cz")
+  for first, from in letters {
+    for last in first + 1..letters.size {
+      range = "{from}-{letters[last]}"
+      is_read = last < 52 and range is not "i-v" | "i-x" | "v-x"
+      expected: Int? = if is_read { last - first + 1 } else { none }
+      expect (range, count_of("JE 5{range}")) == (range, expected)
+    }
+  }
+}
