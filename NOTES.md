@@ -21,7 +21,7 @@
 8. A number, once given, leads to the same fragments whatever notes follow.
 9. A renumbering changes no piece's count or box, nor which pieces share a component or an object.
 10. Sheets with no renumbering give the same records as they did before there was such a note. This
-    gives way to the rule below for ditto marks.
+    gives way to the rules below for ditto marks and the register's ranges of letters.
 11. The finding list has a piece just once under each number, however often it has borne it.
 12. A renumbering never leaves two pieces with the same number.
 13. Sheets in which no find goes back give the same records and reports as they did before one
@@ -45,6 +45,8 @@ Numbers and boxes
 - In a list, each number has its own series. `JE 5 + 6` names `JE 5` and `6`.
 - Latin letters at the end of a number are always a part's, even `bis` or the `ff` of `JE 100ff`.
   After z come aa and ab.
+- In the register, a range of letters is refused if either end is past `az`, or it's `i-v`, `i-x` or
+  `v-x`, in any case or spelling. Single numbers, and ranges in the notes, may have any letters.
 - A cell that holds only spaces and invisible marks is blank.
 - A sheet is refused if any cell that isn't blank, even a heading or one in a column that's ignored,
   begins with a line break or the sheet's separator. Spaces and invisible marks before that don't

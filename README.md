@@ -24,6 +24,8 @@ ignored. A number is written like `JE 1202`, `JE 1202a` or `TR 14.6.24.12`, and 
 `JE 1203-1205`, `JE 1203-05` or `JE 1202a-c`. Each number in a range gets the row's count. A statue
 counts as one fragment. A slash never makes a range or a list, so `JE 1201/1202` is one number, just
 as `SR 4/11234` is. If it means two finds, write `JE 1201-1202`.
+Roman numerals can't make a range, so the register refuses letters that go past `az`, and `i-v`,
+`i-x` and `v-x`. Enter those parts a row each.
 
 **The notes,** which may be left out, have `date`, `action` and `numbers`, and any of `as`,
 `parts`, `from`, `to` and `remark`. A date is `1932-05-17`, `1932-05` or `1932`. Separate numbers

@@ -197,7 +197,7 @@ fn without_repeats(listed: [Number], column: Str) -> Set<Number> {
   seen
 }
 
-fn read_list(cell: Str) -> List<Number> { items(cell).flat_map(sheet.read_numbers) }
+fn read_list(cell: Str) -> List<Number> { items(cell).flat_map(item => sheet.read_numbers(item)) }
 
 fn items(cell: Str) -> List<Str> { cell.split_in(list_separators).map(unicode.trim) }
 

@@ -20,6 +20,7 @@ pub table Flaw | message: Str {
   mixed_range  | "has ends that differ in more than their last number or their letters"
   backward     | "doesn't run from a lower number or letter to a higher one"
   too_long     | "spans more than 100,000 numbers. If that's meant, write it as several ranges"
+  numerals     | "goes past az, or may be in Roman numerals. Enter those parts a row each"
 }
 
 pub fn Number.with_letters(self, letters: Str) -> Number { Number { ..self, letters } }
@@ -58,11 +59,13 @@ pub fn natural_key(text: Str) -> Text {
 }
 
 // Reads one number or one range, and returns each number that it stands for.
-pub fn expand(written: Str) -> List<Number> {
+pub fn expand(written: Str, is_in_register: Bool = false) -> List<Number> {
   text = tidy(written)
   (first, last) = range_ends(text) else return [parse(text)]
   from = parse(first)
-  if is_letters(last) { return lettered(from, from.with_letters(last.lower_ascii())) }
+  if is_letters(last) {
+    return lettered(from, from.with_letters(last.lower_ascii()), is_in_register)
+  }
 
   var to = parse(last)
   if to.series.is_empty() {
@@ -72,7 +75,10 @@ pub fn expand(written: Str) -> List<Number> {
   }
 
   if to.series != from.series { fail Flaw.mixed_range }
-  if not from.letters.is_empty() or not to.letters.is_empty() { return lettered(from, to) }
+  if not from.letters.is_empty() or not to.letters.is_empty() {
+    return lettered(from, to, is_in_register)
+  }
+
   start = from.serial.to_int() else fail Flaw.not_a_number
   end = to.serial.to_int() else fail Flaw.not_a_number
   serials = span(start, end).map(serial => serial.zero_pad(from.serial.size))
@@ -159,13 +165,22 @@ fn is_latin_letter(char: Char) -> Bool { char is 'a'..='z' | 'A'..='Z' }
 
 fn is_letters(text: Str) -> Bool { not text.is_empty() and text.chars.all(is_latin_letter) }
 
-fn lettered(from: Number, to: Number) -> List<Number> {
+fn lettered(from: Number, to: Number, is_in_register: Bool) -> List<Number> {
   if from.stem() != to.stem() or from.letters.is_empty() or to.letters.is_empty() {
     fail Flaw.mixed_range
   }
 
+  // A note's numbers are checked against the finds, but the register's would make new ones.
+  if is_in_register and may_be_numerals(from.letters, to.letters) { fail Flaw.numerals }
   letter_range(from.letters, to.letters).map(letters => from.with_letters(letters))
 }
+
+// As letters, "i-iv" would be 248 parts. Below fifty, all numerals but i, v and x are past az.
+fn may_be_numerals(first: Str, last: Str) -> Bool {
+  is_past_az(first) or is_past_az(last) or "{first}-{last}" is "i-v" | "i-x" | "v-x"
+}
+
+fn is_past_az(letters: Str) -> Bool { letters.size > 2 or (letters.size == 2 and letters > "az") }
 
 fn letter_range(first: Str, last: Str) -> List<Text> {
   span(position_of(first), position_of(last)).map(letters_at)

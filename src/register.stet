@@ -45,7 +45,7 @@ pub fn parse(text: Str) -> List<Entry> {
   columns = Columns { required: ["number", "fragments", "box", "description"], optional: none }
   var entries = List<Entry>(), total = 0
   sheet.read_rows(text, columns, row => {
-    expanded = sheet.read_numbers(row.required_cell("number"))
+    expanded = sheet.read_numbers(row.required_cell("number"), is_in_register: true)
     fragments = read_count(row.required_cell("fragments"))
     box = StorageBox(row.required_cell("box"))
     description = row.cell("description")

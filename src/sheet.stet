@@ -119,6 +119,6 @@ pub fn flawed(written: Str, flaw: Flaw) -> BadRow {
   BadRow { message: "\"{unicode.trim(written)}\" {flaw.message}" }
 }
 
-pub fn read_numbers(written: Str) -> List<Number> {
-  numbers.expand(written) catch flaw { fail flawed(written, flaw) }
+pub fn read_numbers(written: Str, is_in_register: Bool = false) -> List<Number> {
+  numbers.expand(written, is_in_register) catch flaw { fail flawed(written, flaw) }
 }
