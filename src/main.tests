@@ -771,3 +771,25 @@ test "other ranges of letters, single numerals and the notes' ranges are read" w
     }
   })
 }
+
+test "May is doubt unless a year follows it, with or without a day" with scenarios {
+  with_tool(() => {
+    outcome = run_with_as(
+      ["JE 1-14,1,Box 1,Sherd"],
+      [
+        "1960,join,JE 1-2,,,,,may 2 be the lid of 1",
+        "1960,join,JE 3-4,,,,,may 1202 be the rest",
+        "1960,join,JE 5-6,,,,,seen May 17",
+        `1960,mend,JE 7-8,,,,,"fitted May 5, 1941"`,
+        "1960,mend,JE 9-10,,,,,glued 17-May-1932",
+        "1960,mend,JE 11-12,,,,,May ١٩٣٢",
+        "1960,mend,JE 13-14,,,,,May 3rd 1950",
+      ],
+    )
+    expect kinds() == ["2: doubted join", "3: doubted join", "4: doubted join"]
+    expect outcome == CommandResult {
+      exit_code: 1,
+      stdout: "14 fragments, 10 objects, 10 components, 1 box, 3 contradictions\n",
+    }
+  })
+}
