@@ -21,7 +21,7 @@
 8. A number, once given, leads to the same fragments whatever notes follow.
 9. A renumbering changes no piece's count or box, nor which pieces share a component or an object.
 10. Sheets with no renumbering give the same records as they did before there was such a note. This
-    gives way to the rules below for ditto marks and the register's ranges of letters.
+    gives way to the rules below for ditto marks, the register's ranges of letters and doubt.
 11. The finding list has a piece just once under each number, however often it has borne it.
 12. A renumbering never leaves two pieces with the same number.
 13. Sheets in which no find goes back give the same records and reports as they did before one
@@ -79,10 +79,14 @@ Notes
   all its parts are weighed.
 - A `join` whose remark has a question mark, or a common word of doubt in English, French or Arabic,
   is kept as a possible join and reported. [src/remarks.stet](src/remarks.stet) lists the words.
-  They count even in "no doubt", and May counts unless a year follows.
+  They count even in "no doubt".
 - So is a `mend` of two or more numbers with such a remark, which is reported as a `doubted mend`.
   It moves nothing, even if it has a `to`, and needs none. A mend of one number is made whatever its
   remark. Apart from a renumbering's, no other remark is interpreted.
+- May is doubt unless a year follows it, with or without a day between. A year is exactly four
+  digits, from 1800 to 2099. A day is 1 to 31 in one or two digits, perhaps with st, nd, rd or th
+  straight after them. Digits may be in any script. Only spaces, line breaks, commas, dots, hyphens
+  and slashes may stand between these, and nothing has to. A dash isn't a hyphen here.
 
 Renumbering
 - A `renumber` needs `as`, which no other action uses. The sheet is refused if `numbers` and `as`

@@ -53,7 +53,8 @@ it to just the pieces that it leads to. So one part of a bag can't go back by it
 stays in the finding list, like any old one.
 
 A `join`, or a `mend` of two or more numbers, whose remark has doubt, such as "possibly?", is kept
-as a possible join and reported. Nothing is merged, mended or moved.
+as a possible join and reported. Nothing is merged, mended or moved. "May" is doubt unless a year
+from 1800 to 2099 follows it, as in "17-May-1932" or "May 5th, 1941".
 
 A move with no `from`, or a mend with a `to`, is made but reported as `uncertain order` if it takes
 a piece out of a box where a note of overlapping date put it. The report says how to confirm the
