@@ -793,3 +793,25 @@ test "May is doubt unless a year follows it, with or without a day" with scenari
     }
   })
 }
+
+test "a word of doubt is seen in pasted text" with scenarios {
+  with_tool(() => {
+    outcome = run_with_as(
+      ["JE 1-12,1,Box 1,Sherd"],
+      [
+        "1932,join,JE 1-2,,,,,pos\u{200b}sibly",
+        "1932,join,JE 3-4,,,,,\u{6cc}بدو",
+        "1932,join,JE 5-6,,,,,يح\u{200c}تمل",
+        "1932,join,JE 7-8,,,,,مم\u{6a9}ن",
+        "1932,join,JE 9-10,,,,,fits\u{200b}perhaps",
+        "1932,mend,JE 11-12,,,,,the break mat\u{200b}ches",
+      ],
+    )
+    expect outcome == CommandResult {
+      exit_code: 1,
+      stdout: "12 fragments, 11 objects, 11 components, 1 box, 5 contradictions\n",
+    }
+
+    expect kinds() == List.filled_by(5, at => "{at + 2}: doubted join")
+  })
+}
