@@ -1,3 +1,5 @@
+import random
+
 fn parse_rows(rows: Str) -> List<Note> { parse("date,action,numbers,parts,from,to,remark\n{rows}") }
 
 fn mistake(row: Str) -> Text {
@@ -139,7 +141,14 @@ const sure_remarks: [Str] = [
 ]
 
 // Ways of typing the same words.
-type Typing = plainly | in_capitals | in_full_width | with_vowel_marks | stretched | hyphenated
+type Typing =
+  | plainly
+  | in_capitals
+  | in_full_width
+  | with_vowel_marks
+  | stretched
+  | hyphenated
+  | in_persian
 
 fn Typing.of(self, text: Str) -> Text {
   text.char_list()
@@ -151,6 +160,8 @@ fn Typing.of(self, text: Str) -> Text {
         :with_vowel_marks if is_arabic => "{char}\u{64e}"
         :stretched if is_arabic => "{char}\u{640}"
         :hyphenated if char is 'a'..='z' => "{char}\u{ad}"
+        :in_persian if char == 'ي' => "\u{6cc}"
+        :in_persian if char == 'ك' => "\u{6a9}"
         else => "{char}"
       }
     })
@@ -165,6 +176,46 @@ test "a remark of doubt is seen however it's typed, and whatever is around it" {
     each(("", ""), ("Lucas: ", "."), ("rim (", ") of 1931"), ("\u{200f}", "\u{200f}"))
   expect unsure_remarks.filter(remark => not is_doubted(before + typing.of(remark) + after)) == []
   expect sure_remarks.filter(remark => is_doubted(before + typing.of(remark) + after)) == []
+}
+
+// All below U+10000 and a few above, but for the soft hyphen, which never parts two words.
+fn invisible_marks() -> List<Char> {
+  codes = List.filled_by(0x1_0000, code => code) + [0x1_d173, 0xe_0001, 0xe_0020, 0xe_0100]
+  codes
+    .filter_map(code => Char.of(u32(code)))
+    .filter(char => { unicode.is_default_ignorable(char) and char != '\u{ad}' })
+}
+
+test "no invisible mark hides a word of doubt, in it or between it and other words" {
+  for mark in invisible_marks() {
+    for remark in unsure_remarks {
+      letters = remark.char_list().map(char => "{char}").join("{mark}")
+      for marked in [letters, letters.replace(" ", "")] {
+        expect (marked, is_doubted("fits{mark}{marked}{mark}here")) == (marked, true)
+      }
+    }
+  }
+}
+
+test "marks at any places leave a doubting remark in doubt" (seed: u32) {
+  var rng = random.new(seed)
+  marks = ["", "", "", "\u{200b}", "\u{200c}", "\u{2060}\u{200f}", "\u{ad}", "\u{fe0f}"]
+  for remark in unsure_remarks {
+    typed = Typing.all[rng.below(Typing.all.size)].of("it fits. {remark} so")
+    marked = typed.char_list().map(char => "{char}{marks[rng.below(marks.size)]}").join("")
+    expect (marked, is_doubted(marked)) == (marked, true)
+  }
+}
+
+test "a mark makes no doubt of a sure word, or of a date" {
+  remark = each("the break matches", "raccord certain", "الكسر متطابق", "seen May 17th. 1932")
+  mark = each("\u{200b}", "\u{200f}\u{2060}")
+  for at, _ in remark.char_list() {
+    letters = remark.char_list().map(char => "{char}")
+    expect not is_doubted(letters[..at].join("") + mark + letters[at..].join(""))
+  }
+
+  expect not is_doubted(remark.char_list().map(char => "{char}{mark}").join(""))
 }
 
 test "May before a year up to 2099 is a month, and hides no doubt beside it" {
