@@ -1,6 +1,9 @@
 # Notes
 
 ## Open questions
+- Should a soft hyphen, U+00AD, part two words in a remark, as other invisible marks do? It's taken
+  not to, since it marks where one word may be broken, and a hyphenated "im-possible" would be
+  doubt. So "perhaps" is missed if nothing but a soft hyphen parts it from the next word or the last.
 - May a find go back with letters that once meant other fragments? The ticket ignores letters, so
   after `TR 1-2` has been `JE 9a-b`, it would let `TR 2 + TR 1` go back to `JE 9a-b`. An old label
   `JE 9a` would then lead to another piece, against rule 8. So such a note is `number in use`.
@@ -79,14 +82,17 @@ Notes
   all its parts are weighed.
 - A `join` whose remark has a question mark, or a common word of doubt in English, French or Arabic,
   is kept as a possible join and reported. [src/remarks.stet](src/remarks.stet) lists the words.
-  They count even in "no doubt".
+  They count even in "no doubt", and whatever invisible marks stand in them or beside them. A mark
+  may be all that parts two words, unless it's a soft hyphen. The Persian yeh and kaf, U+06CC and
+  U+06A9, count as the Arabic letters.
 - So is a `mend` of two or more numbers with such a remark, which is reported as a `doubted mend`.
   It moves nothing, even if it has a `to`, and needs none. A mend of one number is made whatever its
   remark. Apart from a renumbering's, no other remark is interpreted.
 - May is doubt unless a year follows it, with or without a day between. A year is exactly four
   digits, from 1800 to 2099. A day is 1 to 31 in one or two digits, perhaps with st, nd, rd or th
   straight after them. Digits may be in any script. Only spaces, line breaks, commas, dots, hyphens
-  and slashes may stand between these, and nothing has to. A dash isn't a hyphen here.
+  and slashes may stand between these, and nothing has to. A dash isn't a hyphen here, and
+  invisible marks are ignored.
 
 Renumbering
 - A `renumber` needs `as`, which no other action uses. The sheet is refused if `numbers` and `as`
