@@ -677,7 +677,7 @@ test "finds go back to a number that's written with letters" with scenarios {
   })
 }
 
-test "a part can't take its bag's old number, nor a number that something bears" with scenarios {
+test "a part can take back its own letters, but not its bag's old number" with scenarios {
   with_tool(() => {
     entries = ["TR 5,10,Box 1,Sherds", "JE 7a-b,2,Box 1,Sandal"]
     outcome = run_with_as(entries, [
@@ -691,10 +691,11 @@ test "a part can't take its bag's old number, nor a number that something bears"
     ])
     expect outcome == CommandResult {
       exit_code: 1,
-      stdout: "14 fragments, 5 objects, 5 components, 1 box, 3 contradictions\n",
+      stdout: "14 fragments, 4 objects, 4 components, 1 box, 3 contradictions\n",
     }
 
-    expect kinds() == ["4: number in use", "6: number in use", "7: number in use"]
+    expect kinds() == ["4: number in use", "7: already renumbered", "8: already renumbered"]
+    expect found_under("CG 1") == ["CG 1: JE 7a"]
   })
 }
 
@@ -813,5 +814,31 @@ test "a word of doubt is seen in pasted text" with scenarios {
     }
 
     expect kinds() == List.filled_by(5, at => "{at + 2}: doubted join")
+  })
+}
+
+test "parts go back one at a time, and are then divided and renumbered" with scenarios {
+  with_tool(() => {
+    outcome = run_with_as(
+      ["JE 5a-c,2,Box 1,Sherds"],
+      [
+        "1925,renumber,JE 5a-b,CG 9-10,,,,",
+        "1926,renumber,CG 9,JE 5b,,,,",
+        "1927,renumber,CG 9,JE 5a,,,,",
+        "1928,renumber,JE 5,TR 1,,,,",
+        "1929,divide,JE 5a,,d-e=1,,,",
+        "1930,renumber,CG 10,JE 5b,,,,",
+        "1931,renumber,JE 5,TR 2,,,,",
+        "1932,move,TR 2d,,,Box 1,Box 2,",
+        "1933,move,CG 10,,,Box 1,Box 3,",
+      ],
+    )
+    expect outcome == CommandResult {
+      exit_code: 1,
+      stdout: "6 fragments, 4 objects, 4 components, 3 boxes, 2 contradictions\n",
+    }
+
+    expect kinds() == ["3: number in use", "5: already renumbered"]
+    expect found_under("CG ") == ["CG 9: TR 2d", "CG 9: TR 2e", "CG 10: TR 2b"]
   })
 }
