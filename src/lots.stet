@@ -35,6 +35,10 @@ pub spec fn Lot.present_fragments(self) -> Int {
   if @parts_end == 0 { @fragments } else { 0 }
 }
 
+pub spec fn Lot.has_borne(self, number: Number) -> Bool {
+  @first_number == number or any label in @labels { label.number == number }
+}
+
 // Whether the lot was given this number. What the register or a renumbering calls JE 5a is also
 // part of JE 5, which stays with the lots that it was first given to.
 pub spec fn Lot.answers_to(self, number: Number) -> Bool {

@@ -45,6 +45,7 @@ fn letter_of(number: Str) -> Str {
 // `numbers` are all those that it has had, ending with its present one.
 data Fragment {
   numbers: List<Text>,
+  borne: List<Text>,  // those that its own piece has borne, and not a whole that it came from
   superseded: List<Text> = [],  // those that its last renumbering didn't give it again
   row: Int,
   description: Text,
@@ -92,6 +93,7 @@ fn Model.random_entry(edit self, edit rng: random.Rng, row: Int) -> Text {
     @registered.push((number, row))
     @fragments.grow_by(count, Fragment {
       numbers: [number[..1], number],
+      borne: [number],
       row,
       description,
       box,
@@ -137,6 +139,7 @@ fn Model.divide(edit self, number: Text, parts: [(Text, Int)]) -> Bool {
     if not fragment.numbers.has(number) { continue }
     part = new_numbers.remove(0)
     fragment.numbers.push(part)
+    fragment.borne = [part]
     fragment.piece = part
     if not fragment.is_joined { fragment.object = part }
   }
@@ -146,7 +149,12 @@ fn Model.divide(edit self, number: Text, parts: [(Text, Int)]) -> Bool {
 
 fn Model.renumber(edit self, named: [Text], new_numbers: [Text]) -> Bool {
   if not @agree(named, _ => "") { return false }
-  if not new_numbers.all(new => @may_give(stem(new), named, new_numbers)) { return false }
+  for at, new in new_numbers {
+    is_return = letter_of(new) != ""
+      and @under([named[at]]).all(it => it.borne.has(new) and it.number() != new)
+    if not is_return and not @may_give(stem(new), named, new_numbers) { return false }
+  }
+
   for fragment in @fragments {
     if named.count(number => fragment.numbers.has(number)) > 1 { return false }
     at = named.find_where(number => fragment.numbers.has(number)) else continue
@@ -168,6 +176,7 @@ fn Model.renumber(edit self, named: [Text], new_numbers: [Text]) -> Bool {
     label = fragment.next_number(named, new_numbers) else continue
     fragment.superseded = fragment.numbers.filter(it => it != label and it != stem(label))
     fragment.numbers.extend([stem(label), label])
+    fragment.borne.push(label)
   }
 
   true
@@ -251,7 +260,7 @@ fn Model.doubt(self, number: Text, from: Str?, to: Str, date: When) -> Text? {
 // A note's cells after its date, and what should come of it.
 data Step { cells: Text, is_followed: Bool, is_firm: Bool = true, doubts: List<Text> = [] }
 
-type Verb = divide | join | possible_join | mend | move | renumber | go_back
+type Verb = divide | join | possible_join | mend | move | renumber | go_back | go_back_alone
 
 // Most are free, but some are in the register or have been drawn before.
 fn random_new_numbers(edit rng: random.Rng, count: Int) -> List<Text> {
@@ -287,6 +296,21 @@ fn Model.random_way_back(self, edit rng: random.Rng) -> (List<Text>, List<Text>)
   ([named], [[copy earlier, stem(earlier), stem(earlier), stem(earlier) + "c"][rng.below(4)]])
 }
 
+// Pairs one or two pieces with lettered numbers that they or their wholes have had. A piece that
+// draws its present number usually leaves it instead, for a series that only this row gives.
+fn Model.random_returns(self, edit rng: random.Rng, row: Int) -> (List<Text>, List<Text>) {
+  var pairs = Map<Text, Text>()
+  for at in 0..1 + rng.below(2) {
+    fragment = @fragments[rng.below(@fragments.size)]
+    lettered = fragment.numbers.filter(it => letter_of(it) != "")
+    var new: Text = rng.choice(lettered) else stem(fragment.numbers[0]) + "a"
+    if new == fragment.number() and rng.below(4) > 0 { new = "S{Char('A' + u8(row - 2))} {at}" }
+    if not pairs.values().has(new) { pairs[fragment.number()] = new }
+  }
+
+  (pairs.keys(), pairs.values())
+}
+
 // Applies a random note. Most make sense, so that a history gets somewhere.
 fn Model.random_note(edit self, edit rng: random.Rng, verbs: [Verb], row: Int, date: When) -> Step {
   var known = @numbers()
@@ -299,7 +323,8 @@ fn Model.random_note(edit self, edit rng: random.Rng, verbs: [Verb], row: Int, d
   is_doubted = rng.below(3) == 0
   remarks = if is_doubted { doubting_remarks } else { plain_remarks }
   remark = remarks[rng.below(remarks.size)]
-  match verbs[rng.below(verbs.size)] {
+  verb = verbs[rng.below(verbs.size)]
+  match verb {
     :divide => {
       taken = 1 + rng.below(3)
       left = max(@under(named[..1]).size - taken, 1) + if rng.below(8) == 0 { 1 } else { 0 }
@@ -351,8 +376,13 @@ fn Model.random_note(edit self, edit rng: random.Rng, verbs: [Verb], row: Int, d
         is_followed: not is_doubted and @renumber(named, new_numbers),
       }
     }
-    :go_back => {
-      (old_numbers, new_numbers) = @random_way_back(edit rng)
+    :go_back | :go_back_alone => {
+      (old_numbers, new_numbers) = if verb is :go_back {
+        @random_way_back(edit rng)
+      } else {
+        @random_returns(edit rng, row)
+      }
+
       Step {
         cells: "renumber,{old_numbers.join("+")},,,,,{new_numbers.join("+")}",
         is_followed: @renumber(old_numbers, new_numbers),
@@ -555,6 +585,15 @@ test "random histories in which finds go back match the model" (seed: u32) {
   for _ in 0..4 {
     check_random_history(edit rng, verbs, max_entries: 2)
     check_random_history(edit rng, verbs + [:join, :possible_join, :mend, :move], max_entries: 3)
+  }
+}
+
+test "random histories in which parts go back by themselves match the model" (seed: u32) {
+  var rng = random.new(seed)
+  verbs: List<Verb> = [:divide, :renumber, :go_back_alone, :go_back_alone, :go_back_alone]
+  for _ in 0..4 {
+    check_random_history(edit rng, verbs, max_entries: 1)
+    check_random_history(edit rng, verbs + [:go_back, :join, :mend, :move], max_entries: 2)
   }
 }
 

@@ -190,7 +190,9 @@ spec fn can_divide(room: Storeroom, number: Number, parts: [Part]) -> Bool {
 spec fn can_renumber(all: [Lot], note: Note, new_numbers: [Number]) -> Bool {
   not remarks.has_doubt(note.remark)
     and new_numbers.size == note.numbers.size
-    and (every new in new_numbers { is_available(all, note.numbers, new_numbers, new.stem()) })
+    and (every at, new in new_numbers {
+      is_available(all, note.numbers, new_numbers, new.stem()) or is_return(all, note.numbers[at], new)
+    })
     and (every at, number in note.numbers { can_become(all, number, new_numbers[at]) })
     and lead_to_different_pieces(all, note.numbers)
 }
@@ -201,6 +203,14 @@ spec fn is_available(all: [Lot], wanted: [Number], new_numbers: [Number], stem: 
   not is_given(all, stem) or every id, lot in all {
     leads_to(all, stem, id) == takes(all, wanted, new_numbers, stem, id)
       and not (leads_to(all, stem, id) and lot.number().has_same_stem(stem))
+  }
+}
+
+// The new number has letters, and the old one's piece has itself borne it, but doesn't now. What
+// the other parts bear doesn't matter.
+pub spec fn is_return(all: [Lot], number: Number, new: Number) -> Bool {
+  not new.letters.is_empty() and every id, lot in all {
+    if leads_to(all, number, id) { lot.has_borne(new) and lot.number() != new }
   }
 }
 
