@@ -28,7 +28,7 @@
 11. The finding list has a piece just once under each number, however often it has borne it.
 12. A renumbering never leaves two pieces with the same number.
 13. Sheets in which no find goes back give the same records and reports as they did before one
-    could. This gives way as rule 10 does.
+    could. This gives way as rule 10 does, and to the rules for a piece that goes back by itself.
 
 ## Other rules
 Numbers and boxes
@@ -114,7 +114,10 @@ Renumbering
 - A find may go back to an earlier number, whether the register or a note first gave it. Ignoring
   letters, no piece may bear that number just before the note's turn, and it has to lead to all the
   pieces that the note gives it to, and to no others. So one part of a bag can't take the bag's old
-  number, and the parts of a number have to go back in one note.
+  number.
+- Besides that, a piece may go back to a lettered number that it has itself borne and doesn't bear
+  now, whatever the other parts bear. The note has to write those letters. What the whole that it
+  was divided from bore doesn't count, and a number that's since been divided isn't a piece.
 - Each piece that goes back takes letters that the number has never had, or that were given to that
   very piece. That holds both for letters that are written and for those that a part keeps.
 - Going back is otherwise like any renumbering. The cancelled number is then an old one, and the
@@ -128,7 +131,8 @@ Renumbering
     was last given. The report gives the number that the piece bore when the note's turn came. A
     division that names such a number is set aside likewise. Going back gives the plain number
     again, but only the letters that the pieces then take. So `JE 9a` is still an old number if its
-    piece came back as `JE 9c`, or if it was in parts when they came back.
+    piece came back as `JE 9c`, or if it was in parts when they came back. Plain `JE 9` is an old
+    number just while one of its pieces bears another, ignoring letters.
   - `already divided`: the old number is in parts, and the new one has letters.
   - `named twice`: two of the old numbers lead to the same piece.
   - `ambiguous number`: the old number, or one of its parts, was entered twice.

@@ -48,9 +48,10 @@ aside.
 
 To cancel a number, keep its note and renumber the find back, as in `JE 9` as `TR 5`. A find may go
 back to any number that it has had, if, ignoring letters, no piece bears it now and the note gives
-it to just the pieces that it leads to. So one part of a bag can't go back by itself, either to
-`TR 5` or to its own `TR 5b`. Nor can a piece take letters that meant another. The cancelled number
-stays in the finding list, like any old one.
+it to just the pieces that it leads to. One part can also go back by itself to a lettered number
+that it has itself borne, if the note writes those letters, as in `CG 9` as `TR 5b`. It can't take
+plain `TR 5` by itself, nor go back to `TR 5b` once it's been divided again. Nor can a piece take
+letters that meant another. The cancelled number stays in the finding list, like any old one.
 
 A `join`, or a `mend` of two or more numbers, whose remark has doubt, such as "possibly?", is kept
 as a possible join and reported. Nothing is merged, mended or moved. "May" is doubt unless a year

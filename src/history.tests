@@ -261,3 +261,46 @@ test "letters that a find came back with aren't blamed on a division or a regist
     "notes 5, number in use, set aside: 1a is already in the register, in row 2. If that's the same find, it may be counted twice.",
   ]
 }
+
+test "a piece goes back by itself just to letters that it has borne, and that the note writes" {
+  (cells, present) = each(
+    ("7,1a", "1a 1b 9 2d"),
+    ("9,2c", "7 1b 2c 2d"),
+    ("7+9,1a+2c", "1a 1b 2c 2d"),
+    ("7,1", "7 1b 9 2d"),
+    ("7,1b", "7 1b 9 2d"),
+    ("7,1z", "7 1b 9 2d"),
+    ("1b,1b", "7 1b 9 2d"),
+    ("9,2b", "7 1b 9 2d"),  // That was its whole's.
+    ("7+9,1a+2z", "7 1b 9 2d"),
+  )
+
+  history = with_renumberings("1a-b,1,A\n2b,2,A", [
+    "1920,divide,2b,,c-d=1",
+    "1921,renumber,1a+2c,7+9",
+    "1922,renumber,{cells}",
+  ])
+  expect history.present().join(" ") == present
+  expect history.kinds() == if present == "7 1b 9 2d" { ["4: number in use"] } else { [] }
+}
+
+test "a part doesn't go back by keeping its letters, nor once it's been divided" {
+  rows: List<Str> = match each(0..3) {
+    0 => ["1920,renumber,1a,7a", "1921,renumber,7,1"]
+    1 => ["1920,renumber,1a,7", "1921,divide,7,,x-y=1", "1922,renumber,7,1a"]
+    else => ["1920,renumber,1a,7", "1921,divide,7,,x-y=1", "1922,renumber,7x,1a"]
+  }
+
+  expect with_renumberings("1a-b,2,A", rows).kinds() == ["{rows.size + 1}: number in use"]
+}
+
+test "a piece may go back to its letters from other letters of the same number" {
+  history = with_renumberings("1a-b,1,A", [
+    "1920,renumber,1a-b,7-8",
+    "1921,renumber,7-8,1c-d",
+    "1922,renumber,1c,1a",
+    "1923,renumber,1c,9",
+    "1924,renumber,1,9",
+  ])
+  expect history.kinds() == ["5: already renumbered"] and history.present() == ["9a", "9d"]
+}

@@ -295,6 +295,13 @@ pub fn Lots.has(self, number: Number) -> Bool {
   @by_number.has(number)
 }
 
+pub fn Lots.answers_to(self, id: LotId, number: Number) -> Bool {
+  require id < @all.size
+  claim result == @all[id].answers_to(number)
+
+  @by_number.get(number) is some(ids) and ids.has(id)
+}
+
 pub fn Lots.is_free_for(self, number: Number, id: LotId) -> Bool {
   claim result == is_free_for(@all, number, id)
 

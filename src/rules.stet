@@ -191,7 +191,8 @@ spec fn can_renumber(all: [Lot], note: Note, new_numbers: [Number]) -> Bool {
   not remarks.has_doubt(note.remark)
     and new_numbers.size == note.numbers.size
     and (every at, new in new_numbers {
-      is_available(all, note.numbers, new_numbers, new.stem()) or is_return(all, note.numbers[at], new)
+      is_available(all, note.numbers, new_numbers, new.stem())
+        or is_return(all, note.numbers[at], new)
     })
     and (every at, number in note.numbers { can_become(all, number, new_numbers[at]) })
     and lead_to_different_pieces(all, note.numbers)

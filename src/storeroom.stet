@@ -242,7 +242,8 @@ fn Storeroom.renumber(edit self, named: [Named], new_numbers: [Number], note: No
   in_use = @numbers_in_use(named, new_numbers, note)
   for at, each in named {
     invariant every done in 0..at {
-      is_available(@lots.all, note.numbers, new_numbers, new_numbers[done].stem())
+      (is_available(@lots.all, note.numbers, new_numbers, new_numbers[done].stem())
+          or is_return(@lots.all, note.numbers[done], new_numbers[done]))
         and can_become(@lots.all, note.numbers[done], new_numbers[done])
     }
 
@@ -268,7 +269,7 @@ fn Storeroom.renumber(edit self, named: [Named], new_numbers: [Number], note: No
   @lots.renumber(labels)
 }
 
-// The new numbers, without their letters, that have been given and can't be gone back to.
+// The new numbers, without their letters, that have been given and can't be gone back to whole.
 fn Storeroom.numbers_in_use(
   self,
   named: [Named],
@@ -314,10 +315,12 @@ fn Storeroom.numbers_in_use(
 
 fn Storeroom.check_pair(self, named: Named, new: Number, in_use: Set<Number>) {
   proved require stands_for([named], @lots.all, [named.number])
-  claim succeeds == (not in_use.has(new.stem()) and can_become(@lots.all, named.number, new))
+  claim succeeds
+    == ((not in_use.has(new.stem()) or is_return(@lots.all, named.number, new))
+      and can_become(@lots.all, named.number, new))
 
   @check_not_renumbered(named)
-  if in_use.has(new.stem())
+  if (in_use.has(new.stem()) and not @is_return(named, new))
       or not named.lots.all(lot => @lots.is_free_for(@next_number(lot, named.number, new), lot)) {
     fail Refusal.number_in_use(new)
   }
@@ -329,6 +332,14 @@ fn Storeroom.check_pair(self, named: Named, new: Number, in_use: Set<Number>) {
       fail Refusal.already_divided(named.number)
     }
   }
+}
+
+fn Storeroom.is_return(self, named: Named, new: Number) -> Bool {
+  proved require stands_for([named], @lots.all, [named.number])
+  claim result == is_return(@lots.all, named.number, new)
+
+  if new.letters.is_empty() { return false }
+  named.lots.all(lot => @lots.answers_to(lot, new) and @lots.all[lot].number() != new)
 }
 
 fn Storeroom.check_not_renumbered(self, named: Named) {
