@@ -842,3 +842,15 @@ test "parts go back one at a time, and are then divided and renumbered" with sce
     expect found_under("CG ") == ["CG 9: TR 2d", "CG 9: TR 2e", "CG 10: TR 2b"]
   })
 }
+
+test "a find that can't go back isn't said to be counted twice" with scenarios {
+  with_tool(() => {
+    _ = run_with_as(
+      ["JE 5a-c,2,Box 1,Sherds"],
+      ["1925,renumber,JE 5a,CG 9,,,,", "1926,renumber,CG 9,JE 5b,,,,"],
+    )
+    expect lines("records/contradictions.csv")[1..] == [
+      `notes,3,1926,number in use,set aside,"The find can't go back to JE 5b. By itself, a part can go back only to letters that it has borne, and doesn't bear now."`,
+    ]
+  })
+}
