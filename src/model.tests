@@ -196,6 +196,16 @@ fn Model.may_give(self, number: Text, named: [Text], new_numbers: [Text]) -> Boo
   })
 }
 
+// A number that already leads to something that's to take it is the find's own. Any other is
+// another find's, and its report begins with that number.
+fn Model.in_use_openings(self, named: [Text], new_numbers: [Text]) -> List<Text> {
+  new_numbers.map(new => {
+    takers = List.filled_by(named.size, at => at).filter(at => stem(new_numbers[at]) == stem(new))
+    is_own = @under(takers.map(at => named[at])).any(it => it.numbers.has(stem(new)))
+    if is_own { "The find can't go back to {new}." } else { stem(new) }
+  })
+}
+
 fn Model.join(edit self, named: [Text]) -> Bool {
   if not @agree(named, it => it.object) { return false }
   objects = Set.of(@under(named).map(it => it.object)).keys()
@@ -258,7 +268,13 @@ fn Model.doubt(self, number: Text, from: Str?, to: Str, date: When) -> Text? {
 }
 
 // A note's cells after its date, and what should come of it.
-data Step { cells: Text, is_followed: Bool, is_firm: Bool = true, doubts: List<Text> = [] }
+data Step {
+  cells: Text,
+  is_followed: Bool,
+  is_firm: Bool = true,
+  doubts: List<Text> = [],
+  if_in_use: List<Text> = [],  // the ways in which a report of a number in use may begin
+}
 
 type Verb = divide | join | possible_join | mend | move | renumber | go_back | go_back_alone
 
@@ -373,6 +389,7 @@ fn Model.random_note(edit self, edit rng: random.Rng, verbs: [Verb], row: Int, d
       new_numbers = random_new_numbers(edit rng, named.size)
       Step {
         cells: "renumber,{named.join("+")},,,,{remark},{new_numbers.join("+")}",
+        if_in_use: @in_use_openings(named, new_numbers),
         is_followed: not is_doubted and @renumber(named, new_numbers),
       }
     }
@@ -385,6 +402,7 @@ fn Model.random_note(edit self, edit rng: random.Rng, verbs: [Verb], row: Int, d
 
       Step {
         cells: "renumber,{old_numbers.join("+")},,,,,{new_numbers.join("+")}",
+        if_in_use: @in_use_openings(old_numbers, new_numbers),
         is_followed: @renumber(old_numbers, new_numbers),
       }
     }
@@ -527,10 +545,11 @@ fn check_random_history(edit rng: random.Rng, verbs: [Verb], max_entries: Int = 
   dated = List.filled_by(rng.below(25), at => (at, dates[rng.below(dates.size)]))
 
   var rows: List<Text> = List.filled(dated.size, "")
-  var firm_rows = copy rows, reports = model.entered_twice()
+  var firm_rows = copy rows, reports = model.entered_twice(), if_in_use = Map<Int, List<Text>>()
   for (at, date) in dated.sorted_by(((at, date)) => (date.first, at)) {
     step = model.random_note(edit rng, verbs, at + 2, date)
     rows[at] = "{date.written},{step.cells}"
+    if_in_use[at + 2] = step.if_in_use
     if step.is_followed and step.is_firm { firm_rows[at] = rows[at] }
     outcomes: List<Text> = if step.is_followed { step.doubts } else { ["set aside"] }
     reports.append(outcomes.map(outcome => "notes {at + 2} {date.written} {outcome}"))
@@ -543,6 +562,12 @@ fn check_random_history(edit rng: random.Rng, verbs: [Verb], max_entries: Int = 
   expect all.components == model.components()
   expect all.boxes == model.boxes()
   expect all.possible_joins == model.possible_joins()
+
+  // No report invites deleting a find's own row.
+  for report in all.contradictions.filter(it => it.kind == "number in use") {
+    expect if_in_use[report.row].any(opening => report.detail.starts_with(opening))
+    expect not (report.detail.contains("go back") and report.detail.contains("twice"))
+  }
 
   // Neither a possible join nor a note that's set aside leaves any trace on the records.
   firm = with_rows(entries, firm_rows)
