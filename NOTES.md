@@ -28,7 +28,8 @@
 11. The finding list has a piece just once under each number, however often it has borne it.
 12. A renumbering never leaves two pieces with the same number.
 13. Sheets in which no find goes back give the same records and reports as they did before one
-    could. This gives way as rule 10 does, and to the rules for a piece that goes back by itself.
+    could. This gives way as rule 10 does, and to the rules for a piece that goes back by itself and
+    for the report when a find can't go back.
 
 ## Other rules
 Numbers and boxes
@@ -125,8 +126,10 @@ Renumbering
 - If any pair can't be followed, the whole note is set aside, with one report. Besides an unknown
   number, the reasons are these. Where several apply, any one is given.
   - `number in use`: the new number, ignoring letters, is in the register or was given by an earlier
-    note, and the find can't go back to it. If it's in the register, the report warns that the find
-    may be counted twice, and gives the first row with that very number, or else with any letters.
+    note, and the find can't go back to it. If, ignoring letters, it already leads to a piece that
+    the note gives it to, the report says that the find can't go back to it. Otherwise, if it's in
+    the register, the report warns that the find may be counted twice, and gives the first row with
+    that very number, or else with any letters.
   - `already renumbered`: the old number leads to a piece that has been renumbered since that number
     was last given. The report gives the number that the piece bore when the note's turn came. A
     division that names such a number is set aside likewise. Going back gives the plain number

@@ -390,6 +390,14 @@ pub fn Lots.follow(self, number: Number) -> List<LotId> {
   found
 }
 
+// Whether the number leads to this present lot. Unlike `follow`, this visits no other parts.
+pub fn Lots.leads_to(self, number: Number, id: LotId) -> Bool {
+  ids = @by_number.get(number) else return false
+  var at = id
+  while not ids.has(at) { at = @all[at].parent else return false }
+  true
+}
+
 // Whether the number leads to these lots, and to no others.
 pub fn Lots.leads_just_to(self, number: Number, pieces: Set<LotId>) -> Bool {
   claim result == every id: LotId { pieces.has(id) == leads_to(@all, number, id) }

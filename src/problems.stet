@@ -17,6 +17,7 @@ pub type Refusal =
   | mend_has_no_box(boxes: List<Text>)
   | number_in_use(number: Number)
   | number_in_register(number: Number, row: Int)
+  | cannot_go_back(number: Number)
   | already_renumbered(number: Number, present: Number)
   | named_twice(present: Number)
   | doubted_renumbering
@@ -68,6 +69,10 @@ pub fn Refusal.explain(self) -> (Text, Text) {
     :number_in_register(number, row) => (
       "number in use",
       "{number} is already in the register, in row {row}. If that's the same find, it may be counted twice.",
+    )
+    :cannot_go_back(number) => (
+      "number in use",
+      "The find can't go back to {number}. By itself, a part can go back only to letters that it has borne, and doesn't bear now.",
     )
     :already_renumbered(number, present) => (
       "already renumbered",

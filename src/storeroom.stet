@@ -247,7 +247,9 @@ fn Storeroom.renumber(edit self, named: [Named], new_numbers: [Number], note: No
         and can_become(@lots.all, note.numbers[done], new_numbers[done])
     }
 
-    @check_pair(each, new_numbers[at], in_use)
+    @check_pair(each, new_numbers[at], in_use) catch :number_in_use(new) {
+      fail @why_in_use(new, named, new_numbers)
+    }
   }
 
   labels = @labels(named, new_numbers, note)
@@ -332,6 +334,18 @@ fn Storeroom.check_pair(self, named: Named, new: Number, in_use: Set<Number>) {
       fail Refusal.already_divided(named.number)
     }
   }
+}
+
+// If the number already leads to a piece that the note gives it to, it isn't another find's.
+fn Storeroom.why_in_use(self, new: Number, named: [Named], new_numbers: [Number]) -> Refusal {
+  stem = new.stem()
+  for at, each in named {
+    if new_numbers[at].has_same_stem(stem) and each.lots.any(lot => @lots.leads_to(stem, lot)) {
+      return :cannot_go_back(new)
+    }
+  }
+
+  :number_in_use(new)
 }
 
 fn Storeroom.is_return(self, named: Named, new: Number) -> Bool {

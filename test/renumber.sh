@@ -65,3 +65,42 @@ code=0
 timeout 60 "$PROGRAM" register.csv notes.csv --out records > out || code=$?
 test "$code" -eq 1
 test "$(grep -c ',number in use,' records/contradictions.csv)" -eq 100000
+
+# Runs the command on the notes from standard input, and checks that 100,000 can't go back.
+check_refused() {
+  { echo 'date,action,numbers,as'; cat; } > notes.csv
+  code=0
+  timeout 60 "$PROGRAM" register.csv notes.csv --out records > out || code=$?
+  test "$code" -eq 1
+  test "$(grep -c "can't go back" records/contradictions.csv)" -eq 100000
+}
+
+printf 'number,fragments,box,description\nTR 1-100000,1,Box 1,Beads\n' > register.csv
+
+# The same, where a renumbering made them the parts of one number.
+awk 'BEGIN {
+  print "1925,renumber,TR 1-100000,JE 1a-eqxd"
+  print "1930,renumber,JE 1a-eqxd,CG 1-100000"
+  for (n = 1; n <= 100000; n++) printf "1935,renumber,CG %d,JE 1\n", n
+}' | check_refused
+
+# A part with a long chain of numbers tries to take its bag's.
+awk 'BEGIN {
+  print "1925,renumber,TR 1-2,JE 1a-b"
+  print "1925,renumber,JE 1a,CG 1"
+  for (n = 1; n < 100000; n++) printf "1930,renumber,CG %d,CG %d\n", n, n + 1
+  for (n = 1; n <= 100000; n++) print "1935,renumber,CG 100000,JE 1"
+}' | check_refused
+
+# Each of 100,000 parts goes back by itself, to its own letters.
+awk 'BEGIN {
+  print "1925,renumber,TR 1-100000,JE 1a-eqxd"
+  print "1930,renumber,JE 1a-eqxd,CG 1-100000"
+  for (n = 1; n <= 100000; n++) {
+    letters = ""
+    for (left = n; left > 0; left = int((left - 1) / 26)) {
+      letters = sprintf("%c", 97 + (left - 1) % 26) letters
+    }
+    printf "1935,renumber,CG %d,JE 1%s\n", n, letters
+  }
+}' | check '100,000 fragments, 100,000 objects, 100,000 components' 400000 'CG 27,2,1,JE 1aa,'
