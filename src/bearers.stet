@@ -67,8 +67,10 @@ proof fn successors_differ(
   }
 }
 
-// At every turn, each piece can be found under its number without the letters. So if none of the
-// pieces that a number leads to bears it, as the rule for going back asks, then no piece does.
+// At every turn, each piece can be found under each number that it has borne, without the letters.
+// So if none of the pieces that a number leads to bears it, as the rule for going back asks, then
+// no piece does. And a piece that goes back by itself is one that the plain number leads to
+// already.
 pub proof fn plain_numbers_lead_to_their_bearers(
   entries: [Entry],
   in_order: [Note],
@@ -89,7 +91,11 @@ pub proof fn plain_numbers_lead_to_their_bearers(
 
 spec fn are_found_without_letters(all: [Lot]) -> Bool {
   every id, lot in all {
-    if lot.is_present() { leads_to(all, lot.number().stem(), id) }
+    every number: Number {
+      if lot.is_present() and (lot.number() == number or lot.has_borne(number)) {
+        leads_to(all, number.stem(), id)
+      }
+    }
   }
 }
 
@@ -108,12 +114,18 @@ proof fn note_keeps_bearers(was: Storeroom, note: Note, now: Storeroom) {
   }
 
   if note.action is :renumber(new_numbers) and can_follow(was, note) {
+    prove every at, number in note.numbers {
+      every id in 0..was.lots.all.size {
+        if leads_to(was.lots.all, number, id) and is_given(was.lots.all, new_numbers[at].stem()) {
+          leads_to(was.lots.all, new_numbers[at].stem(), id)
+        }
+      }
+    }
+
     prove every id, lot in was.lots.all {
-      now.lots.all[id] == lot or any at, number in note.numbers {
-        leads_to(was.lots.all, number, id)
-          and now.lots.all[id].number().stem() == new_numbers[at].stem()
-          and (leads_to(was.lots.all, new_numbers[at].stem(), id)
-            or now.lots.all[id].answers_to(new_numbers[at].stem()))
+      now.lots.all[id] == lot or any label: Label {
+        now.lots.all[id].is_renumbered(lot, label)
+          and (not label.is_back or leads_to(was.lots.all, label.number.stem(), id))
       }
     }
 
