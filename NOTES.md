@@ -3,13 +3,7 @@
 ## Open questions
 - Should a soft hyphen, U+00AD, part two words in a remark, as other invisible marks do? It's taken
   not to, since it marks where one word may be broken, and a hyphenated "im-possible" would be
-  doubt. So "perhaps" is missed if nothing but a soft hyphen parts it from the next word or the last.
-- May a find go back with letters that once meant other fragments? The ticket ignores letters, so
-  after `TR 1-2` has been `JE 9a-b`, it would let `TR 2 + TR 1` go back to `JE 9a-b`. An old label
-  `JE 9a` would then lead to another piece, against rule 8. So such a note is `number in use`.
-- Does rule 13 cover a note that tries to go back, but is set aside for another fault? It's taken
-  not to. If `JE 10 + JE 11` as `TR 1 + TR 3` fails only for TR 3, the report now names TR 3, where
-  it used to name TR 1.
+  doubt. So "perhaps" is missed if nothing but a soft hyphen parts it from another word.
 
 ## Rules that must always hold
 1. No fragment is lost or invented. The count in the register survives every division and mend.
@@ -143,7 +137,8 @@ Renumbering
 
 Records
 - An object or a component is named after its lowest present number, with its register row added if
-  that number was entered twice. Its description lists those of the entries that it came from.
+  that number was entered twice. Its description lists those of the entries that it came from. Fewer
+  digits count as lower, even against leading zeros, so `JE 10` comes before `JE 009`.
 - The output folder is replaced whole, so it's refused if it holds an input, or anything but the six
   tables as a run wrote them. They're known by the checksums that each run leaves beside them in
   `.remodel-checksums`, so a table that's been edited, or has no checksum, has to be moved away
@@ -151,9 +146,10 @@ Records
 - The refusal names each table that's been edited, and says to move it out and run again. Any other
   file, even a table with no checksum, is refused first, as someone else's.
 - The tables get a new file's usual permissions on each run. To keep them private, restrict the
-  folder.
+  folder by its mode. A run keeps that, but drops the folder's access list.
 - The finding list and the contradictions are meant for a spreadsheet. They start with a byte-order
-  mark, and a `'` guards a formula, or a number such as `14-3-22` that would become a date.
+  mark, and a `'` guards a formula, or a number such as `14-3-22` that would become a date. One with
+  a month's name, such as `MAR 12`, isn't guarded.
 
 Settled by the owner
 - The lettered parts of a number aren't one object until a join or a mend says so. Otherwise two
@@ -170,3 +166,8 @@ Settled by the owner
 - A division whose date overlaps an earlier join isn't reported. The join names the undivided
   number, so it came first.
 - `JE 1201/1202` is one number, since it's written like `SR 4/11234`.
+- A find can't go back with letters that once meant other fragments. After `TR 1-2` has been
+  `JE 9a-b`, `TR 2 + TR 1` as `JE 9a-b` is `number in use`, by rule 8.
+- Rule 13 doesn't cover a note that tries to go back, but is set aside for another fault. If
+  `JE 10 + JE 11` as `TR 1 + TR 3` fails only for TR 3, the report names TR 3.
+- What README.md lists under "What can still go wrong" stays as it is.

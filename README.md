@@ -24,8 +24,8 @@ ignored. A number is written like `JE 1202`, `JE 1202a` or `TR 14.6.24.12`, and 
 `JE 1203-1205`, `JE 1203-05` or `JE 1202a-c`. Each number in a range gets the row's count. A statue
 counts as one fragment. A slash never makes a range or a list, so `JE 1201/1202` is one number, just
 as `SR 4/11234` is. If it means two finds, write `JE 1201-1202`.
-Roman numerals can't make a range, so the register refuses letters that go past `az`, and `i-v`,
-`i-x` and `v-x`. Enter those parts a row each.
+Roman numerals can't make a range, so the register refuses a range of letters that goes past `az`,
+or is `i-v`, `i-x` or `v-x`. Enter those parts a row each.
 
 **The notes,** which may be left out, have `date`, `action` and `numbers`, and any of `as`,
 `parts`, `from`, `to` and `remark`. A date is `1932-05-17`, `1932-05` or `1932`. Separate numbers
@@ -76,6 +76,39 @@ edited one, or put anything else there, that run replaces nothing and exits with
 names out of the folder, and run it again.
 
 A note that can't be followed is *set aside* whole. [NOTES.md](NOTES.md) says when.
+
+## What can still go wrong
+**A run drops the output folder's access list (ACL),** and says nothing. If you shared a private
+folder with one reader, that reader loses access, and the folder's whole group can then read where
+every find is kept. Put the access list on the folder above it, which a run doesn't replace.
+
+The checks on the sheets have limits, and what gets past them isn't reported:
+- **Ditto.** A quotation mark with words after it, as in `" (rim)`, looks like the start of a real
+  cell. It still swallows the rows up to the next quotation mark, and their finds or notes are lost.
+  Between tabs, two marks side by side make one blank cell, and shift the rest of the row. The word
+  `ditto` is just a word, so it names a box, and doesn't repeat the doubt of the remark above.
+- **Roman numerals** are always letters. `JE 7 iv` is one part, and the register reads `i-l` or
+  `c-d` as a range of letters. The notes read every range that way, so there `i-v` is the 14 letters
+  from i to v. List such parts with `+`.
+- **May** is a month before any year, so "may 1932 be its lid" makes a firm join, even if 1932 is a
+  find. The reverse mistake is reported: "May '32", "May of 1932" and "1932 May 17" are doubt.
+- **Doubt** is known only by a question mark or [the listed words](src/remarks.stet). A join
+  remarked "does not join", "rejected" or "dubious" is made, and so is a move, whatever its remark.
+  A word is missed if it has a look-alike letter other than the Persian yeh or kaf, or if only a
+  soft hyphen parts it from another word. Other invisible marks don't hide it.
+
+These slips aren't reported either:
+- A count typed as `1,200` can give one fragment in a box called `200`, if the register has other
+  columns for the row to spill into.
+- A note that's misdated, as 2932 for 1932, comes after all the real ones and overrides their moves.
+- `Box 7 + Box 8` is the name of one box.
+- `CG 10 + 11` in the `as` column gives `CG 10` and plain `11`, so `CG 11` leads nowhere.
+- A word after a number becomes its letters, so `JE 7 cancelled` is the part `JE 7cancelled`.
+
+And in what it writes:
+- A spreadsheet may turn a number or a box such as `MAR 12` into a date, even in the finding list.
+- `JE 10` counts as lower than `JE 009`, both in the tables' order and in naming an object.
+- If standard output is full or closed, a run may exit with 101 after it has saved the records.
 
 ## How far it can be trusted
 **Proved,** of the *storeroom*, which is the program's picture of the pieces after it has read the
@@ -137,8 +170,9 @@ It's proved that no records are saved without the first two, and that no save su
 third has passed first. The checks themselves are only tested, and so is how late the third comes.
 
 **Only tested:**
-- Reading the sheets, with their numbers, ranges, dates, boxes and remarks. Doubt in a remark is
-  known by a list of words, so the sure way to keep a join from merging is `possible join`.
+- Reading the sheets, with their numbers, ranges, dates, boxes and remarks, and refusing ditto marks
+  and Roman numerals. Doubt in a remark is known by a list of words, so the sure way to keep a join
+  from merging is `possible join`.
 - The reason that's given for setting a note aside, and the other contradictions: numbers entered
   twice, moves from the wrong box, moves and mends of uncertain order, and doubted joins and mends.
 - That each possible join, and each doubted join or mend, is listed in possible_joins.csv.

@@ -1,4 +1,6 @@
 # Reviews
+Bugs 1, 4 and 5 below have since been fixed, and questions 2, 5 and 7 answered by changes that
+NOTES.md describes. The owner has settled that the rest stays as it is.
 
 ## 2027-01-09, at f55ccde
 Two small bugs, both in code that's only tested. No panic or slow run, and no fault in how notes are

@@ -69,8 +69,7 @@ proof fn successors_differ(
 
 // At every turn, each piece can be found under each number that it has borne, without the letters.
 // So if none of the pieces that a number leads to bears it, as the rule for going back asks, then
-// no piece does. And a piece that goes back by itself is one that the plain number leads to
-// already.
+// no piece does. And the plain number already leads to any piece that goes back by itself.
 pub proof fn plain_numbers_lead_to_their_bearers(
   entries: [Entry],
   in_order: [Note],
