@@ -1,13 +1,11 @@
 import time
+import ./fixtures { entries_of, example_notes, example_register, notes_of }
 import ./history
-
-const register_text: Str = embed "../example/register.csv"
-const notes_text: Str = embed "../example/notes.csv"
 
 type Slip = lost_finding | lost_component | wrong_count | wrong_box | wrong_object | repeated_box
 
 test "the example passes, and doesn't after any slip" {
-  (entries, all_notes) = (register.parse(register_text), notes.parse(notes_text))
+  (entries, all_notes) = (register.parse(example_register), notes.parse(example_notes))
   var all = records.build(entries, history.replay(entries, all_notes))
   expect passes(entries, numberings_in(all_notes), all)
 
@@ -25,13 +23,9 @@ test "the example passes, and doesn't after any slip" {
 
 // JE 5b is made by one division and split by a second, and plain JE 6 isn't in the register.
 fn twice_divided() -> (List<Entry>, List<Note>, Records) {
-  entries = register.parse("number,fragments,box,description\nJE 5,3,A\nJE 6a-c,1,B")
-  all_notes = notes.parse("""
-    date,action,numbers,parts
-    1930,divide,JE 5,a=1;b=2
-    1931,divide,JE 5b,c-d=1
-    1932,divide,JE 5b,e-f=1
-    """)
+  entries = entries_of(["JE 5,3,A", "JE 6a-c,1,B"])
+  all_notes =
+    notes_of(["1930,divide,JE 5,,a=1;b=2", "1931,divide,JE 5b,,c-d=1", "1932,divide,JE 5b,,e-f=1"])
   all = records.build(entries, history.replay(entries, all_notes))
   expect passes(entries, numberings_in(all_notes), all) and all.finding_list.size == 14
   (entries, all_notes, all)
@@ -40,11 +34,7 @@ fn twice_divided() -> (List<Entry>, List<Note>, Records) {
 // The same, with JE 5 renumbered in its parts, and then one of those parts and JE 6a by themselves.
 fn renumbered() -> (List<Entry>, List<Note>, Records) {
   (entries, divisions, _) = twice_divided()
-  renumberings = notes.parse("""
-    date,action,numbers,as
-    1933,renumber,JE 5,CG 1
-    1934,renumber,CG 1c + JE 6a,CG 2 + CG 3a
-    """)
+  renumberings = notes_of(["1933,renumber,JE 5,CG 1", "1934,renumber,CG 1c + JE 6a,CG 2 + CG 3a"])
   all_notes = divisions + renumberings.map(note => Note { ..note, row: note.row + divisions.size })
   all = records.build(entries, history.replay(entries, all_notes))
   expect passes(entries, numberings_in(all_notes), all) and all.finding_list.size == 23
@@ -54,12 +44,11 @@ fn renumbered() -> (List<Entry>, List<Note>, Records) {
 // The same as the first, with JE 5 and JE 6 there and back, and a part of JE 5 away again.
 fn gone_back() -> (List<Entry>, List<Note>, Records) {
   (entries, divisions, _) = twice_divided()
-  renumberings = notes.parse("""
-    date,action,numbers,as
-    1935,renumber,JE 5c,CG 2
-    1933,renumber,JE 5-6,CG 1 + CG 3
-    1934,renumber,CG 1 + CG 3a-c,JE 5 + JE 6a-b + JE 6d
-    """)
+  renumberings = notes_of([
+    "1935,renumber,JE 5c,CG 2",
+    "1933,renumber,JE 5-6,CG 1 + CG 3",
+    "1934,renumber,CG 1 + CG 3a-c,JE 5 + JE 6a-b + JE 6d",
+  ])
   all_notes = divisions + renumberings.map(note => Note { ..note, row: note.row + divisions.size })
   all = records.build(entries, history.replay(entries, all_notes))
   expect passes(entries, numberings_in(all_notes), all) and all.finding_list.size == 28
@@ -109,15 +98,14 @@ test "a slip in any one row of the finding list doesn't pass" {
 
 test "a division that was neither made nor reported doesn't pass" {
   (entries, all_notes, all) = twice_divided()
-  lost =
-    notes.parse("date,action,numbers,parts\n1929,divide,{each("JE 5", "JE 6a", "JE 7")},x=1;y=2")
+  lost = notes_of(["1929,divide,{each("JE 5", "JE 6a", "JE 7")},,x=1;y=2"])
   expect not passes(entries, numberings_in(lost + all_notes), all)
 }
 
 test "a renumbering that was neither made nor reported doesn't pass" {
   (entries, all_notes, all) = renumbered()
   pair = each("JE 6b,CG 7", "JE 6,CG 7", "JE 5,CG 7", "JE 5b,CG 7", "JE 7,CG 7", "CG 2,CG 1c")
-  lost = notes.parse("date,action,numbers,as\n1935,renumber,{pair}")
+  lost = notes_of(["1935,renumber,{pair}"])
   expect not passes(entries, numberings_in(lost + all_notes), all)
 }
 
@@ -131,6 +119,6 @@ test "a change that was made before its number was given doesn't pass" {
 test "a going back that was neither made nor reported doesn't pass" {
   (entries, all_notes, all) = gone_back()
   pair = each("JE 6,CG 3", "CG 2,JE 5c", "CG 3,JE 6", "JE 6a,CG 3a")
-  lost = notes.parse("date,action,numbers,as\n1936,renumber,{pair}")
+  lost = notes_of(["1936,renumber,{pair}"])
   expect not passes(entries, numberings_in(lost + all_notes), all)
 }

@@ -1,8 +1,6 @@
-fn part(letters: Str, fragments: Count) -> Part { Part { letters, fragments } }
+import ./fixtures { entries_of }
 
-fn lots_of(rows: Str) -> Lots {
-  Lots(register.parse("number,fragments,box,description\n{rows}"))
-}
+fn part(letters: Str, fragments: Count) -> Part { Part { letters, fragments } }
 
 fn number(written: Str) -> Number { numbers.expand(written)[0] }
 
@@ -11,7 +9,7 @@ fn shown(lots: Lots, written: Str) -> List<Text> {
 }
 
 test "a number is followed through two divisions" {
-  var lots = lots_of("JE 1-2,40,A")
+  var lots = Lots(entries_of(["JE 1-2,40,A"]))
   lots.divide(0, [part("a", 10), part("b", 30)])
   lots.divide(2, [part("c", 9), part("d", 1)])
   expect shown(lots, "JE 1") == ["JE 1b=30", "JE 1c=9", "JE 1d=1"]
@@ -21,13 +19,13 @@ test "a number is followed through two divisions" {
 }
 
 test "a number leads to the lettered parts that the register lists" {
-  lots = lots_of("JE 1a-b,2,A")
+  lots = Lots(entries_of(["JE 1a-b,2,A"]))
   expect shown(lots, "JE 1") == ["JE 1a=2", "JE 1b=2"]
   expect not lots.is_ambiguous(number("JE 1"))
 }
 
 test "a number that's entered twice leads to both finds" {
-  lots = lots_of("JE 1,2,A\nJE 1,3,A\nJE 2a,4,A\nJE 2,5,A")
+  lots = Lots(entries_of(["JE 1,2,A", "JE 1,3,A", "JE 2a,4,A", "JE 2,5,A"]))
   expect shown(lots, "JE 1") == ["JE 1=2", "JE 1=3"]
   expect shown(lots, "JE 2") == ["JE 2a=4", "JE 2=5"]
   expect lots.is_ambiguous(number(each("JE 1", "JE 2")))
@@ -39,7 +37,7 @@ fn labels(pairs: [(LotId, Str)], is_back: Bool = false) -> Map<LotId, Label> {
 }
 
 test "each number in a chain leads to the parts of the last" {
-  var lots = lots_of("TR 5,3,A")
+  var lots = Lots(entries_of(["TR 5,3,A"]))
   lots.renumber(labels([(0, "JE 9")]))
   lots.renumber(labels([(0, "CG 2")]))
   lots.divide(0, [part("a", 1), part("b", 2)])
@@ -48,7 +46,7 @@ test "each number in a chain leads to the parts of the last" {
 }
 
 test "a plain number leads to the lettered ones that a renumbering gave" {
-  var lots = lots_of("TR 1-2,3,A")
+  var lots = Lots(entries_of(["TR 1-2,3,A"]))
   lots.divide(0, [part("a", 1), part("b", 2)])
   lots.renumber(labels([(1, "JE 9a"), (3, "JE 9b")]))
   expect shown(lots, "JE 9") == ["JE 9a=3", "JE 9b=2"]
@@ -57,7 +55,7 @@ test "a plain number leads to the lettered ones that a renumbering gave" {
 }
 
 test "a number that's given again leads to each piece once" {
-  var lots = lots_of("TR 5,3,A")
+  var lots = Lots(entries_of(["TR 5,3,A"]))
   lots.renumber(labels([(0, "JE 9")]))
   lots.renumber(labels([(0, "TR 5")], is_back: true))
   expect shown(lots, each("TR 5", "JE 9")) == ["TR 5=3"]
@@ -72,7 +70,7 @@ test "a number that's given again leads to each piece once" {
 }
 
 test "letters that a find came back with are a renumbering's, and not the register's" {
-  var lots = lots_of("JE 9a,1,A")
+  var lots = Lots(entries_of(["JE 9a,1,A"]))
   lots.renumber(labels([(0, "TR 1")]))
   lots.renumber(labels([(0, "JE 9c")], is_back: true))
   expect lots.is_new_number(number("JE 9c"))

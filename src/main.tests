@@ -4,12 +4,10 @@ import server/scenarios {
   CommandResult, check_all_or_nothing, check_concurrent, main_host, read_file, read_file_bytes,
   remove_file, run_command, write_file,
 }
-
-const example_register: [u8] = embed "../example/register.csv"
-const example_notes: [u8] = embed "../example/notes.csv"
+import ./fixtures { example_notes, example_register, notes_csv, register_csv }
 
 fn with_tool(scene: fn()) {
-  files = [("register.csv", example_register), ("notes.csv", example_notes)]
+  files = [("register.csv", example_register.bytes), ("notes.csv", example_notes.bytes)]
   scenarios.run(main, autostart: false, files: files, scene)
 }
 
@@ -75,7 +73,7 @@ test "the sheets for people are marked as UTF-8, and the tables for import aren'
 
 test "a spreadsheet can't turn an old number into a date, or a box into a formula" with scenarios {
   with_tool(() => {
-    write_file("register.csv", "number,fragments,box,description\n14-3-22,1,=A1,Lid\n")
+    write_file("register.csv", register_csv(["14-3-22,1,=A1,Lid"]))
     expect run_command(without_notes).exit_code == 0
     expect lines("records/finding_list.csv")[1]
       == `"'14-3-22","2","1","'14-3-22","'14-3-22","'14-3-22","'=A1"`
@@ -96,8 +94,8 @@ test "a second run replaces the first, and leaves no stale contradiction" with s
 
 test "mistakes in both sheets are reported, and nothing is written" with scenarios {
   with_tool(() => {
-    write_file("register.csv", "number,fragments,box,description\nJE 1,,A,\n")
-    write_file("notes.csv", "date,action,numbers\n1930,join,JE 1\n")
+    write_file("register.csv", register_csv(["JE 1,,A,"]))
+    write_file("notes.csv", notes_csv(["1930,join,JE 1"]))
     expect run_command(with_notes) == CommandResult {
       exit_code: 2,
       stderr: """
@@ -250,7 +248,7 @@ test "an input is never replaced, even if it has a table's name" with scenarios 
   with_tool(() => {
     write_file("records/objects.csv", example_register)
     expect run_command("records/objects.csv -o records").exit_code == 3
-    expect read_file_bytes("records/objects.csv") is some(kept) and kept == example_register
+    expect read_file_bytes("records/objects.csv") is some(kept) and kept == example_register.bytes
   })
 }
 
@@ -267,8 +265,8 @@ test "two runs at once act as if one ran after the other" with scenarios {
 
 // Runs the command on two sheets, which are given without their headings.
 fn run_on(register_rows: [Str], note_rows: [Str]) -> CommandResult {
-  write_file("register.csv", "number,fragments,box,description\n{register_rows.join("\n")}\n")
-  write_file("notes.csv", "date,action,numbers,parts,from,to,remark\n{note_rows.join("\n")}\n")
+  write_file("register.csv", register_csv(register_rows))
+  write_file("notes.csv", notes_csv(note_rows))
   run_command(with_notes)
 }
 
@@ -277,8 +275,8 @@ const rim_and_base: [Str] = ["JE 1,3,Box 1,Rim", "JE 2,2,Box 1,Base"]
 test "a mend whose remark doubts it is kept as a possible join" with scenarios {
   with_tool(() => {
     outcome = run_on(rim_and_base + ["JE 3,1,Box 2,Handle"], [
-      "1932,mend,JE 1 + JE 2,,,,possibly?",
-      "1933,mend,JE 2 + JE 3,,,Box 9,may fit",
+      "1932,mend,JE 1 + JE 2,,,,,possibly?",
+      "1933,mend,JE 2 + JE 3,,,,Box 9,may fit",
     ])
     expect outcome == CommandResult {
       exit_code: 1,
@@ -303,7 +301,7 @@ test "a mend whose remark doubts it is kept as a possible join" with scenarios {
 
 test "a mend of one number is made whatever its remark" with scenarios {
   with_tool(() => {
-    expect run_on(rim_and_base, ["1932,mend,JE 1,,,Box 2,the glue is probably shellac"])
+    expect run_on(rim_and_base, ["1932,mend,JE 1,,,,Box 2,the glue is probably shellac"])
       == CommandResult {
         stdout: "5 fragments, 2 objects, 2 components, 2 boxes, 0 contradictions\n",
       }
@@ -314,8 +312,8 @@ test "a mend of one number is made whatever its remark" with scenarios {
 
 test "a mend into another box is reported if a move may have come after it" with scenarios {
   with_tool(() => {
-    moved = "1930,move,JE 1,,,Box 2,"
-    mended = "1930-05,mend,JE 1 + JE 2,,,Box 3,"
+    moved = "1930,move,JE 1,,,,Box 2,"
+    mended = "1930-05,mend,JE 1 + JE 2,,,,Box 3,"
     expect run_on(rim_and_base, [moved, mended]) == CommandResult {
       exit_code: 1,
       stdout: "5 fragments, 1 object, 1 component, 1 box, 1 contradiction\n",
@@ -326,14 +324,18 @@ test "a mend into another box is reported if a move may have come after it" with
       == `notes,3,1930-05,uncertain order,applied,"Row 2 puts JE 1 in another box, and the dates don't say which came last. This row was taken as the later. To confirm that, put a move with a from before the mend, and give it the mend's date and box."`
 
     // Doing as the report says confirms the order.
-    expect run_on(rim_and_base, [moved, "1930-05,move,JE 1,,Box 2,Box 3,", mended])
+    expect run_on(rim_and_base, [moved, "1930-05,move,JE 1,,,Box 2,Box 3,", mended])
       == CommandResult { stdout: "5 fragments, 1 object, 1 component, 1 box, 0 contradictions\n" }
   })
 }
 
 test "a move to the same box doesn't hide an earlier one that may have come last" with scenarios {
   with_tool(() => {
-    moves = ["1930,move,JE 1,,,Box 2,", "1930-02,move,JE 1,,,Box 2,", "1930-05,move,JE 1,,,Box 3,"]
+    moves = [
+      "1930,move,JE 1,,,,Box 2,",
+      "1930-02,move,JE 1,,,,Box 2,",
+      "1930-05,move,JE 1,,,,Box 3,",
+    ]
     expect run_on(rim_and_base, moves) == CommandResult {
       exit_code: 1,
       stdout: "5 fragments, 2 objects, 2 components, 2 boxes, 1 contradiction\n",
@@ -346,7 +348,7 @@ test "a move to the same box doesn't hide an earlier one that may have come last
 
 test "a division that gives a letter twice is refused" with scenarios {
   with_tool(() => {
-    expect run_on(["JE 1,5,Box 1,Sherds"], ["1932,divide,JE 1,b=2; a-c=1,,,"]) == CommandResult {
+    expect run_on(["JE 1,5,Box 1,Sherds"], ["1932,divide,JE 1,,b=2; a-c=1,,,"]) == CommandResult {
       exit_code: 2,
       stderr: "remodel: notes.csv, row 2: part b is listed twice\n",
     }
@@ -356,10 +358,10 @@ test "a division that gives a letter twice is refused" with scenarios {
 test "a contradiction of any outcome gives exit 1, even if it's the only one" with scenarios {
   (entry, note, outcome) = each(
     ("JE 1,1,Box 1,Lid", "", "entered twice,all kept"),
-    ("", "1930,move,JE 9,,,Box 2,", "unknown number,set aside"),
-    ("", "1930,move,JE 1,,Box 9,Box 2,", "not in that box,applied"),
-    ("", "1930,join,JE 1-2,,,,maybe", "doubted join,kept as possible"),
-    ("", "1930,mend,JE 1-2,,,,maybe", "doubted mend,kept as possible"),
+    ("", "1930,move,JE 9,,,,Box 2,", "unknown number,set aside"),
+    ("", "1930,move,JE 1,,,Box 9,Box 2,", "not in that box,applied"),
+    ("", "1930,join,JE 1-2,,,,,maybe", "doubted join,kept as possible"),
+    ("", "1930,mend,JE 1-2,,,,,maybe", "doubted mend,kept as possible"),
   )
 
   with_tool(() => {
@@ -370,19 +372,12 @@ test "a contradiction of any outcome gives exit 1, even if it's the only one" wi
 
 test "a join that was fitted in May is made, and one that may belong isn't" with scenarios {
   with_tool(() => {
-    joins = ["2005,join,JE 1 + JE 2,,,,fitted May 2005", "2006,join,JE 2 + JE 3,,,,may belong"]
+    joins = ["2005,join,JE 1 + JE 2,,,,,fitted May 2005", "2006,join,JE 2 + JE 3,,,,,may belong"]
     expect run_on(["JE 1-3,1,Box 1,Sherd"], joins) == CommandResult {
       exit_code: 1,
       stdout: "3 fragments, 2 objects, 3 components, 1 box, 1 contradiction\n",
     }
   })
-}
-
-// Like `run_on`, but the notes have an as column after their numbers.
-fn run_with_as(register_rows: [Str], note_rows: [Str]) -> CommandResult {
-  write_file("register.csv", "number,fragments,box,description\n{register_rows.join("\n")}\n")
-  write_file("notes.csv", "date,action,numbers,as,parts,from,to,remark\n{note_rows.join("\n")}\n")
-  run_command(with_notes)
 }
 
 // Two cells of each of a table's rows that begin with `start`. No cell up to them may be quoted.
@@ -402,7 +397,7 @@ fn kinds() -> List<Text> { cells("contradictions", "", 1, 3) }
 test "a find is followed through a chain of numbers, and notes may use any of them" with scenarios {
   with_tool(() => {
     entries = ["TR 7,1,Box 30,Granite head", "JE 1201,1,Bay 1,Headless statue"]
-    outcome = run_with_as(entries, [
+    outcome = run_on(entries, [
       "1934,renumber,JE 5000,CG 42,,,,catalogued",
       "1925,renumber,TR 7,JE 5000,,,,",
       "1948,join,CG 42 + JE 1201,,,,,",
@@ -424,7 +419,7 @@ test "a find is followed through a chain of numbers, and notes may use any of th
 test "lists and ranges pair off, and a later division letters only the new number" with scenarios {
   with_tool(() => {
     entries = ["TR 1,5,Box 1,Sherds", "TR 2,3,Box 1,Beads", "TR 3,2,Box 1,Flints"]
-    outcome = run_with_as(entries, [
+    outcome = run_on(entries, [
       "1925,renumber,TR 3 + TR 1-2,JE 12 + JE 10-11,,,,",
       "1930,divide,JE 10,,a=4; b=1,,,",
       "1931,divide,JE 12,,a-b=1,,,",
@@ -443,7 +438,7 @@ test "lists and ranges pair off, and a later division letters only the new numbe
 test "a number that's in parts is renumbered part by part" with scenarios {
   with_tool(() => {
     entries = ["JE 5,10,Box 1,Sherds", "JE 6,1,Box 2,Rim"]
-    outcome = run_with_as(entries, [
+    outcome = run_on(entries, [
       "1930,divide,JE 5,,a=4; b=6,,,",
       "1931,divide,JE 5b,,d=5; e=1,,,",
       "1932,move,JE 5e,,,Box 1,Box 2,",
@@ -466,7 +461,7 @@ test "a number that's in parts is renumbered part by part" with scenarios {
 test "new numbers may have letters, which joins nothing" with scenarios {
   with_tool(() => {
     entries = ["TR 1,1,Box 1,Lid", "TR 2,1,Box 1,Jar", "TR 3,1,Box 2,Stand"]
-    outcome = run_with_as(entries, [
+    outcome = run_on(entries, [
       "1925,renumber,TR 1 + TR 2,JE 9a-b,,,,",
       "1926,renumber,TR 3,JE 9c,,,,",
       "1927,renumber,JE 9,CG 4,,,,",
@@ -486,7 +481,7 @@ test "new numbers may have letters, which joins nothing" with scenarios {
 test "a renumbering to a number in the register is set aside whole" with scenarios {
   with_tool(() => {
     entries = ["TR 1-3,1,Box 1,Shabti", "JE 11,1,Box 1,Shabti"]
-    outcome = run_with_as(entries, [
+    outcome = run_on(entries, [
       "1925,renumber,TR 1-2,JE 10-11,,,,",
       "1926,move,JE 10,,,,Box 2,",
       "1927,renumber,TR 3,JE 12,,,,",
@@ -511,7 +506,7 @@ test "each reason to set a renumbering aside has its kind" with scenarios {
       "JE 6a,1,Box 1,Bead",
       "JE 6a,1,Box 1,Bead",
     ]
-    outcome = run_with_as(entries, [
+    outcome = run_on(entries, [
       "1920,move,JE 9,,,,Box 2,",
       "1925,renumber,TR 1,JE 9,,,,",
       "1926,renumber,TR 1,CG 1,,,,",
@@ -542,7 +537,7 @@ test "each reason to set a renumbering aside has its kind" with scenarios {
 test "mends, joins and the notes that placed a piece carry over to its new number" with scenarios {
   with_tool(() => {
     entries = ["TR 1-4,2,Box 1,Sherds"]
-    outcome = run_with_as(entries, [
+    outcome = run_on(entries, [
       "1920,mend,TR 1,,,,,",
       "1921,join,TR 2 + TR 3,,,,,",
       "1930,move,TR 4,,,,Box 2,",
@@ -563,8 +558,7 @@ test "mends, joins and the notes that placed a piece carry over to its new numbe
 test "a renumbering whose lists differ in length is refused" with scenarios {
   with_tool(() => {
     entries = ["TR 1-4,1,Box 1,Shabti"]
-    outcome =
-      run_with_as(entries, ["1925,renumber,TR 4,JE 9,,,,", "1926,renumber,TR 1-3,JE 10-11,,,,"])
+    outcome = run_on(entries, ["1925,renumber,TR 4,JE 9,,,,", "1926,renumber,TR 1-3,JE 10-11,,,,"])
     expect outcome == CommandResult {
       exit_code: 2,
       stderr: "remodel: notes.csv, row 3: the numbers column lists 3, but the as column lists 2\n",
@@ -578,7 +572,7 @@ test "a find goes back to its first number, and the cancelled one still leads to
     with scenarios {
   with_tool(() => {
     entries = ["TR 5,10,Box 1,Sherds", "TR 6,1,Box 2,Rim"]
-    outcome = run_with_as(entries, [
+    outcome = run_on(entries, [
       "1925,renumber,TR 5,JE 9,,,,",
       "1926,renumber,JE 9,TR 5,,,,JE number cancelled",
       "1927,move,JE 9,,,Box 1,Box 2,",
@@ -599,7 +593,7 @@ test "once it's back, a find is divided under that number and not the cancelled 
     with scenarios {
   with_tool(() => {
     entries = ["TR 5,10,Box 1,Sherds", "TR 6,1,Box 2,Rim"]
-    outcome = run_with_as(entries, [
+    outcome = run_on(entries, [
       "1925,renumber,TR 5,JE 9,,,,",
       "1926,renumber,JE 9,TR 5,,,,",
       "1927,divide,JE 9,,a-b=5,,,",
@@ -619,7 +613,7 @@ test "once it's back, a find is divided under that number and not the cancelled 
 test "a number that's in parts goes back part by part" with scenarios {
   with_tool(() => {
     entries = ["TR 5,10,Box 1,Sherds", "TR 6,1,Box 2,Rim"]
-    outcome = run_with_as(entries, [
+    outcome = run_on(entries, [
       "1925,renumber,TR 5,JE 9,,,,",
       "1926,divide,JE 9,,a=4; b=6,,,",
       "1927,move,JE 9b,,,Box 1,Box 2,",
@@ -640,7 +634,7 @@ test "a number that's in parts goes back part by part" with scenarios {
 test "a range goes back past several numbers, and then to a cancelled one" with scenarios {
   with_tool(() => {
     entries = ["TR 1-3,2,Box 1,Beads"]
-    outcome = run_with_as(entries, [
+    outcome = run_on(entries, [
       "1925,renumber,TR 1-3,JE 10-12,,,,",
       "1926,renumber,JE 10-12,CG 20-22,,,,",
       "1927,renumber,CG 20-22,TR 1-3,,,,",
@@ -661,7 +655,7 @@ test "a range goes back past several numbers, and then to a cancelled one" with 
 test "finds go back to a number that's written with letters" with scenarios {
   with_tool(() => {
     entries = ["TR 1,1,Box 1,Lid", "TR 2,4,Box 1,Jar"]
-    outcome = run_with_as(entries, [
+    outcome = run_on(entries, [
       "1925,renumber,TR 1 + TR 2,JE 9a-b,,,,",
       "1926,renumber,JE 9a-b,TR 1-2,,,,",
       "1927,renumber,TR 1-2,JE 9a-b,,,,",
@@ -680,7 +674,7 @@ test "finds go back to a number that's written with letters" with scenarios {
 test "a part can take back its own letters, but not its bag's old number" with scenarios {
   with_tool(() => {
     entries = ["TR 5,10,Box 1,Sherds", "JE 7a-b,2,Box 1,Sandal"]
-    outcome = run_with_as(entries, [
+    outcome = run_on(entries, [
       "1925,renumber,TR 5,JE 9,,,,",
       "1926,divide,JE 9,,a=4; b=6,,,",
       "1927,renumber,JE 9a,TR 5,,,,",
@@ -702,7 +696,7 @@ test "a part can take back its own letters, but not its bag's old number" with s
 test "a note that goes back is set aside whole" with scenarios {
   with_tool(() => {
     entries = ["TR 1-3,2,Box 1,Beads"]
-    outcome = run_with_as(entries, [
+    outcome = run_on(entries, [
       "1925,renumber,TR 1-3,JE 10-12,,,,",
       "1926,renumber,JE 10 + JE 11,TR 1 + TR 3,,,,",
       "1927,renumber,JE 11,TR 2,,,,cancelled?",
@@ -737,7 +731,7 @@ test "a ditto mark that would hide a find is refused" with scenarios {
 
 test "a ditto mark that would hide a move is refused" with scenarios {
   with_tool(() => {
-    outcome = run_with_as(
+    outcome = run_on(
       ["JE 1-3,1,Box 1,Sherd"],
       ["1932,move,JE 1,,,Box 1,Box 2,", `1932,move,JE 2,,,",Box 2,`, `1932,move,JE 3,,,",Box 2,`],
     )
@@ -765,8 +759,7 @@ test "other ranges of letters, single numerals and the notes' ranges are read" w
       "JE 7 iv,1,Box 1,Lid",
       "JE 8,54,Box 1,Flints",
     ]
-    outcome =
-      run_with_as(entries, ["1932,divide,JE 8,,a-bb=1,,,", "1933,move,JE 5 i-v,,,Box 1,Box 2,"])
+    outcome = run_on(entries, ["1932,divide,JE 8,,a-bb=1,,,", "1933,move,JE 5 i-v,,,Box 1,Box 2,"])
     expect outcome == CommandResult {
       stdout: "113 fragments, 110 objects, 110 components, 2 boxes, 0 contradictions\n",
     }
@@ -775,7 +768,7 @@ test "other ranges of letters, single numerals and the notes' ranges are read" w
 
 test "May is doubt unless a year follows it, with or without a day" with scenarios {
   with_tool(() => {
-    outcome = run_with_as(
+    outcome = run_on(
       ["JE 1-14,1,Box 1,Sherd"],
       [
         "1960,join,JE 1-2,,,,,may 2 be the lid of 1",
@@ -797,7 +790,7 @@ test "May is doubt unless a year follows it, with or without a day" with scenari
 
 test "a word of doubt is seen in pasted text" with scenarios {
   with_tool(() => {
-    outcome = run_with_as(
+    outcome = run_on(
       ["JE 1-12,1,Box 1,Sherd"],
       [
         "1932,join,JE 1-2,,,,,pos\u{200b}sibly",
@@ -819,7 +812,7 @@ test "a word of doubt is seen in pasted text" with scenarios {
 
 test "parts go back one at a time, and are then divided and renumbered" with scenarios {
   with_tool(() => {
-    outcome = run_with_as(
+    outcome = run_on(
       ["JE 5a-c,2,Box 1,Sherds"],
       [
         "1925,renumber,JE 5a-b,CG 9-10,,,,",
@@ -845,7 +838,7 @@ test "parts go back one at a time, and are then divided and renumbered" with sce
 
 test "a find that can't go back isn't said to be counted twice" with scenarios {
   with_tool(() => {
-    _ = run_with_as(
+    _ = run_on(
       ["JE 5a-c,2,Box 1,Sherds"],
       ["1925,renumber,JE 5a,CG 9,,,,", "1926,renumber,CG 9,JE 5b,,,,"],
     )

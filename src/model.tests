@@ -3,6 +3,7 @@ import csv
 import random
 import tasks
 import ./audit
+import ./fixtures { example_notes, example_register, notes_csv, register_csv }
 import ./history
 import ./notes
 import ./records { Records }
@@ -347,24 +348,24 @@ fn Model.random_note(edit self, edit rng: random.Rng, verbs: [Verb], row: Int, d
       letter = u8(rng.below(12))
       parts: List<(Text, Int)> = [("{Char('a' + letter)}", taken), ("{Char('m' + letter)}", left)]
       Step {
-        cells: "divide,{named[0]},{parts[0].0}={taken};{parts[1].0}={left},,,{remark}",
+        cells: "divide,{named[0]},,{parts[0].0}={taken};{parts[1].0}={left},,,{remark}",
         is_followed: @divide(named[0], parts),
       }
     }
     :join if is_doubted => Step {
-      cells: "join,{several.join("+")},,,,{remark}",
+      cells: "join,{several.join("+")},,,,,{remark}",
       is_followed: @suggest(several, row, date.written, remark),
       is_firm: false,
       doubts: ["kept as possible, doubted join"],
     }
-    :join => Step { cells: "join,{several.join("+")},,,,{remark}", is_followed: @join(several) }
+    :join => Step { cells: "join,{several.join("+")},,,,,{remark}", is_followed: @join(several) }
     :possible_join => Step {
-      cells: "possible join,{several.join("+")},,,,{remark}",
+      cells: "possible join,{several.join("+")},,,,,{remark}",
       is_followed: @suggest(several, row, date.written, remark),
       is_firm: false,
     }
     :mend if is_doubted and named.size > 1 => Step {
-      cells: "mend,{named.join("+")},,,{other_box else ""},{remark}",
+      cells: "mend,{named.join("+")},,,,{other_box else ""},{remark}",
       is_followed: @suggest(named, row, date.written, remark),
       is_firm: false,
       doubts: ["kept as possible, doubted mend"],
@@ -372,7 +373,7 @@ fn Model.random_note(edit self, edit rng: random.Rng, verbs: [Verb], row: Int, d
     :mend => {
       doubts = named.filter_map(number => @doubt(number, none, try other_box, date))
       Step {
-        cells: "mend,{named.join("+")},,,{other_box else ""},{remark}",
+        cells: "mend,{named.join("+")},,,,{other_box else ""},{remark}",
         is_followed: @mend(named, other_box, date),
         doubts: doubts.map(kind => "applied, {kind}"),
       }
@@ -380,7 +381,7 @@ fn Model.random_note(edit self, edit rng: random.Rng, verbs: [Verb], row: Int, d
     :move => {
       doubts = named.filter_map(number => @doubt(number, other_box, box, date))
       Step {
-        cells: "move,{named.join("+")},,{other_box else ""},{box},{remark}",
+        cells: "move,{named.join("+")},,,{other_box else ""},{box},{remark}",
         is_followed: @move(named, box, date),
         doubts: doubts.map(kind => "applied, {kind}"),
       }
@@ -388,7 +389,7 @@ fn Model.random_note(edit self, edit rng: random.Rng, verbs: [Verb], row: Int, d
     :renumber => {
       new_numbers = random_new_numbers(edit rng, named.size)
       Step {
-        cells: "renumber,{named.join("+")},,,,{remark},{new_numbers.join("+")}",
+        cells: "renumber,{named.join("+")},{new_numbers.join("+")},,,,{remark}",
         if_in_use: @in_use_openings(named, new_numbers),
         is_followed: not is_doubted and @renumber(named, new_numbers),
       }
@@ -401,7 +402,7 @@ fn Model.random_note(edit self, edit rng: random.Rng, verbs: [Verb], row: Int, d
       }
 
       Step {
-        cells: "renumber,{old_numbers.join("+")},,,,,{new_numbers.join("+")}",
+        cells: "renumber,{old_numbers.join("+")},{new_numbers.join("+")}",
         if_in_use: @in_use_openings(old_numbers, new_numbers),
         is_followed: @renumber(old_numbers, new_numbers),
       }
@@ -498,19 +499,16 @@ fn Model.entered_twice(self) -> List<Text> {
   rows.sorted().map(row => "register {row}  all kept, entered twice")
 }
 
-fn remodel(register_csv: Str, notes_csv: Str) -> Records {
-  entries = register.parse(register_csv)
-  all_notes = notes.parse(notes_csv)
+fn remodel(register_text: Str, notes_text: Str) -> Records {
+  entries = register.parse(register_text)
+  all_notes = notes.parse(notes_text)
   all = records.build(entries, history.replay(entries, all_notes))
   expect audit.passes(entries, audit.numberings_in(all_notes), all)
   all
 }
 
 fn with_rows(entries: [Text], rows: [Text]) -> Records {
-  remodel(
-    "number,fragments,box,description\n{entries.join("\n")}",
-    "date,action,numbers,parts,from,to,remark,as\n{rows.join("\n")}",
-  )
+  remodel(register_csv(entries), notes_csv(rows))
 }
 
 // Why a note is set aside is left to storeroom.tests, since it may have several faults.
@@ -622,11 +620,8 @@ test "random histories in which parts go back by themselves match the model" (se
   }
 }
 
-const example_register: [u8] = embed "../example/register.csv"
-const example_notes: [u8] = embed "../example/notes.csv"
-
 test "damaged sheets are refused or add up" (damage: List<(Bool, u16, u8?)>) {
-  var register_bytes = copy example_register, notes_bytes = copy example_notes
+  var register_bytes = copy example_register.bytes, notes_bytes = copy example_notes.bytes
   for (is_register, position, new_byte) in damage.first_items(3) {
     edit bytes = if is_register { register_bytes } else { notes_bytes }
     at = Int(position) % bytes.size
@@ -640,8 +635,8 @@ const invisible_marks: [Str] = ["\u{200e}", "\u{200f}", "\u{61c}", "\u{200b}", "
 
 // Adds a blank row and a blank column, and puts a mark before some of the cells. Free text is left
 // alone, since it's copied to the records as it is.
-fn with_invisible_marks(sheet: [u8], edit rng: random.Rng) -> Text {
-  rows = csv.rows(sheet.utf8_lossy(), ',')
+fn with_invisible_marks(sheet: Str, edit rng: random.Rng) -> Text {
+  rows = csv.rows(sheet, ',')
   var writer = csv.Writer.for_programs(',')
   for at, row in rows + [List.filled(rows[0].size, "")] {
     for column, cell in row + [""] {
@@ -660,8 +655,7 @@ fn with_invisible_marks(sheet: [u8], edit rng: random.Rng) -> Text {
 
 test "sheets that look the same give the same records" (seed: u32) {
   var rng = random.new(seed)
-  register_csv = with_invisible_marks(example_register, edit rng)
-  notes_csv = with_invisible_marks(example_notes, edit rng)
-  expect remodel(register_csv, notes_csv)
-    == remodel(example_register.utf8_lossy(), example_notes.utf8_lossy())
+  register_text = with_invisible_marks(example_register, edit rng)
+  notes_text = with_invisible_marks(example_notes, edit rng)
+  expect remodel(register_text, notes_text) == remodel(example_register, example_notes)
 }

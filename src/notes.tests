@@ -1,21 +1,20 @@
 import random
-
-fn parse_rows(rows: Str) -> List<Note> { parse("date,action,numbers,parts,from,to,remark\n{rows}") }
+import ./fixtures { notes_of }
 
 fn mistake(row: Str) -> Text {
-  _ = parse_rows(row) catch e { return e.mistakes[0].message }
+  _ = notes_of([row]) catch e { return e.mistakes[0].message }
   "no mistake"
 }
 
 test "each action is read" {
-  found = parse_rows("""
-    1932,divide,JE 1,a=12; B-c = ٢
-    1932,Mend,JE 1a + JE 2,,,Box 1,with shellac
-    1932,join,"JE 3-4, JE 3"
-    1932,possible  join,JE 3-4
-    1932,join?,JE 3-4
-    1932,move,JE 3,,Box 1,Box 2
-    """)
+  found = notes_of([
+    "1932,divide,JE 1,,a=12; B-c = ٢",
+    "1932,Mend,JE 1a + JE 2,,,,Box 1,with shellac",
+    `1932,join,"JE 3-4, JE 3"`,
+    "1932,possible  join,JE 3-4",
+    "1932,join?,JE 3-4",
+    "1932,move,JE 3,,,Box 1,Box 2",
+  ])
   expect found.map(note => note.action) == [
     :divide([
       Part { letters: "a", fragments: 12 },
@@ -34,14 +33,15 @@ test "each action is read" {
 }
 
 test "a date may be a day, a month or a year" {
-  found = parse_rows("1932-05-17,mend,1\n1932-02,mend,1\n١٩٣٢,mend,1")
+  found = notes_of(["1932-05-17,mend,1", "1932-02,mend,1", "١٩٣٢,mend,1"])
   expect found.map(note => "{note.date.first} {note.date.last}")
     == ["1932-05-17 1932-05-17", "1932-02-01 1932-02-29", "1932-01-01 1932-12-31"]
 }
 
 test "notes are put in date order, and then in the order of their rows" {
   dates = ["9999", "1932-05-02", "1932-05", "1932-05-02", "1932-01-01", "1932"]
-  found = parse_rows(dates.map(date => "{date},mend,1").join("\n"))
+  rows = dates.map(date => "{date},mend,1")
+  found = notes_of(rows)
   expect in_date_order(found).map(note => note.row) == [6, 7, 4, 3, 5, 2]
 }
 
@@ -54,26 +54,18 @@ test "a note that doesn't fit its action is refused" {
   expect mistake("1932,glue,1")
     == `"glue" isn't one of divide, mend, join, possible join, move, renumber`
   expect mistake("1932,join,1+1") == "a join needs at least two numbers"
-  expect mistake("1932,join,1+2,,,Box 1") == "a join doesn't use the to column"
+  expect mistake("1932,join,1+2,,,,Box 1") == "a join doesn't use the to column"
   expect mistake("1932,join,1+2?").starts_with(`"2?" isn't a number`)
   expect mistake("1932,move,1") == "the to column is blank"
-  expect mistake("1932,divide,1-2,a-b=1") == "a divide takes one number"
-  expect mistake("1932,divide,1,a=1") == "a divide needs at least two parts"
-  expect mistake("1932,divide,1,a-b=1;b=1") == "part b is listed twice"
-  expect mistake("1932,divide,1,a;b") == `"a" isn't a part and its count, such as a=12`
-  expect mistake("1932,divide,1,a=0;b=1") == `"0" isn't a count of one or more fragments`
-}
-
-fn renumbering_mistake(cells: Str) -> Text {
-  _ = parse("date,action,numbers,as,parts,from,to\n1925,{cells}") catch e {
-    return e.mistakes[0].message
-  }
-
-  "no mistake"
+  expect mistake("1932,divide,1-2,,a-b=1") == "a divide takes one number"
+  expect mistake("1932,divide,1,,a=1") == "a divide needs at least two parts"
+  expect mistake("1932,divide,1,,a-b=1;b=1") == "part b is listed twice"
+  expect mistake("1932,divide,1,,a;b") == `"a" isn't a part and its count, such as a=12`
+  expect mistake("1932,divide,1,,a=0;b=1") == `"0" isn't a count of one or more fragments`
 }
 
 test "old and new numbers pair off in the order written" {
-  note = parse("date,action,numbers,as\n1925,Renumber,TR 3 + TR 1-2,JE 12; JE 9a-b")[0]
+  note = notes_of(["1925,Renumber,TR 3 + TR 1-2,JE 12; JE 9a-b"])[0]
   :renumber(new_numbers) = note.action else panic("not a renumbering")
   expect "{note.numbers} {new_numbers}" == "[TR 3, TR 1, TR 2] [JE 12, JE 9a, JE 9b]"
 }
@@ -93,17 +85,30 @@ test "a renumbering whose numbers don't pair off is refused" {
     ("1,7,,,A", "a renumber doesn't use the to column"),
   )
 
-  expect renumbering_mistake("renumber,{cells}") == message
+  expect mistake("1925,renumber,{cells}") == message
 }
 
 test "no other action uses the as column" {
   verb = each("divide", "mend", "join", "possible join", "move")
-  expect renumbering_mistake("{verb},1,7") == "a {verb} doesn't use the as column"
+  expect mistake("1925,{verb},1,7") == "a {verb} doesn't use the as column"
 }
 
 test "a cell with only an invisible mark doesn't name a box" {
-  expect mistake("1932,move,1,,,\u{200f}") == "the to column is blank"
-  expect parse_rows("1932,mend,1+2,,,\u{200f}")[0].action == :mend(none)
+  expect mistake("1932,move,1,,,,\u{200f}") == "the to column is blank"
+  expect notes_of(["1932,mend,1+2,,,,\u{200f}"])[0].action == :mend(none)
+}
+
+test "the optional columns may come in any order, or be left out" {
+  (row, headings, cells) = each(
+    ("divide,1,,a-b=1", "parts", "divide,1,a-b=1"),
+    ("move,1,,,A,B,seen", "parts,from,to,remark", "move,1,,A,B,seen"),
+    ("move,1,,,A,B", "to,from", "move,1,B,A"),
+    ("renumber,1,7", "as", "renumber,1,7"),
+    ("renumber,1,7,,,,seen", "parts,from,to,remark,as", "renumber,1,,,,seen,7"),
+  )
+
+  expect parse("date,action,numbers,{headings}\n1932,{cells}") == notes_of(["1932,{row}"])
+  expect parse("date,action,numbers\n1932,join,1-2") == notes_of(["1932,join,1-2"])
 }
 
 test "a column that isn't understood is refused" {
@@ -168,7 +173,7 @@ fn Typing.of(self, text: Str) -> Text {
     .join("")
 }
 
-fn is_doubted(remark: Str) -> Bool { parse_rows("1932,join,1+2,,,,{remark}")[0].is_doubted() }
+fn is_doubted(remark: Str) -> Bool { notes_of(["1932,join,1+2,,,,,{remark}"])[0].is_doubted() }
 
 test "a remark of doubt is seen however it's typed, and whatever is around it" {
   typing = each(Typing.all)

@@ -1,17 +1,16 @@
 import ./audit
-import ./notes
+import ./fixtures { entries_of, notes_of }
 
 fn records_of(register_rows: [Str], note_rows: [Str]) -> Records {
-  entries = register.parse("number,fragments,box,description\n{register_rows.join("\n")}")
-  all_notes = notes.parse("date,action,numbers,parts,from,to,remark\n{note_rows.join("\n")}")
-  build(entries, history.replay(entries, all_notes))
+  entries = entries_of(register_rows)
+  build(entries, history.replay(entries, notes_of(note_rows)))
 }
 
 fn jar_and_lid() -> Records {
   records_of(
     ["10,1,Box 10,Lid", "9,40,Box 9,Sherds", "2,3,box 9,Jar"],
     [
-      "1929,join?,9+10", "1930,divide,9,b=35;a=5", "1931,mend,9a+2", "1932,join,10+9a",
+      "1929,join?,9+10", "1930,divide,9,,b=35;a=5", "1931,mend,9a+2", "1932,join,10+9a",
       "1932,join?,10+2",
     ],
   )
@@ -56,14 +55,13 @@ test "finds with the same number get different names" {
 }
 
 test "a renumbered piece is named by its new number, and found under all of them" {
-  entries = register.parse("number,fragments,box,description\n1,3,A,Jar\n2,1,B,Lid")
-  all_notes = notes.parse("""
-    date,action,numbers,as,parts
-    1920,divide,1,,a=2;b=1
-    1921,join,1a+2
-    1922,renumber,1,5
-    1923,renumber,5b,7
-    """)
+  entries = entries_of(["1,3,A,Jar", "2,1,B,Lid"])
+  all_notes = notes_of([
+    "1920,divide,1,,a=2;b=1",
+    "1921,join,1a+2",
+    "1922,renumber,1,5",
+    "1923,renumber,5b,7",
+  ])
   all = build(entries, history.replay(entries, all_notes))
   expect all.finding_list.map(it => it.line()) == [
     "1|2|2|5a|5a|2|A", "1|2|1|7|7|7|A", "1a|2|2|5a|5a|2|A", "1b|2|1|7|7|7|A", "2|3|1|2|2|2|B",
