@@ -1,3 +1,6 @@
+import server/scenarios { CommandResult }
+import ./main { kinds, lines, rim_and_base, run_on, with_tool }
+
 // The same text, with its digits in the script that has this zero.
 fn in_digits(text: Str, zero: Char) -> Text {
   text.char_list()
@@ -69,4 +72,96 @@ test "a date needs no gaps, and hides no other May" {
   date = each("May 1932", "17MAY1932", "May5th1932", "May 5, 1932")
   expect not has_doubt("{date} and {date}")
   expect has_doubt(each("may {date}", "{date} may", "{date}, may 2 fit"))
+}
+
+test "a mend whose remark doubts it is kept as a possible join" with scenarios {
+  with_tool(() => {
+    outcome = run_on(rim_and_base + ["JE 3,1,Box 2,Handle"], [
+      "1932,mend,JE 1 + JE 2,,,,,possibly?",
+      "1933,mend,JE 2 + JE 3,,,,Box 9,may fit",
+    ])
+    expect outcome == CommandResult {
+      exit_code: 1,
+      stdout: "6 fragments, 3 objects, 3 components, 2 boxes, 2 contradictions\n",
+    }
+
+    expect lines("records/components.csv")[1..] == [
+      "JE 1,JE 1,Box 1,3,false,JE 1,Rim",
+      "JE 2,JE 2,Box 1,2,false,JE 2,Base",
+      "JE 3,JE 3,Box 2,1,false,JE 3,Handle",
+    ]
+    expect lines("records/possible_joins.csv")[1..] == [
+      "2,1932,JE 1,JE 1,false,possibly?",
+      "2,1932,JE 2,JE 2,false,possibly?",
+      "3,1933,JE 2,JE 2,false,may fit",
+      "3,1933,JE 3,JE 3,false,may fit",
+    ]
+    expect lines("records/contradictions.csv")[1]
+      == `notes,2,1932,doubted mend,kept as possible,"The remark doubts this mend, so it's kept as a possible join. Nothing was mended or moved."`
+  })
+}
+
+test "a mend of one number is made whatever its remark" with scenarios {
+  with_tool(() => {
+    expect run_on(rim_and_base, ["1932,mend,JE 1,,,,Box 2,the glue is probably shellac"])
+      == CommandResult {
+        stdout: "5 fragments, 2 objects, 2 components, 2 boxes, 0 contradictions\n",
+      }
+
+    expect lines("records/components.csv")[1] == "JE 1,JE 1,Box 2,3,true,JE 1,Rim"
+  })
+}
+
+test "a join that was fitted in May is made, and one that may belong isn't" with scenarios {
+  with_tool(() => {
+    joins = ["2005,join,JE 1 + JE 2,,,,,fitted May 2005", "2006,join,JE 2 + JE 3,,,,,may belong"]
+    expect run_on(["JE 1-3,1,Box 1,Sherd"], joins) == CommandResult {
+      exit_code: 1,
+      stdout: "3 fragments, 2 objects, 3 components, 1 box, 1 contradiction\n",
+    }
+  })
+}
+
+test "May is doubt unless a year follows it, with or without a day" with scenarios {
+  with_tool(() => {
+    outcome = run_on(
+      ["JE 1-14,1,Box 1,Sherd"],
+      [
+        "1960,join,JE 1-2,,,,,may 2 be the lid of 1",
+        "1960,join,JE 3-4,,,,,may 1202 be the rest",
+        "1960,join,JE 5-6,,,,,seen May 17",
+        `1960,mend,JE 7-8,,,,,"fitted May 5, 1941"`,
+        "1960,mend,JE 9-10,,,,,glued 17-May-1932",
+        "1960,mend,JE 11-12,,,,,May ١٩٣٢",
+        "1960,mend,JE 13-14,,,,,May 3rd 1950",
+      ],
+    )
+    expect kinds() == ["2: doubted join", "3: doubted join", "4: doubted join"]
+    expect outcome == CommandResult {
+      exit_code: 1,
+      stdout: "14 fragments, 10 objects, 10 components, 1 box, 3 contradictions\n",
+    }
+  })
+}
+
+test "a word of doubt is seen in pasted text" with scenarios {
+  with_tool(() => {
+    outcome = run_on(
+      ["JE 1-12,1,Box 1,Sherd"],
+      [
+        "1932,join,JE 1-2,,,,,pos\u{200b}sibly",
+        "1932,join,JE 3-4,,,,,\u{6cc}بدو",
+        "1932,join,JE 5-6,,,,,يح\u{200c}تمل",
+        "1932,join,JE 7-8,,,,,مم\u{6a9}ن",
+        "1932,join,JE 9-10,,,,,fits\u{200b}perhaps",
+        "1932,mend,JE 11-12,,,,,the break mat\u{200b}ches",
+      ],
+    )
+    expect outcome == CommandResult {
+      exit_code: 1,
+      stdout: "12 fragments, 11 objects, 11 components, 1 box, 5 contradictions\n",
+    }
+
+    expect kinds() == List.filled_by(5, at => "{at + 2}: doubted join")
+  })
 }
