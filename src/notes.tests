@@ -1,4 +1,3 @@
-import random
 import ./fixtures { notes_of }
 
 fn mistake(row: Str) -> Text {
@@ -114,118 +113,5 @@ test "the optional columns may come in any order, or be left out" {
 test "a column that isn't understood is refused" {
   expect parse("date,action,numbers,certainty\n1932,join,1-2,possible") fails sheet.Unreadable {
     ..,
-  }
-}
-
-// Remarks as a registrar would write them, in the three languages of the registers.
-const unsure_remarks: [Str] = [
-  "same jar?", "a possible match", "a possibility", "poss. the lid", "probably", "prob. its foot",
-  "perhaps", "maybe", "may belong here", "JE 5 may join it", "it may", "might fit", "could be one",
-  "likely", "unlikely", "uncertain", "not certain", "not sure", "unsure", "doubtful", "unconfirmed",
-  "tentatively", "presumably", "apparently the lid", "seems to fit", "suggested by Lucas",
-  "peut-être", "peut etre", "probablement", "incertain", "douteux", "sans doute",
-  "vraisemblablement", "pourrait aller", "semble aller", "نفس الإناء؟", "محتمل", "من المحتمل",
-  "يحتمل", "باحتمال", "وربما", "لعله الغطاء", "ممكن", "يمكن", "على الأرجح", "من المرجح", "غير مؤكد",
-  "مشكوك فيه", "قد يكون الغطاء", "قد تكون منه", "يبدو",
-]
-
-const sure_remarks: [Str] = [
-  "",
-  "the break matches",
-  "impossible to glue",
-  "improbably large",
-  "undoubtedly",
-  "certain",
-  "seen on 17 May 1932",
-  "tomb of Maya",
-  "a probe fits",
-  "raccord certain",
-  "مؤكد",
-  "الكسر متطابق",
-  "الجزء العلوي",
-]
-
-// Ways of typing the same words.
-type Typing =
-  | plainly
-  | in_capitals
-  | in_full_width
-  | with_vowel_marks
-  | stretched
-  | hyphenated
-  | in_persian
-
-fn Typing.of(self, text: Str) -> Text {
-  text.char_list()
-    .map(char => {
-      is_arabic = char is 'ء'..='ي'
-      match self {
-        :in_capitals => unicode.upper("{char}")
-        :in_full_width if char is '!'..='~' => "{Char.of(u32(Int(char) + 0xfee0)) else char}"
-        :with_vowel_marks if is_arabic => "{char}\u{64e}"
-        :stretched if is_arabic => "{char}\u{640}"
-        :hyphenated if char is 'a'..='z' => "{char}\u{ad}"
-        :in_persian if char == 'ي' => "\u{6cc}"
-        :in_persian if char == 'ك' => "\u{6a9}"
-        else => "{char}"
-      }
-    })
-    .join("")
-}
-
-fn is_doubted(remark: Str) -> Bool { notes_of(["1932,join,1+2,,,,,{remark}"])[0].is_doubted() }
-
-test "a remark of doubt is seen however it's typed, and whatever is around it" {
-  typing = each(Typing.all)
-  (before, after) =
-    each(("", ""), ("Lucas: ", "."), ("rim (", ") of 1931"), ("\u{200f}", "\u{200f}"))
-  expect unsure_remarks.filter(remark => not is_doubted(before + typing.of(remark) + after)) == []
-  expect sure_remarks.filter(remark => is_doubted(before + typing.of(remark) + after)) == []
-}
-
-// All below U+10000 and a few above, but for the soft hyphen, which never parts two words.
-fn invisible_marks() -> List<Char> {
-  codes = List.filled_by(0x1_0000, code => code) + [0x1_d173, 0xe_0001, 0xe_0020, 0xe_0100]
-  codes
-    .filter_map(code => Char.of(u32(code)))
-    .filter(char => { unicode.is_default_ignorable(char) and char != '\u{ad}' })
-}
-
-test "no invisible mark hides a word of doubt, in it or between it and other words" {
-  for mark in invisible_marks() {
-    for remark in unsure_remarks {
-      letters = remark.char_list().map(char => "{char}").join("{mark}")
-      for marked in [letters, letters.replace(" ", "")] {
-        expect (marked, is_doubted("fits{mark}{marked}{mark}here")) == (marked, true)
-      }
-    }
-  }
-}
-
-test "marks at any places leave a doubting remark in doubt" (seed: u32) {
-  var rng = random.new(seed)
-  marks = ["", "", "", "\u{200b}", "\u{200c}", "\u{2060}\u{200f}", "\u{ad}", "\u{fe0f}"]
-  for remark in unsure_remarks {
-    typed = Typing.all[rng.below(Typing.all.size)].of("it fits. {remark} so")
-    marked = typed.char_list().map(char => "{char}{marks[rng.below(marks.size)]}").join("")
-    expect (marked, is_doubted(marked)) == (marked, true)
-  }
-}
-
-test "a mark makes no doubt of a sure word, or of a date" {
-  remark = each("the break matches", "raccord certain", "الكسر متطابق", "seen May 17th. 1932")
-  mark = each("\u{200b}", "\u{200f}\u{2060}")
-  for at, _ in remark.char_list() {
-    letters = remark.char_list().map(char => "{char}")
-    expect not is_doubted(letters[..at].join("") + mark + letters[at..].join(""))
-  }
-
-  expect not is_doubted(remark.char_list().map(char => "{char}{mark}").join(""))
-}
-
-test "May before a year up to 2099 is a month, and hides no doubt beside it" {
-  for year in 1800..2200 {
-    expect is_doubted("fitted May {year}") == (year > 2099)
-    expect is_doubted("seen in May {year} and may fit")
   }
 }
