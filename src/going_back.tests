@@ -186,3 +186,25 @@ test "a find that can't go back isn't said to be counted twice" with scenarios {
     ]
   })
 }
+
+test "a report of a number in use says whose number it is" with scenarios {
+  with_tool(() => {
+    entries = ["JE 5a-b,1,Box 1,Sandal", "JE 6,1,Box 1,Bead", "JE 7,1,Box 1,Scarab"]
+    outcome = run_on(entries, [
+      "1925,renumber,JE 5a,CG 9,,,,",
+      "1926,renumber,CG 9,JE 5,,,,",
+      "1927,renumber,JE 6,JE 7,,,,",
+      "1928,renumber,JE 6,CG 9,,,,",
+    ])
+    expect outcome == CommandResult {
+      exit_code: 1,
+      stdout: "4 fragments, 4 objects, 4 components, 1 box, 3 contradictions\n",
+    }
+
+    expect lines("records/contradictions.csv")[1..] == [
+      `notes,3,1926,number in use,set aside,"The find can't go back to JE 5. By itself, a part can go back only to letters that it has borne, and doesn't bear now."`,
+      `notes,4,1927,number in use,set aside,"JE 7 is already in the register, in row 4. If that's the same find, it may be counted twice."`,
+      "notes,5,1928,number in use,set aside,CG 9 had already been given by an earlier note.",
+    ]
+  })
+}

@@ -36,6 +36,10 @@ pub fn found_under(start: Str) -> List<Text> { cells("finding_list", start, 0, 3
 // Each contradiction's row and kind.
 pub fn kinds() -> List<Text> { cells("contradictions", "", 1, 3) }
 
+pub fn refused(sheet_name: Str, row: Int, message: Str) -> CommandResult {
+  CommandResult { exit_code: 2, stderr: "remodel: {sheet_name}.csv, row {row}: {message}\n" }
+}
+
 pub const rim_and_base: [Str] = ["JE 1,3,Box 1,Rim", "JE 2,2,Box 1,Base"]
 
 test "the example is remodeled" with scenarios {
@@ -93,6 +97,67 @@ test "a contradiction of any outcome gives exit 1, even if it's the only one" wi
   })
 }
 
+test "a possible join lists each object on each of its sides" with scenarios {
+  with_tool(() => {
+    entries = ["JE 1,4,Box 1,Sherds", "JE 2,1,Box 2,Jar", "JE 3,1,Box 3,Lid"]
+    outcome = run_on(entries, [
+      "1930,divide,JE 1,,a=1; b=3,,,",
+      "1931,possible join,JE 1 + JE 2,,,,,same fabric",
+      "1932,join?,JE 2 + JE 3,,,,,",
+    ])
+    expect outcome == CommandResult {
+      stdout: "6 fragments, 4 objects, 4 components, 3 boxes, 0 contradictions\n",
+    }
+
+    expect cells("possible_joins", "", 0, 3)
+      == ["3: JE 1a", "3: JE 1b", "3: JE 2", "4: JE 2", "4: JE 3"]
+  })
+}
+
+test "faulty divisions, mends and moves each have their kind of report" with scenarios {
+  with_tool(() => {
+    entries = ["JE 1,10,Box 1,Sherds", "JE 2,1,Box 2,Jar"]
+    outcome = run_on(entries, [
+      "1930,divide,JE 1,,a=4; b=5,,,",
+      "1931,divide,JE 1,,a=4; b=6,,,",
+      "1932,divide,JE 1b,,a=1; c=5,,,",
+      "1933,mend,JE 1a + JE 2,,,,,",
+      "1934,move,JE 1b,,,Box 9,Box 3,",
+      "1935,move,JE 1,,,,Box 4,",
+    ])
+    expect outcome == CommandResult {
+      exit_code: 1,
+      stdout: "11 fragments, 3 objects, 3 components, 3 boxes, 5 contradictions\n",
+    }
+
+    expect kinds() == [
+      "2: counts differ", "4: letter in use", "5: mend has no box", "6: not in that box",
+      "7: parts apart",
+    ]
+  })
+}
+
+test "a bag's parts are one object only if the bag had been joined" with scenarios {
+  with_tool(() => {
+    entries = [
+      "JE 1,4,Box 1,Sherds",
+      "JE 2,1,Box 2,Bowl",
+      "JE 3,2,Box 1,Sherds",
+      "JE 4-5,1,Box 3,Jar",
+    ]
+    outcome = run_on(entries, [
+      "1930,join,JE 1 + JE 2,,,,,",
+      "1931,divide,JE 1,,a=1; b=3,,,",
+      "1932,divide,JE 3,,a-b=1,,,",
+      "1933,mend,JE 3a + JE 4,,,,Box 3,",
+      "1933,mend,JE 3b + JE 5,,,,Box 4,",
+    ])
+    expect outcome == CommandResult {
+      stdout: "9 fragments, 3 objects, 5 components, 4 boxes, 0 contradictions\n",
+    }
+  })
+}
+
 test "a mend into another box is reported if a move may have come after it" with scenarios {
   with_tool(() => {
     moved = "1930,move,JE 1,,,,Box 2,"
@@ -129,6 +194,24 @@ test "a move to the same box doesn't hide an earlier one that may have come last
   })
 }
 
+test "a spreadsheet's export is read, however it spells numbers and boxes" with scenarios {
+  with_tool(() => {
+    write_file(
+      "register.csv",
+      """
+        \u{feff}Site;Number;Box;Fragments;Description
+        Giza;je 1209-11;Box3;٤;Sherds, red
+        Giza;JE 045;BOX 3;1;Lid
+        Giza;JE 45;Box 30;1;Jar
+
+        """,
+    )
+    expect run_command(without_notes) == CommandResult {
+      stdout: "14 fragments, 5 objects, 5 components, 2 boxes, 0 contradictions\n",
+    }
+  })
+}
+
 test "mistakes in both sheets are reported, and nothing is written" with scenarios {
   with_tool(() => {
     write_file("register.csv", register_csv(["JE 1,,A,"]))
@@ -146,10 +229,6 @@ test "mistakes in both sheets are reported, and nothing is written" with scenari
     expect run_command("lost.csv -o records")
       == CommandResult { exit_code: 2, stderr: "remodel: lost.csv: no such file or folder\n" }
   })
-}
-
-fn refused(sheet_name: Str, row: Int, message: Str) -> CommandResult {
-  CommandResult { exit_code: 2, stderr: "remodel: {sheet_name}.csv, row {row}: {message}\n" }
 }
 
 test "a division that gives a letter twice is refused" with scenarios {

@@ -70,6 +70,15 @@ test "someone else's file in the folder is never lost" with scenarios {
   })
 }
 
+test "a letter in the folder is kept by a run with no notes" with scenarios {
+  with_tool(() => {
+    write_file("register.csv", register_csv(["JE 1,1,Box 1,Statue"]))
+    write_file("records/letter.txt", "About the statue\n")
+    expect run_command(without_notes) == would_lose("letter.txt")
+    expect read_file("records/letter.txt") == "About the statue\n"
+  })
+}
+
 test "someone else's file is kept, even if it has the name of one of ours" with scenarios {
   name = each("objects.csv", ".remodel-checksums")
   text = each(

@@ -279,3 +279,21 @@ test "a word of doubt is seen in pasted text" with scenarios {
     expect kinds() == List.filled_by(5, at => "{at + 2}: doubted join")
   })
 }
+
+test "a soft hyphen parts no words, and a dash isn't a hyphen in a date" with scenarios {
+  with_tool(() => {
+    entries = ["JE 1-8,1,Box 1,Sherd"]
+    outcome = run_on(entries, [
+      "1950,join,JE 1-2,,,,,im\u{ad}possible to glue",
+      "1950,join,JE 3-4,,,,,per\u{ad}haps",
+      "1950,join,JE 5-6,,,,,fitted May 5\u{60c} 1941",
+      "1950,join,JE 7-8,,,,,fitted May\u{2013}1932",
+    ])
+    expect outcome == CommandResult {
+      exit_code: 1,
+      stdout: "8 fragments, 6 objects, 8 components, 1 box, 2 contradictions\n",
+    }
+
+    expect kinds() == ["3: doubted join", "5: doubted join"]
+  })
+}

@@ -1,6 +1,6 @@
 // The command on finds that are given new numbers. going_back.tests has those that take old ones.
 import server/scenarios { CommandResult, read_file }
-import ./main { found_under, kinds, lines, run_on, with_tool }
+import ./main { found_under, kinds, lines, refused, run_on, with_tool }
 
 test "a find is followed through a chain of numbers, and notes may use any of them" with scenarios {
   with_tool(() => {
@@ -173,5 +173,12 @@ test "a renumbering whose lists differ in length is refused" with scenarios {
     }
 
     expect read_file("records/objects.csv") is none
+  })
+}
+
+test "a renumbering that gives a number and its own part is refused" with scenarios {
+  with_tool(() => {
+    expect run_on(["TR 1-2,1,Box 1,Shabti"], ["1925,renumber,TR 1-2,JE 9 + JE 9b,,,,"])
+      == refused("notes", 2, "the as column has both JE 9 and its part JE 9b")
   })
 }
