@@ -4,6 +4,7 @@
 import ./groups { has_no_repeats }
 import ./notes { Part }
 import ./numbers { Number }
+import ./problems { Refusal }
 import ./register { Count, Entry }
 
 // A position in `Lots.all`.
@@ -309,9 +310,16 @@ pub fn Lots.is_free_for(self, number: Number, id: LotId) -> Bool {
   ids.all(other => other == id)
 }
 
+// A division or a renumbering has to use the latest number. `ids` are the lots that it leads to.
+pub fn Lots.check_not_renumbered(self, number: Number, ids: [LotId]) {
+  for id in ids {
+    if not @is_current(number, id) { fail Refusal.already_renumbered(number, @all[id].number()) }
+  }
+}
+
 // Whether a number that leads to this lot was last given since the lot was last renumbered. Going
 // back gives the plain number again, but only the letters that the pieces then take.
-pub fn Lots.is_current(self, number: Number, id: LotId) -> Bool {
+fn Lots.is_current(self, number: Number, id: LotId) -> Bool {
   require id < @all.size
   claim result == is_current(@all, number, id)
 

@@ -119,26 +119,29 @@ spec fn follows_mend(was: Storeroom, wanted: [Number], to: StorageBox?, now: Sto
     }
 }
 
-// Each piece that an old number leads to takes the new one. A part of it keeps its own letters.
 spec fn follows_renumbering(
   was: Storeroom,
   wanted: [Number],
   new_numbers: [Number],
   now: Storeroom,
 ) -> Bool {
-  all = was.lots.all
   identical(now.components, was.components)
     and identical(now.objects, was.objects)
     and identical(now.details, was.details)
-    and now.lots.all.size == all.size
+    and are_renumbered(was.lots.all, wanted, new_numbers, now.lots.all)
+}
+
+// Each piece that an old number leads to takes the new one. A part of it keeps its own letters.
+spec fn are_renumbered(was: [Lot], wanted: [Number], new_numbers: [Number], now: [Lot]) -> Bool {
+  now.size == was.size
     and new_numbers.size == wanted.size
-    and (every id, lot in all {
-      now.lots.all[id] == lot or any number in wanted { leads_to(all, number, id) }
+    and (every id, lot in was {
+      now[id] == lot or any number in wanted { leads_to(was, number, id) }
     })
     and every at, number in wanted {
-      every id, lot in all {
-        if leads_to(all, number, id) {
-          now.lots.all[id].is_renumbered(lot, label_for(all, id, number, new_numbers[at]))
+      every id, lot in was {
+        if leads_to(was, number, id) {
+          now[id].is_renumbered(lot, label_for(was, id, number, new_numbers[at]))
         }
       }
     }

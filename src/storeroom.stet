@@ -1,6 +1,6 @@
 // The storeroom on one day: its lots, the components and objects that they make up, and where each
 // component is. A note takes it to the next state.
-part rules
+part renumbering, rules
 
 import time { Date }
 import ./groups { Groups }
@@ -113,7 +113,7 @@ pub fn Storeroom.apply(edit self, note: Note) -> List<Doubt> {
     :join if note.is_doubted() => return [:doubted_join]
     :join => @join(named, note)
     :possible_join => {}
-    :renumber(new_numbers) => @renumber(named, new_numbers, note)
+    :renumber(new_numbers) => renumber(edit @lots, named, new_numbers, note)
   }
 
   []
@@ -190,7 +190,7 @@ fn Storeroom.divide(edit self, named: Named, parts: [Part]) {
     leads_to_itself(@lots, number, at, other)
   }
 
-  @check_not_renumbered(named)
+  @lots.check_not_renumbered(number, lots)
   whole = @lots.all[id]
   if not whole.is_present() or whole.number() != number { fail Refusal.already_divided(number) }
   if @component_of(id).mend_row is some(row) { fail Refusal.divides_mended(number, row) }
@@ -226,199 +226,6 @@ fn Storeroom.divide(edit self, named: Named, parts: [Part]) {
   }
 
   prove splits(old self, id, parts, self)
-}
-
-fn Storeroom.renumber(edit self, named: [Named], new_numbers: [Number], note: Note) {
-  proved require stands_for(named, @lots.all, note.numbers)
-  require new_numbers.size == named.size
-  claim if fails { identical(self, old self) }
-  claim @lots.registered == old @lots.registered
-  claim succeeds == can_renumber(old @lots.all, note, new_numbers)
-  claim if succeeds {
-    follows_renumbering(old self, note.numbers, new_numbers, self)
-  }
-
-  if remarks.has_doubt(note.remark) { fail Refusal.doubted_renumbering }
-  in_use = @numbers_in_use(named, new_numbers, note)
-  for at, each in named {
-    invariant every done in 0..at {
-      (is_available(@lots.all, note.numbers, new_numbers, new_numbers[done].stem())
-          or is_return(@lots.all, note.numbers[done], new_numbers[done]))
-        and can_become(@lots.all, note.numbers[done], new_numbers[done])
-    }
-
-    @check_pair(each, new_numbers[at], in_use) catch :number_in_use(new) {
-      fail @why_in_use(new, named, new_numbers)
-    }
-  }
-
-  labels = @labels(named, new_numbers, note)
-  prove every at, number in note.numbers {
-    every id in 0..@lots.all.size {
-      if leads_to(@lots.all, number, id) {
-        labels.get(id) == label_for(@lots.all, id, number, new_numbers[at])
-      }
-    }
-  }
-
-  prove every id, label in labels {
-    any at, number in note.numbers {
-      leads_to(@lots.all, number, id) and label == label_for(@lots.all, id, number, new_numbers[at])
-    }
-  }
-
-  prove every new in new_numbers { @lots.has(new.stem()) == @lots.by_number.has(new.stem()) }
-  @lots.renumber(labels)
-}
-
-// The new numbers, without their letters, that have been given and can't be gone back to whole.
-fn Storeroom.numbers_in_use(
-  self,
-  named: [Named],
-  new_numbers: [Number],
-  note: Note,
-) -> Set<Number> {
-  proved require stands_for(named, @lots.all, note.numbers) and new_numbers.size == named.size
-  claim every new in new_numbers {
-    result.has(new.stem()) != is_available(@lots.all, note.numbers, new_numbers, new.stem())
-  }
-
-  var takers = Map<Number, Set<LotId>>()
-  for at, each in named {
-    invariant every new in new_numbers[..at] {
-      takers.has(new.stem()) == is_given(@lots.all, new.stem())
-    }
-
-    invariant every stem, pieces in takers {
-      is_given(@lots.all, stem) and every id: LotId {
-        pieces.has(id) == takes(@lots.all, note.numbers[..at], new_numbers, stem, id)
-      }
-    }
-
-    stem = new_numbers[at].stem()
-    if @lots.has(stem) { takers.get_or_insert(stem, Set()).extend(each.lots) }
-  }
-
-  var in_use = Set<Number>()
-  for stem, pieces in takers {
-    invariant every done: Number {
-      in_use.has(done)
-        == (takers.has(done)
-          and not _rest.has(done)
-          and not is_available(@lots.all, note.numbers, new_numbers, done))
-    }
-
-    is_borne = pieces.any(lot => @lots.all[lot].number().has_same_stem(stem))
-    if is_borne or not @lots.leads_just_to(stem, pieces) { in_use.add(stem) }
-  }
-
-  in_use
-}
-
-fn Storeroom.check_pair(self, named: Named, new: Number, in_use: Set<Number>) {
-  proved require stands_for([named], @lots.all, [named.number])
-  claim succeeds
-    == ((not in_use.has(new.stem()) or is_return(@lots.all, named.number, new))
-      and can_become(@lots.all, named.number, new))
-
-  @check_not_renumbered(named)
-  if (in_use.has(new.stem()) and not @is_return(named, new))
-      or not named.lots.all(lot => @lots.is_free_for(@next_number(lot, named.number, new), lot)) {
-    fail Refusal.number_in_use(new)
-  }
-
-  for lot in named.lots {
-    present = @lots.all[lot].number()
-    if @lots.is_ambiguous(present) { fail Refusal.ambiguous_number(present) }
-    if present != named.number and not new.letters.is_empty() {
-      fail Refusal.already_divided(named.number)
-    }
-  }
-}
-
-// If the number already leads to a piece that the note gives it to, it isn't another find's.
-fn Storeroom.why_in_use(self, new: Number, named: [Named], new_numbers: [Number]) -> Refusal {
-  stem = new.stem()
-  for at, each in named {
-    if new_numbers[at].has_same_stem(stem) and each.lots.any(lot => @lots.leads_to(stem, lot)) {
-      return :cannot_go_back(new)
-    }
-  }
-
-  :number_in_use(new)
-}
-
-fn Storeroom.is_return(self, named: Named, new: Number) -> Bool {
-  proved require stands_for([named], @lots.all, [named.number])
-  claim result == is_return(@lots.all, named.number, new)
-
-  if new.letters.is_empty() { return false }
-  named.lots.all(lot => @lots.answers_to(lot, new) and @lots.all[lot].number() != new)
-}
-
-fn Storeroom.check_not_renumbered(self, named: Named) {
-  for lot in named.lots {
-    if not @lots.is_current(named.number, lot) {
-      fail Refusal.already_renumbered(named.number, @lots.all[lot].number())
-    }
-  }
-}
-
-// What each piece of the old numbers is to be called.
-fn Storeroom.labels(self, named: [Named], new_numbers: [Number], note: Note) -> Map<LotId, Label> {
-  proved require stands_for(named, @lots.all, note.numbers) and new_numbers.size == named.size
-  claim succeeds == lead_to_different_pieces(@lots.all, note.numbers)
-  claim if succeeds { are_labels(result, @lots.all, named, new_numbers) }
-
-  var labels = Map<LotId, Label>()
-  for at, each in named {
-    invariant are_labels(labels, @lots.all, named[..at], new_numbers)
-    invariant lead_to_different_pieces(@lots.all, note.numbers[..at])
-
-    if each.lots.first_where(lot => labels.has(lot)) is some(lot) {
-      fail Refusal.named_twice(@lots.all[lot].number())
-    }
-
-    new = new_numbers[at]
-    is_back = @lots.has(new.stem())
-    spec before = labels
-    for done, lot in each.lots {
-      invariant every id: LotId {
-        if each.lots[..done].has(id) {
-          labels.get(id) == label_for(@lots.all, id, each.number, new)
-        } else {
-          labels.get(id) == before.get(id)
-        }
-      }
-
-      labels[lot] = Label { number: @next_number(lot, each.number, new), is_back }
-    }
-  }
-
-  labels
-}
-
-// A part of the old number keeps its letters.
-fn Storeroom.next_number(self, lot: LotId, number: Number, new: Number) -> Number {
-  present = @lots.all[lot].number()
-  if present == number { new } else { new.with_letters(present.letters) }
-}
-
-spec fn are_labels(
-  labels: Map<LotId, Label>,
-  all: [Lot],
-  named: [Named],
-  new_numbers: [Number],
-) -> Bool {
-  named.size <= new_numbers.size
-    and (every id, _ in labels {
-      any each in named { each.lots.has(id) }
-    })
-    and every at, each in named {
-      every id in each.lots {
-        id < all.size and labels.get(id) == label_for(all, id, each.number, new_numbers[at])
-      }
-    }
 }
 
 fn Storeroom.join(edit self, named: [Named], note: Note) {

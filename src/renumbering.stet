@@ -1,0 +1,192 @@
+// Follows a renumbering, which changes the lots' numbers and nothing else in the storeroom.
+part of storeroom
+
+// A note's old and new numbers, which pair off by position, and the lots as they are before it.
+type Renumbering { lots: read Lots, old_numbers: [Number], new_numbers: [Number], named: [Named] }
+  claim stands_for(@named, @lots.all, @old_numbers) and @new_numbers.size == @named.size
+
+fn renumber(edit lots: Lots, named: [Named], new_numbers: [Number], note: Note) {
+  proved require stands_for(named, lots.all, note.numbers)
+  require new_numbers.size == named.size
+  claim if fails { identical(lots, old lots) }
+  claim lots.registered == old lots.registered
+  claim succeeds == can_renumber(old lots.all, note, new_numbers)
+  claim if succeeds {
+    are_renumbered(old lots.all, note.numbers, new_numbers, lots.all)
+  }
+
+  if remarks.has_doubt(note.remark) { fail Refusal.doubted_renumbering }
+  renumbering = Renumbering { lots, old_numbers: note.numbers, new_numbers, named }
+  renumbering.check_pairs()
+  labels = renumbering.labels()
+  prove every at, number in note.numbers {
+    every id in 0..lots.all.size {
+      if leads_to(lots.all, number, id) {
+        labels.get(id) == label_for(lots.all, id, number, new_numbers[at])
+      }
+    }
+  }
+
+  prove every id, label in labels {
+    any at, number in note.numbers {
+      leads_to(lots.all, number, id) and label == label_for(lots.all, id, number, new_numbers[at])
+    }
+  }
+
+  prove every new in new_numbers { lots.has(new.stem()) == lots.by_number.has(new.stem()) }
+  lots.renumber(labels)
+}
+
+fn Renumbering.check_pairs(self) {
+  claim succeeds == every at, new in @new_numbers {
+    (is_available(@lots.all, @old_numbers, @new_numbers, new.stem())
+        or is_return(@lots.all, @old_numbers[at], new))
+      and can_become(@lots.all, @old_numbers[at], new)
+  }
+
+  in_use = @numbers_in_use()
+  for at, each in @named {
+    invariant every done in 0..at {
+      (is_available(@lots.all, @old_numbers, @new_numbers, @new_numbers[done].stem())
+          or is_return(@lots.all, @old_numbers[done], @new_numbers[done]))
+        and can_become(@lots.all, @old_numbers[done], @new_numbers[done])
+    }
+
+    @check_pair(each, @new_numbers[at], in_use) catch :number_in_use(new) { fail @why_in_use(new) }
+  }
+}
+
+// The new numbers, without their letters, that have been given and can't be gone back to whole.
+fn Renumbering.numbers_in_use(self) -> Set<Number> {
+  claim every new in @new_numbers {
+    result.has(new.stem()) != is_available(@lots.all, @old_numbers, @new_numbers, new.stem())
+  }
+
+  var takers = Map<Number, Set<LotId>>()
+  for at, each in @named {
+    invariant every new in @new_numbers[..at] {
+      takers.has(new.stem()) == is_given(@lots.all, new.stem())
+    }
+
+    invariant every stem, pieces in takers {
+      is_given(@lots.all, stem) and every id: LotId {
+        pieces.has(id) == takes(@lots.all, @old_numbers[..at], @new_numbers, stem, id)
+      }
+    }
+
+    stem = @new_numbers[at].stem()
+    if @lots.has(stem) { takers.get_or_insert(stem, Set()).extend(each.lots) }
+  }
+
+  var in_use = Set<Number>()
+  for stem, pieces in takers {
+    invariant every done: Number {
+      in_use.has(done)
+        == (takers.has(done)
+          and not _rest.has(done)
+          and not is_available(@lots.all, @old_numbers, @new_numbers, done))
+    }
+
+    is_borne = pieces.any(lot => @lots.all[lot].number().has_same_stem(stem))
+    if is_borne or not @lots.leads_just_to(stem, pieces) { in_use.add(stem) }
+  }
+
+  in_use
+}
+
+fn Renumbering.check_pair(self, named: Named, new: Number, in_use: Set<Number>) {
+  proved require stands_for([named], @lots.all, [named.number])
+  claim succeeds
+    == ((not in_use.has(new.stem()) or is_return(@lots.all, named.number, new))
+      and can_become(@lots.all, named.number, new))
+
+  @lots.check_not_renumbered(named.number, named.lots)
+  if (in_use.has(new.stem()) and not @is_return(named, new))
+      or not named.lots.all(lot => @lots.is_free_for(@next_number(lot, named.number, new), lot)) {
+    fail Refusal.number_in_use(new)
+  }
+
+  for lot in named.lots {
+    present = @lots.all[lot].number()
+    if @lots.is_ambiguous(present) { fail Refusal.ambiguous_number(present) }
+    if present != named.number and not new.letters.is_empty() {
+      fail Refusal.already_divided(named.number)
+    }
+  }
+}
+
+// If the number already leads to a piece that the note gives it to, it isn't another find's.
+fn Renumbering.why_in_use(self, new: Number) -> Refusal {
+  stem = new.stem()
+  for at, each in @named {
+    if @new_numbers[at].has_same_stem(stem) and each.lots.any(lot => @lots.leads_to(stem, lot)) {
+      return :cannot_go_back(new)
+    }
+  }
+
+  :number_in_use(new)
+}
+
+fn Renumbering.is_return(self, named: Named, new: Number) -> Bool {
+  proved require stands_for([named], @lots.all, [named.number])
+  claim result == is_return(@lots.all, named.number, new)
+
+  if new.letters.is_empty() { return false }
+  named.lots.all(lot => @lots.answers_to(lot, new) and @lots.all[lot].number() != new)
+}
+
+// What each piece of the old numbers is to be called.
+fn Renumbering.labels(self) -> Map<LotId, Label> {
+  claim succeeds == lead_to_different_pieces(@lots.all, @old_numbers)
+  claim if succeeds { are_labels(result, @lots.all, @named, @new_numbers) }
+
+  var labels = Map<LotId, Label>()
+  for at, each in @named {
+    invariant are_labels(labels, @lots.all, @named[..at], @new_numbers)
+    invariant lead_to_different_pieces(@lots.all, @old_numbers[..at])
+
+    if each.lots.first_where(lot => labels.has(lot)) is some(lot) {
+      fail Refusal.named_twice(@lots.all[lot].number())
+    }
+
+    new = @new_numbers[at]
+    is_back = @lots.has(new.stem())
+    spec before = labels
+    for done, lot in each.lots {
+      invariant every id: LotId {
+        if each.lots[..done].has(id) {
+          labels.get(id) == label_for(@lots.all, id, each.number, new)
+        } else {
+          labels.get(id) == before.get(id)
+        }
+      }
+
+      labels[lot] = Label { number: @next_number(lot, each.number, new), is_back }
+    }
+  }
+
+  labels
+}
+
+// A part of the old number keeps its letters.
+fn Renumbering.next_number(self, lot: LotId, number: Number, new: Number) -> Number {
+  present = @lots.all[lot].number()
+  if present == number { new } else { new.with_letters(present.letters) }
+}
+
+spec fn are_labels(
+  labels: Map<LotId, Label>,
+  all: [Lot],
+  named: [Named],
+  new_numbers: [Number],
+) -> Bool {
+  named.size <= new_numbers.size
+    and (every id, _ in labels {
+      any each in named { each.lots.has(id) }
+    })
+    and every at, each in named {
+      every id in each.lots {
+        id < all.size and labels.get(id) == label_for(all, id, each.number, new_numbers[at])
+      }
+    }
+}
