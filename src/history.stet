@@ -106,7 +106,7 @@ fn about_note(
   claim (result.outcome == "set aside") == (objection is :refused(_))
 
   ((kind, detail), outcome) = match objection {
-    :refused(refusal) => (with_hindsight(refusal, lots, entries).explain(), "set aside")
+    :refused(refusal) => (with_hindsight(refusal, lots).explain(entries), "set aside")
     :doubted(doubt) => (
       doubt.explain(),
       if doubt is :doubted_join | :doubted_mend { "kept as possible" } else { "applied" },
@@ -116,26 +116,15 @@ fn about_note(
   Contradiction { sheet: "notes", row, date, kind, outcome, detail }
 }
 
-// Adds what the storeroom couldn't know when it refused the note.
-fn with_hindsight(refusal: Refusal, lots: Lots, entries: [Entry]) -> Refusal {
-  match refusal {
-    // A number that turns up later points to a wrong date, and not to a wrong number.
-    :unknown_number(early) if early.all(number => lots.has(number)) => {
-      if early.any(number => lots.is_new_number(number)) {
-        :renumbered_later(early)
-      } else {
-        :divided_later(early)
-      }
-    }
-    :number_in_use(number) if not lots.is_new_number(number.stem()) => {
-      // The first entry with just this number, or else the first with any letters.
-      is_entered = lots.has(number)
-        and not lots.is_new_number(number)
-        and lots.first_given(number).parent is none
-      entry = entries[lots.first_given(if is_entered { number } else { number.stem() }).entry]
-      :number_in_register(entry.number, entry.row)
-    }
-    else => refusal
+// A number that turns up after the note that named it points to a wrong date, and not to a wrong
+// number. The storeroom couldn't know that when it refused the note.
+fn with_hindsight(refusal: Refusal, lots: Lots) -> Refusal {
+  :unknown_number(early) = refusal else return refusal
+  if not early.all(number => lots.has(number)) { return refusal }
+  if early.any(number => lots.is_new_number(number)) {
+    :renumbered_later(early)
+  } else {
+    :divided_later(early)
   }
 }
 

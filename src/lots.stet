@@ -312,6 +312,8 @@ pub fn Lots.is_free_for(self, number: Number, id: LotId) -> Bool {
 
 // A division or a renumbering has to use the latest number. `ids` are the lots that it leads to.
 pub fn Lots.check_not_renumbered(self, number: Number, ids: [LotId]) {
+  claim succeeds == every id in ids { is_current(@all, number, id) }
+
   for id in ids {
     if not @is_current(number, id) { fail Refusal.already_renumbered(number, @all[id].number()) }
   }
@@ -335,12 +337,19 @@ fn Lots.is_current(self, number: Number, id: LotId) -> Bool {
 }
 
 // The lot that was first given this number, which has to be known.
-pub fn Lots.first_given(self, number: Number) -> read Lot { @all[@by_number[number][0]] }
+fn Lots.first_given(self, number: Number) -> read Lot { @all[@by_number[number][0]] }
 
 // Whether a number that's been given first came from a renumbering.
 pub fn Lots.is_new_number(self, number: Number) -> Bool {
   first = @first_given(number).first_number
   first != number and first.stem() != number
+}
+
+// The position of the register's first entry with this number. A plain one may have any letters.
+pub fn Lots.entry_with(self, number: Number) -> Size? {
+  if not @has(number) or @is_new_number(number) { return none }
+  first = @first_given(number)
+  if first.parent is none { first.entry } else { none }
 }
 
 // Whether the register gives this number twice, or both as a whole and as lettered parts.

@@ -151,9 +151,9 @@ fn Model.divide(edit self, number: Text, parts: [(Text, Int)]) -> Bool {
 fn Model.renumber(edit self, named: [Text], new_numbers: [Text]) -> Bool {
   if not @agree(named, _ => "") { return false }
   for at, new in new_numbers {
-    is_return = letter_of(new) != ""
+    piece_goes_back = letter_of(new) != ""
       and @under([named[at]]).all(it => it.borne.has(new) and it.number() != new)
-    if not is_return and not @may_give(stem(new), named, new_numbers) { return false }
+    if not piece_goes_back and not @may_give(stem(new), named, new_numbers) { return false }
   }
 
   for fragment in @fragments {

@@ -1,5 +1,6 @@
 // The ways in which the register and its notes can contradict each other.
 import ./numbers { Number }
+import ./register { Entry }
 
 const max_listed = 10
 
@@ -15,8 +16,8 @@ pub type Refusal =
   | parts_apart(number: Number, apart: Apart)
   | divides_mended(number: Number, mend_row: Int)
   | mend_has_no_box(boxes: List<Text>)
-  | number_in_use(number: Number)
-  | number_in_register(number: Number, row: Int)
+  | given_by_a_note(number: Number)
+  | number_in_register(entry: Size)  // the position of the entry that has it
   | cannot_go_back(number: Number)
   | already_renumbered(number: Number, present: Number)
   | named_twice(present: Number)
@@ -37,7 +38,7 @@ pub type Doubt =
   | doubted_mend
 
 // Returns the kind of contradiction, and a sentence about it.
-pub fn Refusal.explain(self) -> (Text, Text) {
+pub fn Refusal.explain(self, entries: [Entry]) -> (Text, Text) {
   match self {
     :unknown_number(unknown) => ("unknown number", "Nothing had been numbered {listed(unknown)}.")
     :divided_later(early) =>
@@ -64,11 +65,11 @@ pub fn Refusal.explain(self) -> (Text, Text) {
     )
     :parts_apart(number, apart) =>
       ("parts apart", "The parts of {number} were {apart.words}. Name the parts that are meant.")
-    :number_in_use(number) =>
+    :given_by_a_note(number) =>
       ("number in use", "{number.stem()} had already been given by an earlier note.")
-    :number_in_register(number, row) => (
+    :number_in_register(at) => (
       "number in use",
-      "{number} is already in the register, in row {row}. If that's the same find, it may be counted twice.",
+      "{entries[at].number} is already in the register, in row {entries[at].row}. If that's the same find, it may be counted twice.",
     )
     :cannot_go_back(number) => (
       "number in use",

@@ -37,29 +37,48 @@ fn renumber(edit lots: Lots, named: [Named], new_numbers: [Number], note: Note) 
   lots.renumber(labels)
 }
 
+// Fails for the first pair that can't be followed.
 fn Renumbering.check_pairs(self) {
-  claim succeeds == every at, new in @new_numbers {
-    (is_available(@lots.all, @old_numbers, @new_numbers, new.stem())
-        or is_return(@lots.all, @old_numbers[at], new))
-      and can_become(@lots.all, @old_numbers[at], new)
+  claim succeeds == every at in 0..@old_numbers.size {
+    can_follow_pair(@lots.all, @old_numbers, @new_numbers, at)
   }
 
-  in_use = @numbers_in_use()
+  whole_returns = @whole_returns()
   for at, each in @named {
-    invariant every done in 0..at {
-      (is_available(@lots.all, @old_numbers, @new_numbers, @new_numbers[done].stem())
-          or is_return(@lots.all, @old_numbers[done], @new_numbers[done]))
-        and can_become(@lots.all, @old_numbers[done], @new_numbers[done])
-    }
+    invariant every done in 0..at { can_follow_pair(@lots.all, @old_numbers, @new_numbers, done) }
 
-    @check_pair(each, @new_numbers[at], in_use) catch :number_in_use(new) { fail @why_in_use(new) }
+    new = @new_numbers[at]
+    @lots.check_not_renumbered(each.number, each.lots)
+    if not @may_take(each, new, whole_returns) { fail @why_in_use(new) }
+    @check_parts(each, new)
   }
 }
 
-// The new numbers, without their letters, that have been given and can't be gone back to whole.
-fn Renumbering.numbers_in_use(self) -> Set<Number> {
+// A number that's been given can be had only by going back to it, as a whole find or as one piece.
+// Either way, no piece may take letters that meant another.
+fn Renumbering.may_take(self, named: Named, new: Number, whole_returns: Set<Number>) -> Bool {
+  proved require stands_for([named], @lots.all, [named.number])
+  claim result
+    == ((not is_given(@lots.all, new.stem())
+        or whole_returns.has(new.stem())
+        or piece_may_go_back(@lots.all, named.number, new))
+      and every id, lot in @lots.all {
+        if leads_to(@lots.all, named.number, id) {
+          is_free_for(@lots.all, successor(lot.number(), named.number, new), id)
+        }
+      })
+
+  stem = new.stem()
+  if not @lots.has(stem) { return true }
+  (whole_returns.has(stem) or @piece_may_go_back(named, new))
+    and named.lots.all(lot => @lots.is_free_for(@next_number(lot, named.number, new), lot))
+}
+
+// The new numbers, without their letters, that a whole find may go back to. Each is weighed just
+// once, since any number of pairs may share it.
+fn Renumbering.whole_returns(self) -> Set<Number> {
   claim every new in @new_numbers {
-    result.has(new.stem()) != is_available(@lots.all, @old_numbers, @new_numbers, new.stem())
+    result.has(new.stem()) == find_may_go_back(@lots.all, @old_numbers, @new_numbers, new.stem())
   }
 
   var takers = Map<Number, Set<LotId>>()
@@ -68,9 +87,9 @@ fn Renumbering.numbers_in_use(self) -> Set<Number> {
       takers.has(new.stem()) == is_given(@lots.all, new.stem())
     }
 
-    invariant every stem, pieces in takers {
+    invariant every stem, ids in takers {
       is_given(@lots.all, stem) and every id: LotId {
-        pieces.has(id) == takes(@lots.all, @old_numbers[..at], @new_numbers, stem, id)
+        ids.has(id) == takes(@lots.all, @old_numbers[..at], @new_numbers, stem, id)
       }
     }
 
@@ -78,32 +97,52 @@ fn Renumbering.numbers_in_use(self) -> Set<Number> {
     if @lots.has(stem) { takers.get_or_insert(stem, Set()).extend(each.lots) }
   }
 
-  var in_use = Set<Number>()
-  for stem, pieces in takers {
+  var found = Set<Number>()
+  for stem, ids in takers {
     invariant every done: Number {
-      in_use.has(done)
+      found.has(done)
         == (takers.has(done)
           and not _rest.has(done)
-          and not is_available(@lots.all, @old_numbers, @new_numbers, done))
+          and find_may_go_back(@lots.all, @old_numbers, @new_numbers, done))
     }
 
-    is_borne = pieces.any(lot => @lots.all[lot].number().has_same_stem(stem))
-    if is_borne or not @lots.leads_just_to(stem, pieces) { in_use.add(stem) }
+    is_borne = ids.any(lot => @lots.all[lot].number().has_same_stem(stem))
+    if not is_borne and @lots.leads_just_to(stem, ids) { found.add(stem) }
   }
 
-  in_use
+  found
 }
 
-fn Renumbering.check_pair(self, named: Named, new: Number, in_use: Set<Number>) {
+fn Renumbering.piece_may_go_back(self, named: Named, new: Number) -> Bool {
   proved require stands_for([named], @lots.all, [named.number])
-  claim succeeds
-    == ((not in_use.has(new.stem()) or is_return(@lots.all, named.number, new))
-      and can_become(@lots.all, named.number, new))
+  claim result == piece_may_go_back(@lots.all, named.number, new)
 
-  @lots.check_not_renumbered(named.number, named.lots)
-  if (in_use.has(new.stem()) and not @is_return(named, new))
-      or not named.lots.all(lot => @lots.is_free_for(@next_number(lot, named.number, new), lot)) {
-    fail Refusal.number_in_use(new)
+  if new.letters.is_empty() { return false }
+  named.lots.all(lot => @lots.answers_to(lot, new) and @lots.all[lot].number() != new)
+}
+
+// Says whose the number is. If it already leads to a piece that the note gives it to, it's the
+// find's own, and a warning that it's counted twice would invite deleting a good row.
+fn Renumbering.why_in_use(self, new: Number) -> Refusal {
+  stem = new.stem()
+  for at, each in @named {
+    if @new_numbers[at].has_same_stem(stem) and each.lots.any(lot => @lots.leads_to(stem, lot)) {
+      return :cannot_go_back(new)
+    }
+  }
+
+  entry = @lots.entry_with(new) else @lots.entry_with(stem) else return :given_by_a_note(new)
+  :number_in_register(entry)
+}
+
+// Each part has to be clear, and to have room for its letters in the new number.
+fn Renumbering.check_parts(self, named: Named, new: Number) {
+  proved require stands_for([named], @lots.all, [named.number])
+  claim succeeds == every id, lot in @lots.all {
+    if leads_to(@lots.all, named.number, id) {
+      not is_given_twice(@lots.all, lot.number())
+        and (lot.number() == named.number or new.letters.is_empty())
+    }
   }
 
   for lot in named.lots {
@@ -113,26 +152,6 @@ fn Renumbering.check_pair(self, named: Named, new: Number, in_use: Set<Number>) 
       fail Refusal.already_divided(named.number)
     }
   }
-}
-
-// If the number already leads to a piece that the note gives it to, it isn't another find's.
-fn Renumbering.why_in_use(self, new: Number) -> Refusal {
-  stem = new.stem()
-  for at, each in @named {
-    if @new_numbers[at].has_same_stem(stem) and each.lots.any(lot => @lots.leads_to(stem, lot)) {
-      return :cannot_go_back(new)
-    }
-  }
-
-  :number_in_use(new)
-}
-
-fn Renumbering.is_return(self, named: Named, new: Number) -> Bool {
-  proved require stands_for([named], @lots.all, [named.number])
-  claim result == is_return(@lots.all, named.number, new)
-
-  if new.letters.is_empty() { return false }
-  named.lots.all(lot => @lots.answers_to(lot, new) and @lots.all[lot].number() != new)
 }
 
 // What each piece of the old numbers is to be called.

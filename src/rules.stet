@@ -193,26 +193,38 @@ spec fn can_divide(room: Storeroom, number: Number, parts: [Part]) -> Bool {
 spec fn can_renumber(all: [Lot], note: Note, new_numbers: [Number]) -> Bool {
   not remarks.has_doubt(note.remark)
     and new_numbers.size == note.numbers.size
-    and (every at, new in new_numbers {
-      is_available(all, note.numbers, new_numbers, new.stem())
-        or is_return(all, note.numbers[at], new)
-    })
-    and (every at, number in note.numbers { can_become(all, number, new_numbers[at]) })
+    and (every at in 0..note.numbers.size { can_follow_pair(all, note.numbers, new_numbers, at) })
     and lead_to_different_pieces(all, note.numbers)
 }
 
-// A plain number is unused, or else the find goes back to it. Then it leads to just the pieces that
-// the note gives it to, and none of them bears it.
-spec fn is_available(all: [Lot], wanted: [Number], new_numbers: [Number], stem: Number) -> Bool {
-  not is_given(all, stem) or every id, lot in all {
+// Ignoring letters, the new number is unused, or else it's gone back to in one of two ways.
+spec fn can_follow_pair(all: [Lot], wanted: [Number], new_numbers: [Number], at: Int) -> Bool {
+  require 0 <= at < wanted.size, at < new_numbers.size
+
+  new = new_numbers[at]
+  (not is_given(all, new.stem())
+      or find_may_go_back(all, wanted, new_numbers, new.stem())
+      or piece_may_go_back(all, wanted[at], new))
+    and can_become(all, wanted[at], new)
+}
+
+// A whole find may go back to a plain number that leads to just the pieces that the note gives it
+// to, if none of them bears it.
+spec fn find_may_go_back(
+  all: [Lot],
+  wanted: [Number],
+  new_numbers: [Number],
+  stem: Number,
+) -> Bool {
+  is_given(all, stem) and every id, lot in all {
     leads_to(all, stem, id) == takes(all, wanted, new_numbers, stem, id)
       and not (leads_to(all, stem, id) and lot.number().has_same_stem(stem))
   }
 }
 
-// The new number has letters, and the old one's piece has itself borne it, but doesn't now. What
-// the other parts bear doesn't matter.
-pub spec fn is_return(all: [Lot], number: Number, new: Number) -> Bool {
+// One piece may go back alone to a number with letters that it has itself borne, but doesn't now.
+// What the other parts bear doesn't matter.
+spec fn piece_may_go_back(all: [Lot], number: Number, new: Number) -> Bool {
   not new.letters.is_empty() and every id, lot in all {
     if leads_to(all, number, id) { lot.has_borne(new) and lot.number() != new }
   }

@@ -13,10 +13,11 @@ const finds: [Str] = [
 data Outcome { room: Storeroom, remarks: List<Text> }
 
 fn after(rows: [Str]) -> Outcome {
-  var room = Storeroom(entries_of(finds)), remarks = List<Text>()
+  entries = entries_of(finds)
+  var room = Storeroom(entries), remarks = List<Text>()
   for note in notes_of(rows) {
     doubts = room.apply(note) catch refusal {
-      remarks.push(refusal.explain().1)
+      remarks.push(refusal.explain(entries).1)
       continue
     }
 
