@@ -124,7 +124,7 @@ proof fn note_keeps_bearers(was: Storeroom, note: Note, now: Storeroom) {
     prove every id, lot in was.lots.all {
       now.lots.all[id] == lot or any label: Label {
         now.lots.all[id].is_renumbered(lot, label)
-          and (not label.is_back or leads_to(was.lots.all, label.number.stem(), id))
+          and (not label.reuses_stem or leads_to(was.lots.all, label.number.stem(), id))
       }
     }
 

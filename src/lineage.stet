@@ -83,7 +83,7 @@ proof fn note_keeps_number(was: Storeroom, note: Note, now: Storeroom, number: N
     prove every id, lot in was.lots.all {
       now.lots.all[id] == lot or any label: Label {
         now.lots.all[id].is_renumbered(lot, label)
-          and label.is_back == is_given(was.lots.all, label.number.stem())
+          and label.reuses_stem == is_given(was.lots.all, label.number.stem())
           and is_free_for(was.lots.all, label.number, id)
       }
     }

@@ -10,9 +10,10 @@ import ./register { Count, Entry }
 // A position in `Lots.all`.
 pub type LotId = Size
 
-// A number that a renumbering gave. If the find went back to it, then the number without its
-// letters led to the lot already, though perhaps through the whole that the lot came from.
-pub data Label { number: Number, is_back: Bool }
+// A number that a renumbering gave. It reuses its stem if the lot went back to it, with the whole
+// find or alone. The plain number then led to the lot already, perhaps through a whole that the lot
+// came from.
+pub data Label { number: Number, reuses_stem: Bool }
 
 pub data Lot {
   first_number: Number,
@@ -46,7 +47,7 @@ pub spec fn Lot.answers_to(self, number: Number) -> Bool {
   @first_number == number
     or (@parent is none and number.is_stem_of(@first_number))
     or any label in @labels {
-      label.number == number or (not label.is_back and number.is_stem_of(label.number))
+      label.number == number or (not label.reuses_stem and number.is_stem_of(label.number))
     }
 }
 
@@ -250,7 +251,7 @@ pub fn Lots.renumber(edit self, labels: Map<LotId, Label>) {
   proved require every id, label in labels {
     id < @all.size
       and @all[id].is_present()
-      and label.is_back == @by_number.has(label.number.stem())
+      and label.reuses_stem == @by_number.has(label.number.stem())
       and is_free_for(@all, label.number, id)
   }
 
@@ -282,7 +283,7 @@ pub fn Lots.renumber(edit self, labels: Map<LotId, Label>) {
     invariant every given, _ in @by_number { @by_number.has(given.stem()) }
 
     @all[id].labels.push(label)
-    if label.is_back {
+    if label.reuses_stem {
       @by_number.get_or_insert(label.number, []).push_unique(id)
     } else {
       file_with_stem(edit @by_number, label.number, id)

@@ -32,8 +32,8 @@ test "a number that's entered twice leads to both finds" {
   expect not lots.is_ambiguous(number("JE 2a"))
 }
 
-fn labels(pairs: [(LotId, Str)], is_back: Bool = false) -> Map<LotId, Label> {
-  Map.of(pairs, ((lot, written)) => (lot, Label { number: number(written), is_back }))
+fn labels(pairs: [(LotId, Str)], reuses_stem: Bool = false) -> Map<LotId, Label> {
+  Map.of(pairs, ((lot, written)) => (lot, Label { number: number(written), reuses_stem }))
 }
 
 test "each number in a chain leads to the parts of the last" {
@@ -57,12 +57,12 @@ test "a plain number leads to the lettered ones that a renumbering gave" {
 test "a number that's given again leads to each piece once" {
   var lots = Lots(entries_of(["TR 5,3,A"]))
   lots.renumber(labels([(0, "JE 9")]))
-  lots.renumber(labels([(0, "TR 5")], is_back: true))
+  lots.renumber(labels([(0, "TR 5")], reuses_stem: true))
   expect shown(lots, each("TR 5", "JE 9")) == ["TR 5=3"]
 
   lots.divide(0, [part("a", 1), part("b", 2)])
-  lots.renumber(labels([(1, "JE 9a"), (2, "JE 9b")], is_back: true))
-  lots.renumber(labels([(1, "TR 5a"), (2, "TR 5b")], is_back: true))
+  lots.renumber(labels([(1, "JE 9a"), (2, "JE 9b")], reuses_stem: true))
+  lots.renumber(labels([(1, "TR 5a"), (2, "TR 5b")], reuses_stem: true))
   for series in ["TR 5", "JE 9"] {
     expect shown(lots, series) == ["TR 5a=1", "TR 5b=2"] and not lots.is_ambiguous(number(series))
     expect shown(lots, "{series}a") == ["TR 5a=1"]
@@ -72,7 +72,7 @@ test "a number that's given again leads to each piece once" {
 test "letters that a find came back with are a renumbering's, and not the register's" {
   var lots = Lots(entries_of(["JE 9a,1,A"]))
   lots.renumber(labels([(0, "TR 1")]))
-  lots.renumber(labels([(0, "JE 9c")], is_back: true))
+  lots.renumber(labels([(0, "JE 9c")], reuses_stem: true))
   expect lots.is_new_number(number("JE 9c"))
   expect not lots.is_new_number(number(each("JE 9", "JE 9a")))
 }

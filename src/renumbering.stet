@@ -169,7 +169,7 @@ fn Renumbering.labels(self) -> Map<LotId, Label> {
     }
 
     new = @new_numbers[at]
-    is_back = @lots.has(new.stem())
+    reuses_stem = @lots.has(new.stem())
     spec before = labels
     for done, lot in each.lots {
       invariant every id: LotId {
@@ -180,7 +180,7 @@ fn Renumbering.labels(self) -> Map<LotId, Label> {
         }
       }
 
-      labels[lot] = Label { number: @next_number(lot, each.number, new), is_back }
+      labels[lot] = Label { number: @next_number(lot, each.number, new), reuses_stem }
     }
   }
 

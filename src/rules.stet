@@ -155,7 +155,7 @@ pub spec fn successor(present: Number, number: Number, new: Number) -> Number {
 spec fn label_for(all: [Lot], id: Int, number: Number, new: Number) -> Label {
   require 0 <= id < all.size
 
-  Label { number: successor(all[id].number(), number, new), is_back: is_given(all, new.stem()) }
+  Label { number: successor(all[id].number(), number, new), reuses_stem: is_given(all, new.stem()) }
 }
 
 // Whether a note can be followed. Any other is set aside.
