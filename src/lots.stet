@@ -408,11 +408,20 @@ pub fn Lots.follow(self, number: Number) -> List<LotId> {
   found
 }
 
-// Whether the number leads to this present lot. Unlike `follow`, this visits no other parts.
+// Unlike `follow`, this visits none of the number's other parts.
 pub fn Lots.leads_to(self, number: Number, id: LotId) -> Bool {
+  require id < @all.size, @all[id].is_present()
+  claim result == leads_to(@all, number, id)
+
   ids = @by_number.get(number) else return false
   var at = id
-  while not ids.has(at) { at = @all[at].parent else return false }
+  while not ids.has(at) {
+    invariant at < @all.size
+    invariant every given in ids { descends(@all, id, given) == descends(@all, at, given) }
+
+    at = @all[at].parent else return false
+  }
+
   true
 }
 
