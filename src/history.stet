@@ -5,7 +5,7 @@ import csv { Csv }
 import ./lots { Label, Lot, Lots, descends, is_free_for, is_given, leads_to, leads_to_itself }
 import ./notes { Note }
 import ./numbers { Number }
-import ./problems { Doubt, Refusal }
+import ./problems { Refusal, Warning }
 import ./register { Entry }
 import ./storeroom {
   Storeroom, can_become, can_follow, is_as_registered, merges, successor, takes_effect, touches,
@@ -28,7 +28,7 @@ pub data History {
   stages: ProofOnly<List<Storeroom>>,
 }
 
-type Objection = refused(Refusal) | doubted(Doubt)
+type Objection = refused(Refusal) | warned(Warning)
 
 pub fn replay(entries: [Entry], all_notes: [Note]) -> History {
   // Whatever the notes say, the present lots hold just as many fragments as the register did.
@@ -56,15 +56,15 @@ pub fn replay(entries: [Entry], all_notes: [Note]) -> History {
         == is_set_aside(dated[..at], stages, row)
     }
 
-    doubts = room.apply(note) catch refusal {
+    warnings = room.apply(note) catch refusal {
       stages = proof_only(stages + [room])
       objections.push((note.row, note.date.written, :refused(refusal)))
       continue
     }
 
     stages = proof_only(stages + [room])
-    for doubt in take doubts {
-      objections.push((note.row, note.date.written, :doubted(doubt)))
+    for warning in take warnings {
+      objections.push((note.row, note.date.written, :warned(warning)))
     }
 
     if note.action is :possible_join or note.is_doubted() { possible_joins.push(note) }
@@ -107,10 +107,7 @@ fn about_note(
 
   ((kind, detail), outcome) = match objection {
     :refused(refusal) => (with_hindsight(refusal, lots).explain(entries), "set aside")
-    :doubted(doubt) => (
-      doubt.explain(),
-      if doubt is :doubted_join | :doubted_mend { "kept as possible" } else { "applied" },
-    )
+    :warned(warning) => (warning.explain(), warning.outcome())
   }
 
   Contradiction { sheet: "notes", row, date, kind, outcome, detail }

@@ -252,7 +252,7 @@ fn Model.move(edit self, named: [Text], to: Str, date: When) -> Bool {
 }
 
 // The kind of contradiction in putting this number in a box, if there is one.
-fn Model.doubt(self, number: Text, from: Str?, to: Str, date: When) -> Text? {
+fn Model.warning(self, number: Text, from: Str?, to: Str, date: When) -> Text? {
   found = @under([number])
   pieces = @fragments.filter(fragment => found.any(it => it.piece == fragment.piece))
   if from is some(box) {
@@ -273,7 +273,7 @@ data Step {
   cells: Text,
   is_followed: Bool,
   is_firm: Bool = true,
-  doubts: List<Text> = [],
+  warnings: List<Text> = [],
   if_in_use: List<Text> = [],  // the ways in which a report of a number in use may begin
 }
 
@@ -356,7 +356,7 @@ fn Model.random_note(edit self, edit rng: random.Rng, verbs: [Verb], row: Int, d
       cells: "join,{several.join("+")},,,,,{remark}",
       is_followed: @suggest(several, row, date.written, remark),
       is_firm: false,
-      doubts: ["kept as possible, doubted join"],
+      warnings: ["kept as possible, doubted join"],
     }
     :join => Step { cells: "join,{several.join("+")},,,,,{remark}", is_followed: @join(several) }
     :possible_join => Step {
@@ -368,22 +368,22 @@ fn Model.random_note(edit self, edit rng: random.Rng, verbs: [Verb], row: Int, d
       cells: "mend,{named.join("+")},,,,{other_box else ""},{remark}",
       is_followed: @suggest(named, row, date.written, remark),
       is_firm: false,
-      doubts: ["kept as possible, doubted mend"],
+      warnings: ["kept as possible, doubted mend"],
     }
     :mend => {
-      doubts = named.filter_map(number => @doubt(number, none, try other_box, date))
+      warnings = named.filter_map(number => @warning(number, none, try other_box, date))
       Step {
         cells: "mend,{named.join("+")},,,,{other_box else ""},{remark}",
         is_followed: @mend(named, other_box, date),
-        doubts: doubts.map(kind => "applied, {kind}"),
+        warnings: warnings.map(kind => "applied, {kind}"),
       }
     }
     :move => {
-      doubts = named.filter_map(number => @doubt(number, other_box, box, date))
+      warnings = named.filter_map(number => @warning(number, other_box, box, date))
       Step {
         cells: "move,{named.join("+")},,,{other_box else ""},{box},{remark}",
         is_followed: @move(named, box, date),
-        doubts: doubts.map(kind => "applied, {kind}"),
+        warnings: warnings.map(kind => "applied, {kind}"),
       }
     }
     :renumber => {
@@ -549,7 +549,7 @@ fn check_random_history(edit rng: random.Rng, verbs: [Verb], max_entries: Int = 
     rows[at] = "{date.written},{step.cells}"
     if_in_use[at + 2] = step.if_in_use
     if step.is_followed and step.is_firm { firm_rows[at] = rows[at] }
-    outcomes: List<Text> = if step.is_followed { step.doubts } else { ["set aside"] }
+    outcomes: List<Text> = if step.is_followed { step.warnings } else { ["set aside"] }
     reports.append(outcomes.map(outcome => "notes {at + 2} {date.written} {outcome}"))
   }
 

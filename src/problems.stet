@@ -29,8 +29,8 @@ pub table Apart | words: Str {
   pieces        | "separate pieces"
 }
 
-// What's odd about a note that was applied.
-pub type Doubt =
+// What's reported about a note that isn't set aside.
+pub type Warning =
   | not_in_box(number: Number, expected: Text, recorded: Text)
   | uncertain_move(number: Number, other_row: Int)
   | uncertain_mend(number: Number, other_row: Int)
@@ -85,7 +85,14 @@ pub fn Refusal.explain(self, entries: [Entry]) -> (Text, Text) {
   }
 }
 
-pub fn Doubt.explain(self) -> (Text, Text) {
+pub fn Warning.outcome(self) -> Str {
+  match self {
+    :not_in_box(_, _, _) | :uncertain_move(_, _) | :uncertain_mend(_, _) => "applied"
+    :doubted_join | :doubted_mend => "kept as possible"
+  }
+}
+
+pub fn Warning.explain(self) -> (Text, Text) {
   match self {
     :not_in_box(number, expected, recorded) => (
       "not in that box",

@@ -10,7 +10,7 @@ import ./lots {
 }
 import ./notes { Note, Part }
 import ./numbers { Number }
-import ./problems { Doubt, Refusal }
+import ./problems { Refusal, Warning }
 import ./register { Entry, StorageBox }
 import ./remarks
 
@@ -60,7 +60,7 @@ pub fn Storeroom.box_of(self, lot: LotId) -> read StorageBox { @component_of(lot
 pub fn Storeroom.is_mended(self, lot: LotId) -> Bool { @component_of(lot).mend_row is not none }
 
 // Applies the whole of a note, or fails with a Refusal.
-pub fn Storeroom.apply(edit self, note: Note) -> List<Doubt> {
+pub fn Storeroom.apply(edit self, note: Note) -> List<Warning> {
   claim succeeds == can_follow(old self, note)
   claim takes_effect(old self, note, self)
   claim if fails { identical(self, old self) }
@@ -97,7 +97,7 @@ pub fn Storeroom.apply(edit self, note: Note) -> List<Doubt> {
 
   // A report of uncertain order changes nothing: the pieces go to the note's box all the same.
   claim if succeeds
-      and result.any(doubt => doubt is :uncertain_move(_, _) | :uncertain_mend(_, _)) {
+      and result.any(warning => warning is :uncertain_move(_, _) | :uncertain_mend(_, _)) {
     match note.action {
       :move(_, to) | :mend(some(to)) => puts_in_box(old self, note.numbers, to, self)
       else => false
@@ -244,7 +244,7 @@ fn Storeroom.join(edit self, named: [Named], note: Note) {
   @objects.merge_all(pieces)
 }
 
-fn Storeroom.mend(edit self, named: [Named], to: StorageBox?, note: Note) -> List<Doubt> {
+fn Storeroom.mend(edit self, named: [Named], to: StorageBox?, note: Note) -> List<Warning> {
   proved require stands_for(named, @lots.all, note.numbers)
   claim if fails { identical(self, old self) }
   claim identical(@lots, old @lots)
@@ -262,11 +262,11 @@ fn Storeroom.mend(edit self, named: [Named], to: StorageBox?, note: Note) -> Lis
   proof first_lots_suffice(named, @lots.all, note.numbers, @components, pieces)
   proof first_lots_suffice(named, @lots.all, note.numbers, @objects, pieces)
   mended = @mended_from(pieces, to, note)
-  doubts = named.filter_map(each => @doubt_about_mend(each, try to, note.date.first))
+  warnings = named.filter_map(each => @warning_about_mend(each, try to, note.date.first))
   @objects.merge_all(pieces)
   @components.merge_all(pieces)
   @details[@components.leaders[pieces[0]]] = mended
-  doubts
+  warnings
 }
 
 // While each number's lots are in one group, the first of them can stand for the rest.
@@ -309,7 +309,7 @@ fn Storeroom.move(
   from: StorageBox?,
   to: StorageBox,
   note: Note,
-) -> List<Doubt> {
+) -> List<Warning> {
   proved require stands_for(named, @lots.all, note.numbers)
   claim if fails { identical(self, old self) }
   claim identical(self, Storeroom { ..old self, details: @details })
@@ -331,7 +331,7 @@ fn Storeroom.move(
     if not @share_a_box(each.lots) { fail Refusal.parts_apart(each.number, :boxes) }
   }
 
-  doubts = named.filter_map(each => @doubt_about_move(each, from, to, note.date.first))
+  warnings = named.filter_map(each => @warning_about_move(each, from, to, note.date.first))
   moved = named.flat_map(each => each.lots)
   prove every lot in 0..@lots.all.size {
     touches(@lots.all, @components, note.numbers, lot) == @components.is_with(lot, moved)
@@ -349,21 +349,22 @@ fn Storeroom.move(
     component.box = to
   }
 
-  doubts
+  warnings
 }
 
 fn Storeroom.share_a_box(self, ids: [LotId]) -> Bool {
   ids.all(id => @box_of(id).key == @box_of(ids[0]).key)
 }
 
-// A doubtful move is still made, since the latest note is the best evidence of where a thing is.
-fn Storeroom.doubt_about_move(
+// A move is made in spite of a warning, since the latest note is the best evidence of where a thing
+// is.
+fn Storeroom.warning_about_move(
   self,
   named: Named,
   from: StorageBox?,
   to: StorageBox,
   earliest: Date,
-) -> Doubt? {
+) -> Warning? {
   recorded = @box_of(named.lots[0])
   if from is some(expected) {
     if expected.key == recorded.key { return none }
@@ -374,7 +375,7 @@ fn Storeroom.doubt_about_move(
 }
 
 // A mend that gives a box is weighed like a move that doesn't say where it started.
-fn Storeroom.doubt_about_mend(self, named: Named, to: StorageBox, earliest: Date) -> Doubt? {
+fn Storeroom.warning_about_mend(self, named: Named, to: StorageBox, earliest: Date) -> Warning? {
   :uncertain_mend(named.number, try @rival_row(named, to, earliest))
 }
 
