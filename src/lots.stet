@@ -1,6 +1,9 @@
 // A lot is the fragments that one number was given to, by the register or by a division. Lots are
 // never removed, so an old number can always be followed down to the present ones. A renumbering
 // gives a lot a further number, or an earlier one again, and makes no new lot.
+//
+// A lot is present until it's divided. A present lot is what README.md and the comments call a
+// piece, and pieces that have been mended together are one component.
 import ./groups { has_no_repeats }
 import ./notes { Part }
 import ./numbers { Number }
@@ -425,20 +428,20 @@ pub fn Lots.leads_to(self, number: Number, id: LotId) -> Bool {
   true
 }
 
-// Whether the number leads to these lots, and to no others.
-pub fn Lots.leads_just_to(self, number: Number, pieces: Set<LotId>) -> Bool {
-  claim result == every id: LotId { pieces.has(id) == leads_to(@all, number, id) }
+// Whether the number leads to the wanted lots, and to no others.
+pub fn Lots.leads_just_to(self, number: Number, wanted: Set<LotId>) -> Bool {
+  claim result == every id: LotId { wanted.has(id) == leads_to(@all, number, id) }
 
   // This comes first, so that a few pieces aren't compared with every part of a large bag.
-  ids = @by_number.get(number) else return pieces.is_empty()
-  ids.all(id => @is_within(id, pieces)) and Set.of(@follow(number)).has_all(pieces)
+  ids = @by_number.get(number) else return wanted.is_empty()
+  ids.all(id => @is_within(id, wanted)) and Set.of(@follow(number)).has_all(wanted)
 }
 
-// Whether these pieces have all of this lot's fragments.
-fn Lots.is_within(self, id: LotId, pieces: Set<LotId>) -> Bool {
+// Whether the wanted lots have all of this one's fragments.
+fn Lots.is_within(self, id: LotId, wanted: Set<LotId>) -> Bool {
   require id < @all.size
   claim result == every other, lot in @all {
-    if lot.is_present() and descends(@all, other, id) { pieces.has(other) }
+    if lot.is_present() and descends(@all, other, id) { wanted.has(other) }
   }
 
   prove every other in 0..@all.size {
@@ -449,15 +452,15 @@ fn Lots.is_within(self, id: LotId, pieces: Set<LotId>) -> Bool {
     descends_by_a_part(self, other, id)
   }
 
-  if @all[id].is_present() { return pieces.has(id) }
+  if @all[id].is_present() { return wanted.has(id) }
   for part in @all[id].first_part..@all[id].parts_end {
     invariant every done in @all[id].first_part..part {
       every other, lot in @all {
-        if lot.is_present() and descends(@all, other, done) { pieces.has(other) }
+        if lot.is_present() and descends(@all, other, done) { wanted.has(other) }
       }
     }
 
-    if not @is_within(part, pieces) { return false }
+    if not @is_within(part, wanted) { return false }
   }
 
   true

@@ -51,7 +51,7 @@ data Fragment {
   row: Int,
   description: Text,
   box: Text,
-  piece: Text,
+  component: Text,
   object: Text,
   is_mended: Bool = false,
   is_joined: Bool = false,
@@ -98,7 +98,7 @@ fn Model.random_entry(edit self, edit rng: random.Rng, row: Int) -> Text {
       row,
       description,
       box,
-      piece: "{number}/{row}",
+      component: "{number}/{row}",
       object: "{number}/{row}",
     })
   }
@@ -141,7 +141,7 @@ fn Model.divide(edit self, number: Text, parts: [(Text, Int)]) -> Bool {
     part = new_numbers.remove(0)
     fragment.numbers.push(part)
     fragment.borne = [part]
-    fragment.piece = part
+    fragment.component = part
     if not fragment.is_joined { fragment.object = part }
   }
 
@@ -227,12 +227,12 @@ fn Model.suggest(edit self, named: [Text], row: Int, date: Str, remark: Str) -> 
 }
 
 fn Model.mend(edit self, named: [Text], to: Str?, date: When) -> Bool {
-  if not @agree(named, it => it.piece) { return false }
+  if not @agree(named, it => it.component) { return false }
   found = @under(named)
   if to is none and found.any(it => it.box_key() != found[0].box_key()) { return false }
   for edit fragment in @fragments {
-    if found.any(it => it.piece == fragment.piece) {
-      fragment.piece = found[0].piece
+    if found.any(it => it.component == fragment.component) {
+      fragment.component = found[0].component
       fragment.is_mended = true
       if to is some(box) { fragment.put_in(box, date) } else { fragment.box = found[0].box }
     }
@@ -245,7 +245,7 @@ fn Model.move(edit self, named: [Text], to: Str, date: When) -> Bool {
   if not @agree(named, it => it.box_key()) { return false }
   found = @under(named)
   for edit fragment in @fragments {
-    if found.any(it => it.piece == fragment.piece) { fragment.put_in(to, date) }
+    if found.any(it => it.component == fragment.component) { fragment.put_in(to, date) }
   }
 
   true
@@ -254,11 +254,11 @@ fn Model.move(edit self, named: [Text], to: Str, date: When) -> Bool {
 // The kind of contradiction in putting this number in a box, if there is one.
 fn Model.warning(self, number: Text, from: Str?, to: Str, date: When) -> Text? {
   found = @under([number])
-  pieces = @fragments.filter(fragment => found.any(it => it.piece == fragment.piece))
+  moved = @fragments.filter(fragment => found.any(it => it.component == fragment.component))
   if from is some(box) {
-    if pieces.any(it => it.box_key() != box.upper_ascii()) { return "not in that box" }
+    if moved.any(it => it.box_key() != box.upper_ascii()) { return "not in that box" }
   } else {
-    taken_out = pieces.filter(it => it.box_key() != to.upper_ascii())
+    taken_out = moved.filter(it => it.box_key() != to.upper_ascii())
     latest = try taken_out.flat_map(it => it.placed_by).max()
     if latest >= date.first {
       return "uncertain order of {number} and a note of up to {latest}"
@@ -430,7 +430,7 @@ fn Model.name(self, like: Fragment, key: fn(Fragment) -> Text) -> Text {
   if @rival_rows(number).is_empty() { number } else { "{number} (row {lowest.row})" }
 }
 
-fn Model.component(self, fragment: Fragment) -> Text { @name(fragment, it => it.piece) }
+fn Model.component(self, fragment: Fragment) -> Text { @name(fragment, it => it.component) }
 
 fn Model.object(self, fragment: Fragment) -> Text { @name(fragment, it => it.object) }
 
@@ -439,7 +439,7 @@ fn Model.box(self, fragment: Fragment) -> Text { @lowest(fragment, it => it.box_
 fn Model.objects(self) -> List<records.Object> {
   grouped(@fragments, it => it.object).map(found => records.Object {
     object: @object(found[0]),
-    components: distinct(found, it => it.piece).size,
+    components: distinct(found, it => it.component).size,
     fragments: found.size,
     boxes: grouped(found, it => it.box_key()).map(it => @box(it[0])).join("; "),
     description: distinct(found, it => it.description).join("; "),
@@ -447,7 +447,7 @@ fn Model.objects(self) -> List<records.Object> {
 }
 
 fn Model.components(self) -> List<records.Component> {
-  grouped(@fragments, it => it.piece).map(found => records.Component {
+  grouped(@fragments, it => it.component).map(found => records.Component {
     component: @component(found[0]),
     object: @object(found[0]),
     box: @box(found[0]),
@@ -462,7 +462,7 @@ fn Model.boxes(self) -> List<records.Location> {
   by_box = grouped(@fragments, it => it.box_key()).sorted_by(found => found[0].box_key())
   by_box.map(found => records.Location {
     box: @box(found[0]),
-    components: distinct(found, it => it.piece).size,
+    components: distinct(found, it => it.component).size,
     fragments: found.size,
   })
 }

@@ -26,7 +26,7 @@ pub type Refusal =
 pub table Apart | words: Str {
   boxes         | "in different boxes"
   objects       | "in different objects"
-  pieces        | "separate pieces"
+  components    | "separate pieces"
 }
 
 // What's reported about a note that isn't set aside.

@@ -103,7 +103,7 @@ spec fn follows_join(was: Storeroom, wanted: [Number], now: Storeroom) -> Bool {
     and merges(was.lots.all, was.objects, wanted, now.objects)
 }
 
-// The mended piece goes to the note's box. If it gives none, nothing changes box.
+// The mended component goes to the note's box. If it gives none, nothing changes box.
 spec fn follows_mend(was: Storeroom, wanted: [Number], to: StorageBox?, now: Storeroom) -> Bool {
   identical(now.lots, was.lots)
     and merges(was.lots.all, was.components, wanted, now.components)

@@ -239,9 +239,9 @@ fn Storeroom.join(edit self, named: [Named], note: Note) {
     if not @objects.are_together(each.lots) { fail Refusal.parts_apart(each.number, :objects) }
   }
 
-  pieces = named.map(each => each.lots[0])
-  proof first_lots_suffice(named, @lots.all, note.numbers, @objects, pieces)
-  @objects.merge_all(pieces)
+  first_lots = named.map(each => each.lots[0])
+  proof first_lots_suffice(named, @lots.all, note.numbers, @objects, first_lots)
+  @objects.merge_all(first_lots)
 }
 
 fn Storeroom.mend(edit self, named: [Named], to: StorageBox?, note: Note) -> List<Warning> {
@@ -255,17 +255,19 @@ fn Storeroom.mend(edit self, named: [Named], to: StorageBox?, note: Note) -> Lis
   claim if succeeds and to is none { result.is_empty() }
 
   for each in named {
-    if not @components.are_together(each.lots) { fail Refusal.parts_apart(each.number, :pieces) }
+    if not @components.are_together(each.lots) {
+      fail Refusal.parts_apart(each.number, :components)
+    }
   }
 
-  pieces = named.map(each => each.lots[0])
-  proof first_lots_suffice(named, @lots.all, note.numbers, @components, pieces)
-  proof first_lots_suffice(named, @lots.all, note.numbers, @objects, pieces)
-  mended = @mended_from(pieces, to, note)
+  first_lots = named.map(each => each.lots[0])
+  proof first_lots_suffice(named, @lots.all, note.numbers, @components, first_lots)
+  proof first_lots_suffice(named, @lots.all, note.numbers, @objects, first_lots)
+  mended = @mended_from(first_lots, to, note)
   warnings = named.filter_map(each => @warning_about_mend(each, try to, note.date.first))
-  @objects.merge_all(pieces)
-  @components.merge_all(pieces)
-  @details[@components.leaders[pieces[0]]] = mended
+  @objects.merge_all(first_lots)
+  @components.merge_all(first_lots)
+  @details[@components.leaders[first_lots[0]]] = mended
   warnings
 }
 
@@ -275,32 +277,34 @@ proof fn first_lots_suffice(
   all: [Lot],
   wanted: [Number],
   groups: Groups,
-  pieces: [LotId],
+  first_lots: [LotId],
 ) {
-  require stands_for(named, all, wanted), groups.leaders.size == all.size, pieces.size == named.size
+  require stands_for(named, all, wanted),
+    groups.leaders.size == all.size,
+    first_lots.size == named.size
   require every at, each in named {
     each.lots.size > 0
-      and pieces[at] == each.lots[0]
+      and first_lots[at] == each.lots[0]
       and every lot in each.lots { groups.leaders[lot] == groups.leaders[each.lots[0]] }
   }
 
   claim every lot in 0..all.size {
-    touches(all, groups, wanted, lot) == groups.is_with(lot, pieces)
+    touches(all, groups, wanted, lot) == groups.is_with(lot, first_lots)
   }
 }
 
-// With no box of its own, a mended piece stays where all its pieces were.
-fn Storeroom.mended_from(self, pieces: [LotId], to: StorageBox?, note: Note) -> Component {
+// With no box of its own, a mended component stays where all its pieces were.
+fn Storeroom.mended_from(self, ids: [LotId], to: StorageBox?, note: Note) -> Component {
   if to is some(box) {
-    placings = pieces.map(piece => @component_of(piece).placing_after(note, box))
+    placings = ids.map(id => @component_of(id).placing_after(note, box))
     return Component { box, placing: placings.max_by(each => each.latest), mend_row: note.row }
   }
 
-  if not @share_a_box(pieces) {
-    fail Refusal.mend_has_no_box(Set.of(pieces.map(piece => copy @box_of(piece).name)).keys())
+  if not @share_a_box(ids) {
+    fail Refusal.mend_has_no_box(Set.of(ids.map(id => copy @box_of(id).name)).keys())
   }
 
-  Component { box: @box_of(pieces[0]), placing: @latest_placing(pieces), mend_row: note.row }
+  Component { box: @box_of(ids[0]), placing: @latest_placing(ids), mend_row: note.row }
 }
 
 fn Storeroom.move(
