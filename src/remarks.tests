@@ -1,5 +1,6 @@
 // Which remarks have doubt: first the words, then May, and last what the command does about them.
 import random
+import unicode
 import server/scenarios { CommandResult }
 import ./fixtures { notes_of }
 import ./main { kinds, lines, rim_and_base, run_on, with_tool }
@@ -80,11 +81,11 @@ fn invisible_marks() -> List<Char> {
 }
 
 test "no invisible mark hides a word of doubt, in it or between it and other words" {
-  for unseen in invisible_marks() {
+  for mark in invisible_marks() {
     for remark in unsure_remarks {
-      letters = remark.char_list().map(char => "{char}").join("{unseen}")
+      letters = remark.char_list().map(char => "{char}").join("{mark}")
       for marked in [letters, letters.replace(" ", "")] {
-        expect (marked, is_doubted("fits{unseen}{marked}{unseen}here")) == (marked, true)
+        expect (marked, is_doubted("fits{mark}{marked}{mark}here")) == (marked, true)
       }
     }
   }
@@ -102,13 +103,13 @@ test "marks at any places leave a doubting remark in doubt" (seed: u32) {
 
 test "a mark makes no doubt of a sure word, or of a date" {
   remark = each("the break matches", "raccord certain", "الكسر متطابق", "seen May 17th. 1932")
-  unseen = each("\u{200b}", "\u{200f}\u{2060}")
+  mark = each("\u{200b}", "\u{200f}\u{2060}")
   for at, _ in remark.char_list() {
     letters = remark.char_list().map(char => "{char}")
-    expect not is_doubted(letters[..at].join("") + unseen + letters[at..].join(""))
+    expect not is_doubted(letters[..at].join("") + mark + letters[at..].join(""))
   }
 
-  expect not is_doubted(remark.char_list().map(char => "{char}{unseen}").join(""))
+  expect not is_doubted(remark.char_list().map(char => "{char}{mark}").join(""))
 }
 
 // The same text, with its digits in the script that has this zero.
