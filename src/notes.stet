@@ -197,7 +197,9 @@ fn without_repeats(listed: [Number], column: Str) -> Set<Number> {
   seen
 }
 
-fn read_list(cell: Str) -> List<Number> { items(cell).flat_map(item => sheet.read_numbers(item)) }
+fn read_list(cell: Str) -> List<Number> {
+  items(cell).flat_map(item => numbers.expand(item) catch flaw { fail sheet.flawed(item, flaw) })
+}
 
 fn items(cell: Str) -> List<Str> { cell.split_in(list_separators).map(unicode.trim) }
 

@@ -13,6 +13,12 @@ pub Number is Shown {
   fn text(self) -> Text { "{@series}{@serial}{@letters}" }
 }
 
+// One number, or the two ends of a range, which differ only in their serials or their letters.
+pub type Range =
+  | single(number: Number)
+  | serials(from: Number, to: Number)
+  | letters(from: Number, to: Number)
+
 pub table Flaw | message: Str {
   not_a_number | "isn't a number such as JE 100 or JE 100a, or a range such as JE 100-104"
   several      | "may be several numbers. If it's one, put a single dot or slash between its groups"
@@ -20,7 +26,6 @@ pub table Flaw | message: Str {
   mixed_range  | "has ends that differ in more than their last number or their letters"
   backward     | "doesn't run from a lower number or letter to a higher one"
   too_long     | "spans more than 100,000 numbers. If that's meant, write it as several ranges"
-  numerals     | "goes past az, or may be in Roman numerals. Enter those parts a row each"
 }
 
 pub fn Number.with_letters(self, letters: Str) -> Number { Number { ..self, letters } }
@@ -59,13 +64,13 @@ pub fn natural_key(text: Str) -> Text {
 }
 
 // Reads one number or one range, and returns each number that it stands for.
-pub fn expand(written: Str, is_in_register: Bool = false) -> List<Number> {
+pub fn expand(written: Str) -> List<Number> { read_range(written).expand() }
+
+pub fn read_range(written: Str) -> Range {
   text = tidy(written)
-  (first, last) = range_ends(text) else return [parse(text)]
+  (first, last) = range_ends(text) else return :single(parse(text))
   from = parse(first)
-  if is_letters(last) {
-    return lettered(from, from.with_letters(last.lower_ascii()), is_in_register)
-  }
+  if is_letters(last) { return lettered(from, from.with_letters(last.lower_ascii())) }
 
   var to = parse(last)
   if to.series.is_empty() {
@@ -75,15 +80,18 @@ pub fn expand(written: Str, is_in_register: Bool = false) -> List<Number> {
   }
 
   if to.series != from.series { fail Flaw.mixed_range }
-  if not from.letters.is_empty() or not to.letters.is_empty() {
-    return lettered(from, to, is_in_register)
-  }
+  if from.letters.is_empty() and to.letters.is_empty() { return :serials(from, to) }
+  lettered(from, to)
+}
 
-  start = from.serial.to_int() else fail Flaw.not_a_number
-  end = to.serial.to_int() else fail Flaw.not_a_number
-  serials = span(start, end).map(serial => serial.zero_pad(from.serial.size))
-  if serials[serials.size - 1] != to.serial { fail Flaw.mixed_range }
-  serials.map(serial => Number { ..from, serial })
+pub fn Range.expand(take self) -> List<Number> {
+  match take self {
+    :single(number) => [number]
+    :serials(from, to) =>
+      serial_range(from.serial, to.serial).map(serial => Number { ..from, serial })
+    :letters(from, to) =>
+      letter_range(from.letters, to.letters).map(letters => from.with_letters(letters))
+  }
 }
 
 // Reads "b" or "a-c". After z come aa, ab and so on.
@@ -165,22 +173,21 @@ fn is_latin_letter(char: Char) -> Bool { char is 'a'..='z' | 'A'..='Z' }
 
 fn is_letters(text: Str) -> Bool { not text.is_empty() and text.chars.all(is_latin_letter) }
 
-fn lettered(from: Number, to: Number, is_in_register: Bool) -> List<Number> {
+fn lettered(take from: Number, take to: Number) -> Range {
   if from.stem() != to.stem() or from.letters.is_empty() or to.letters.is_empty() {
     fail Flaw.mixed_range
   }
 
-  // A note's numbers are checked against the finds, but the register's would make new ones.
-  if is_in_register and may_be_numerals(from.letters, to.letters) { fail Flaw.numerals }
-  letter_range(from.letters, to.letters).map(letters => from.with_letters(letters))
+  :letters(from, to)
 }
 
-// As letters, "i-iv" would be 248 parts. Below fifty, all numerals but i, v and x are past az.
-fn may_be_numerals(first: Str, last: Str) -> Bool {
-  is_past_az(first) or is_past_az(last) or "{first}-{last}" is "i-v" | "i-x" | "v-x"
+fn serial_range(first: Str, last: Str) -> List<Text> {
+  start = first.to_int() else fail Flaw.not_a_number
+  end = last.to_int() else fail Flaw.not_a_number
+  serials = span(start, end).map(serial => serial.zero_pad(first.size))
+  if serials[serials.size - 1] != last { fail Flaw.mixed_range }
+  serials
 }
-
-fn is_past_az(letters: Str) -> Bool { letters.size > 2 or (letters.size == 2 and letters > "az") }
 
 fn letter_range(first: Str, last: Str) -> List<Text> {
   span(position_of(first), position_of(last)).map(letters_at)

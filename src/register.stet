@@ -41,11 +41,31 @@ fn bad_count(written: Str) -> BadRow {
   BadRow { message: "\"{unicode.trim(written)}\" isn't a count of one or more fragments" }
 }
 
+// The register refuses a range that may be in Roman numerals, since it would invent finds. The
+// notes needn't, because their numbers are checked against the finds.
+fn read_numbers(written: Str) -> List<Number> {
+  range = numbers.read_range(written) catch flaw { fail sheet.flawed(written, flaw) }
+  if range is :letters(from, to) and may_be_numerals(from.letters, to.letters) {
+    fail BadRow {
+      message: "\"{written}\" goes past az, or may be in Roman numerals. Enter those parts a row each",
+    }
+  }
+
+  range.expand() catch flaw { fail sheet.flawed(written, flaw) }
+}
+
+// As letters, "i-iv" would be 248 parts. Below fifty, all numerals but i, v and x are past az.
+fn may_be_numerals(first: Str, last: Str) -> Bool {
+  is_past_az(first) or is_past_az(last) or "{first}-{last}" is "i-v" | "i-x" | "v-x"
+}
+
+fn is_past_az(letters: Str) -> Bool { letters.size > 2 or (letters.size == 2 and letters > "az") }
+
 pub fn parse(text: Str) -> List<Entry> {
   columns = Columns { required: ["number", "fragments", "box", "description"], optional: none }
   var entries = List<Entry>(), total = 0
   sheet.read_rows(text, columns, row => {
-    expanded = sheet.read_numbers(row.required_cell("number"), is_in_register: true)
+    expanded = read_numbers(row.required_cell("number"))
     fragments = read_count(row.required_cell("fragments"))
     box = StorageBox(row.required_cell("box"))
     description = row.cell("description")

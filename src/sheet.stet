@@ -1,7 +1,7 @@
 // Reads a CSV file that people keep in a spreadsheet, and gathers the mistakes in all its rows.
 import csv
 import unicode
-import ./numbers { Flaw, Number }
+import ./numbers { Flaw }
 
 // Rows are numbered as in a spreadsheet, so the headings are in row 1.
 pub data Mistake { row: Int, message: Text }
@@ -117,8 +117,4 @@ fn check_width(headings: [Text], cells: [Text]) {
 
 pub fn flawed(written: Str, flaw: Flaw) -> BadRow {
   BadRow { message: "\"{unicode.trim(written)}\" {flaw.message}" }
-}
-
-pub fn read_numbers(written: Str, is_in_register: Bool = false) -> List<Number> {
-  numbers.expand(written, is_in_register) catch flaw { fail flawed(written, flaw) }
 }
