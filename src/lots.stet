@@ -368,16 +368,7 @@ pub fn Lots.is_ambiguous(self, number: Number) -> Bool {
 pub fn Lots.follow(self, number: Number) -> List<LotId> {
   claim every found in result { found < @all.size and @all[found].is_present() }
 
-  // Every old number leads to all that's left of whatever it was given to.
-  claim every id, given in @all {
-    every other, lot in @all {
-      if given.answers_to(number) and lot.is_present() and descends(@all, other, id) {
-        result.has(other)
-      }
-    }
-  }
-
-  // It leads to nothing else, and to nothing twice.
+  // Every old number leads to all its present pieces, to nothing else, and to nothing twice.
   claim every id in 0..@all.size { result.has(id) == leads_to(@all, number, id) }
   claim has_no_repeats(result)
 

@@ -69,7 +69,7 @@ pub fn Storeroom.apply(edit self, note: Note) -> List<Warning> {
   // A possible join merges nothing.
   claim if note.action is :possible_join { identical(self, old self) }
 
-  // Nor does sorting a bag or moving a box.
+  // Nor does a division or a move.
   claim if note.action is :divide(_) | :move(_, _) { keeps_objects(old @objects, @objects) }
 
   // Nor does a note that's in doubt, whatever its action.
@@ -319,17 +319,6 @@ fn Storeroom.move(
   claim identical(self, Storeroom { ..old self, details: @details })
   claim succeeds == every number in note.numbers { are_in_one_box(old self, number, number) }
   claim if succeeds { follows_move(old self, note.numbers, to, self) }
-
-  // Each named piece ends up in the box, with whatever is mended to it, and nothing else moves.
-  claim if succeeds {
-    every lot, leader in @components.leaders {
-      is_named = any other in named.flat_map(each => each.lots) {
-        @components.leaders[other] == leader
-      }
-
-      @box_of(lot) == if is_named { to } else { (old self).box_of(lot) }
-    }
-  }
 
   for each in named {
     if not @share_a_box(each.lots) { fail Refusal.parts_apart(each.number, :boxes) }
