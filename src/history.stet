@@ -1,5 +1,5 @@
 // Replays the notes over the register, from the earliest to the latest.
-part bearers, harm, lineage
+part bearer_proofs, harm_proofs, lineage_proofs
 
 import csv { Csv }
 import ./lots { Label, Lot, Lots, descends, is_free_for, is_given, leads_to, leads_to_itself }

@@ -1,5 +1,5 @@
-// Which pieces bear a number, now that a find may go back to one. Like the claims in harm.stet,
-// these are a check on the rule for a renumbering.
+// Proofs that a renumbering gives no two pieces one number, and that a plain number leads to each
+// piece that has borne it. Like those in harm_proofs.stet, they are a check on the rules.
 part of history
 
 // No piece that a renumbering touches then has the same number as another. The list of new numbers

@@ -1,5 +1,5 @@
-// A number, once given, leads to the same fragments whatever notes follow. Like the claims in
-// harm.stet, this follows from what `replay` claims, and is a check on the rules for each note.
+// Proofs that a number, once given, leads to the same fragments whatever notes follow. Like those
+// in harm_proofs.stet, they follow from what `replay` claims, and are a check on the rules.
 part of history
 
 // Pick any turn, and any number that had been given by then. In the end it leads to just what's

@@ -1,5 +1,6 @@
-// What must never happen to a find, whatever the notes say. These follow from what `replay` claims,
-// and are a check on the rules for each kind of note.
+// Proofs of what must never happen to a find, whatever the notes say. None of this is run. They
+// follow from what `replay` claims, and are a check on the rules for each kind of note in
+// rules.stet.
 part of history
 
 // Whether this is one of the plain numbers in `finds`, or a lettered part of one.
