@@ -1,81 +1,141 @@
 # Find Registers Into Objects
 
-`remodel` turns an antiquities register of bagged, divided, mended and renumbered finds into
-objects, their physical components and their boxes. It also writes a finding list for the old
-numbers, and a list of contradictions.
+In an old antiquities register, one number may mean a statue, forty sherds, or a bag that was later
+divided into lettered parts. Notes then say that some of them were mended, joined, moved or
+renumbered. `remodel` reads the register and its notes, follows the notes in date order, and writes
+the records that a collections system expects. It also writes a finding list, which leads from every
+old number to where its pieces are now, and a list of the contradictions that it met.
+
+The records use four words, from the smallest thing to the largest:
+- A **fragment** is what the register counts. A whole statue counts as one.
+- A **piece** is the fragments that bear one number today, such as a statue, a bag or a lettered
+  part.
+- A **component** is stored and moved as one. It's a piece, or several that were mended together.
+- An **object** is one or more components that belong together, though they may be stored apart.
+
+## An example
+The folder [example/](example) has two sheets. This is the register, `example/register.csv`:
+
+    number,fragments,box,description
+    JE 1201,1,Bay 1,"Seated statue, headless"
+    JE 1202,40,Box 7,Bag of pottery fragments
+    JE 1203-05,1,Box 9,Shabti
+    JE 1206,3,Box 9,Rim of a painted jar
+    JE 1207,12,Box 7,Bag of faience beads
+    TR 14.6.24.12,1,Box 30,Granite head
+
+These are the notes, `example/notes.csv`, which may come in any order:
+
+    date,action,numbers,parts,from,to,remark
+    1951-11-20,move,JE 1206,,Box 12,Box 15,
+    1931-02-09,divide,JE 1202,a=12; b=27; c=1,,,sorted by fabric
+    1932-05,mend,JE 1202a + JE 1206,,,Box 12,
+    1948,join,JE 1201 + TR 14.6.24.12,,,,the break matches
+    1960-01-14,possible join,JE 1202c + JE 1206,,,,same paint
+    1972-03-02,divide,JE 1207,a=6; b=5,,,
+
+Build the program and run it, from the top of this project:
 
     stet release -o out/remodel
     out/remodel example/register.csv example/notes.csv --out records
 
-That prints `60 fragments, 8 objects, 9 components, 5 boxes, 1 contradiction`, since the example's
-last division is one bead short. Correct the sheets and run it again, and the records are replaced.
+It prints a summary, and writes six tables in the folder `records`:
 
-It exits with 0 if all is well, 1 if it wrote the records but found contradictions, 2 if a sheet
-can't be read, and 3 if the records can't be saved. With 2, it writes nothing, and lists each bad
-row as far as the first that isn't valid CSV.
+    60 fragments, 8 objects, 9 components, 5 boxes, 1 contradiction
 
-## What it reads
-Both sheets are UTF-8 CSV with a row of headings. [example/](example) has one of each.
-A quotation mark can't stand for ditto, since CSV takes all that lies between two of them for one
-cell. So a sheet is refused if a cell that isn't blank begins with a line break or the separator.
+The finding list, `records/finding_list.csv`, begins like this:
 
-**The register** has the columns `number`, `fragments`, `box` and `description`, and others are
+    old_number,register_row,fragments,present_number,component,object,box
+    JE 1201,2,1,JE 1201,JE 1201,JE 1201,Bay 1
+    JE 1202,3,12,JE 1202a,JE 1202a,JE 1202a,Box 15
+    JE 1202,3,27,JE 1202b,JE 1202b,JE 1202b,Box 7
+    JE 1202,3,1,JE 1202c,JE 1202c,JE 1202c,Box 7
+
+So the bag JE 1202 is now three pieces. Two are still in Box 7, but JE 1202a was mended to JE 1206,
+and went with it to Box 15.
+
+The last division is one bead short, so it was *set aside*, which means that it changed nothing.
+`records/contradictions.csv` says so:
+
+    sheet,row,date,kind,outcome,detail
+    notes,7,1972-03-02,counts differ,set aside,"JE 1207 has 12 fragments, but its parts add up to 11."
+
+Correct the sheet and run the command again, and the records are replaced.
+
+## Writing the sheets
+Both sheets are UTF-8 CSV files with a row of headings. This section has what most sheets need, and
+[NOTES.md](NOTES.md) has the finer rules.
+
+### The register
+The register has the columns `number`, `fragments`, `box` and `description`, and any others are
 ignored. A number is written like `JE 1202`, `JE 1202a` or `TR 14.6.24.12`, and a range like
-`JE 1203-1205`, `JE 1203-05` or `JE 1202a-c`. Each number in a range gets the row's count. A statue
-counts as one fragment. A slash never makes a range or a list, so `JE 1201/1202` is one number, just
-as `SR 4/11234` is. If it means two finds, write `JE 1201-1202`.
-Roman numerals can't make a range, so the register refuses a range of letters that goes past `az`,
-or is `i-v`, `i-x` or `v-x`. Enter those parts a row each.
+`JE 1203-1205`, `JE 1203-05` or `JE 1202a-c`. Each number in a range gets the row's count.
 
-**The notes,** which may be left out, have `date`, `action` and `numbers`, and any of `as`,
-`parts`, `from`, `to` and `remark`. A date is `1932-05-17`, `1932-05` or `1932`. Separate numbers
-and ranges with `+`, `;` or `,`.
+### The notes
+The notes may be left out. They have the columns `date`, `action` and `numbers`, and any of `as`,
+`parts`, `from`, `to` and `remark`. A date is written `1932-05-17`, `1932-05` or `1932`. Separate
+numbers and ranges with `+`, `;` or `,`.
 
 | action | What happened | Other columns |
 |-|-|-|
-| `divide` | One number was split into lettered parts, which are separate objects until they're joined | `parts`, such as `a=12; b-d=1` |
-| `mend` | Pieces were stuck together into one component | `to`, its box, which is needed if they were in different ones |
-| `join` | Pieces belong to one object, but remain separate components | |
-| `possible join` or `join?` | Pieces may belong together. Nothing is merged | |
-| `move` | Pieces went to another box | `to`, and `from` if it's known |
-| `renumber` | Finds were given new numbers | `as`, the new numbers, in the same order as the old |
+| `divide` | One number was split into lettered parts. | `parts` lists them, as in `a=12; b-d=1`. |
+| `mend` | Pieces were stuck together into one component. | `to` is its box, which is needed if they were in different ones. |
+| `join` | Pieces belong to one object, but remain separate components. | |
+| `possible join` or `join?` | Pieces may belong together, so nothing is merged. | |
+| `move` | Pieces went to another box. | `to` is that box, and `from` is the last one, if it's known. |
+| `renumber` | Finds were given new numbers. | `as` lists them, in the same order as the old ones. |
 
-Enter a renumbered find in the register once, under its first number. `TR 1-3` as `JE 10-12` makes
-TR 2 into JE 11, and a number that's in lettered parts keeps their letters. The records then use the
-new number, and the finding list has them all. Later moves, mends and joins may use any of them, but
-a division or another renumbering has to use the latest. A renumbering whose remark has doubt is set
-aside.
+**Dividing.** The parts of a number are separate objects until a join or a mend says otherwise, so
+two jars don't become one by taking sherds from the same bag. But if the number had already been
+joined, its parts stay in its object.
 
-To cancel a number, keep its note and renumber the find back, as in `JE 9` as `TR 5`. A find may go
-back to any number that it has had, if, ignoring letters, no piece bears it now and the note gives
-it to just the pieces that it leads to. One part can also go back by itself to a lettered number
-that it has itself borne, if the note writes those letters, as in `CG 9` as `TR 5b`. It can't take
-plain `TR 5` by itself, nor go back to `TR 5b` once it's been divided again. Nor can a piece take
-letters that meant another. The cancelled number stays in the finding list, like any old one.
+**Moving.** A move is made but reported if its `from` isn't the recorded box. A move with no `from`,
+or a mend with a `to`, is made but reported as `uncertain order` if it takes a piece out of a box
+where a note of overlapping date put it. The report says how to confirm the order.
 
-A `join`, or a `mend` of two or more numbers, whose remark has doubt, such as "possibly?", is kept
-as a possible join and reported. Nothing is merged, mended or moved. "May" is doubt unless a year
-from 1800 to 2099 follows it, as in "17-May-1932" or "May 5th, 1941".
+**Renumbering.** Enter a renumbered find in the register once, under its first number. `TR 1-3` as
+`JE 10-12` makes TR 2 into JE 11, and a number that's in lettered parts keeps their letters. The
+records then use the new number, with the same description, and the finding list has every number.
+Later moves, mends and joins may use any of them, but a division or another renumbering has to use
+the latest. To cancel a number, keep its note and renumber the find back, as in `JE 9` as `TR 5`.
+The cancelled number stays in the finding list, like any old one.
 
-A move with no `from`, or a mend with a `to`, is made but reported as `uncertain order` if it takes
-a piece out of a box where a note of overlapping date put it. The report says how to confirm the
-order.
+**Doubt.** A remark has doubt if it has a question mark, or one of
+[the listed words](src/remarks.stet) in English, French or Arabic, such as "possibly". A `join` with
+such a remark is kept as a possible join and reported, and so is a `mend` of two or more numbers. A
+renumbering with such a remark is set aside. A remark with no such sign, such as "to be checked",
+isn't reported.
+
+### Shorthand that isn't understood
+- A quotation mark can't stand for ditto, since CSV takes all that lies between two of them for one
+  cell. So a sheet is refused if a cell that isn't blank begins with a line break or the separator.
+- Roman numerals can't make a range. So the register refuses a range of letters if either end is
+  past `az`, or if it's `i-v`, `i-x` or `v-x`, however it's typed. Enter those parts a row each.
+- A slash never makes a range or a list, so `JE 1201/1202` is one number, just as `SR 4/11234` is.
+  If it means two finds, write `JE 1201-1202`.
 
 ## What it writes
-| File | One row for each |
+The records are plain CSV tables, and aren't made for any one collections system.
+
+| File | It has one row for each |
 |-|-|
 | objects.csv | object, with its count of components and fragments |
-| components.csv | physical piece or bag, with its object, its one box and its numbers |
+| components.csv | component, with its object, its one box and its numbers |
 | boxes.csv | box that holds something, with its totals |
 | possible_joins.csv | object on each side of a possible join |
 | finding_list.csv | number, old or new, and present piece that it leads to, with its component, object and box |
 | contradictions.csv | contradiction, with its row and what was done about it |
 
 The folder also gets `.remodel-checksums`, by which the next run knows its own tables. If you've
-edited one, or put anything else there, that run replaces nothing and exits with 3. Move what it
-names out of the folder, and run it again.
+edited one, or put anything else there, that run replaces nothing. Move what it names out of the
+folder, and run it again.
 
-A note that can't be followed is *set aside* whole. [NOTES.md](NOTES.md) says when.
+| Exit code | Meaning |
+|-|-|
+| 0 | The records were written, and there are no contradictions. |
+| 1 | The records were written, but there are contradictions. |
+| 2 | A sheet can't be read, so nothing was written. Each bad row is listed, as far as the first that isn't valid CSV. |
+| 3 | The records can't be saved. |
 
 ## What can still go wrong
 **A run drops the output folder's access list (ACL),** and says nothing. If you shared a private
@@ -110,9 +170,14 @@ And in what it writes:
 - `JE 10` counts as lower than `JE 009`, both in the tables' order and in naming an object.
 - If standard output is full or closed, a run may exit with 101 after it has saved the records.
 
-## How far it can be trusted
-**Proved,** of the *storeroom*, which is the program's picture of the pieces after it has read the
-sheets and before it makes the tables:
+## What is proved, and what is only tested
+What's proved holds for every possible input. What's only tested has been tried on many, but could
+still be wrong for another. In short, what each note does to the pieces is proved, while reading the
+sheets and writing the tables are only tested.
+
+### Proved
+The proofs are about the program's picture of the storeroom, after it has read the sheets and before
+it makes the tables.
 - Whatever the notes say, the present pieces hold as many fragments as the register did, and the
   parts of each divided number add up to it.
 - Each piece is in one component, and each component is in one box and one object.
@@ -134,8 +199,8 @@ sheets and before it makes the tables:
   - A division gives each part its letters and its count, in the box that the whole was in. The
     parts are separate objects, unless the whole had been joined, when they stay in its object.
   - A firm join makes their objects one, and moves nothing.
-  - A firm mend makes their components one, and their objects. The mended piece goes to the note's
-    box, or if it gives none, stays in the box that they shared.
+  - A firm mend makes their components one, and their objects. The mended component goes to the
+    note's box, or if it gives none, stays in the box that they shared.
   - A move takes them to its box, with whatever is mended to them.
   - A renumbering gives each the new number that's paired with its old one, and a part of the old
     one keeps its letters. It changes no piece's count, register row or box, nor which pieces share
@@ -157,7 +222,8 @@ Of the reading, only two refusals are proved. A division can't list a letter twi
 can't have lists of different lengths, repeat a number in either, or give a number both with and
 without letters.
 
-**Checked on every run,** before anything is saved:
+### Checked on every run
+Before it saves anything, the program checks these three things:
 - The finding list has one row for each present piece under each number that it has had, however
   often, with its count, and no other rows.
 - Each component is listed once and agrees with the finding list about its box and object, and the
@@ -169,21 +235,32 @@ without letters.
 It's proved that no records are saved without the first two, and that no save succeeds unless the
 third has passed first. The checks themselves are only tested, and so is how late the third comes.
 
-**Only tested:**
-- Reading the sheets, with their numbers, ranges, dates, boxes and remarks, and refusing ditto marks
-  and Roman numerals. Doubt in a remark is known by a list of words, so the sure way to keep a join
-  from merging is `possible join`.
-- The reason that's given for setting a note aside, and the other contradictions: numbers entered
-  twice, moves from the wrong box, moves and mends of uncertain order, and doubted joins and mends.
-- That each possible join, and each doubted join or mend, is listed in possible_joins.csv.
-- The exit codes, and the words of each refusal.
-- That the tables show the storeroom's objects, components and boxes, and how they're written out.
-  Random registers and histories, with repeated numbers and tied dates, are compared in all six
-  tables with a model that follows each fragment. It leaves out the contradictions' wording, and why
-  a note was set aside.
-- That a run never leaves a mix of old and new records, under simulated kills, power cuts and a
-  second run at the same time.
+### Only tested
+- Reading the sheets is only tested, with their numbers, ranges, dates, boxes and remarks, and so is
+  refusing ditto marks and Roman numerals. Doubt in a remark is known by a list of words, so the
+  sure way to keep a join from merging is `possible join`.
+- Tests alone check the reason that's given for setting a note aside, and the other contradictions.
+  Those are numbers entered twice, moves from the wrong box, moves and mends of uncertain order, and
+  doubted joins and mends.
+- They also check the exit codes, the words of each refusal, and that possible_joins.csv lists each
+  possible join and each doubted join or mend.
+- Making the tables from the storeroom, and writing them out, is only tested. Random registers and
+  histories, with repeated numbers and tied dates, are compared in all six tables with a model that
+  follows each fragment. It leaves out the contradictions' wording, and why a note was set aside.
+- Simulated kills, power cuts and a second run at the same time test that a run never leaves a mix
+  of old and new records.
 
+## Time and memory
 200,000 numbers with 300,000 notes take about 3 seconds and 750 MB. Memory grows with the numbers
 that the notes' ranges cover, so 100 moves of a 100,000-number range take about 2 GB.
 Renumbering 100,000 numbers takes about a second, and so does taking them back.
+
+## Reading the code
+[src/main.stet](src/main.stet) reads the sheets, [src/history.stet](src/history.stet) applies each
+note to the [storeroom](src/storeroom.stet), and [src/records.stet](src/records.stet) makes the
+tables. What this page calls a piece is a *lot* in the code. A lot is kept after it's been divided,
+so the pieces are the lots that are *present*.
+
+The spec functions, [src/model.tests](src/model.tests) and [src/audit.stet](src/audit.stet) look
+like copies of the code, but they're checks on it, so keep them independent of it. To check a
+change, run `stet prove --thorough` and then `stet test --thorough --scripts`.
