@@ -410,7 +410,6 @@ pub fn Lots.leads_to(self, number: Number, id: LotId) -> Bool {
   ids = @by_number.get(number) else return false
   var at = id
   while not ids.has(at) {
-    invariant at < @all.size
     invariant every given in ids { descends(@all, id, given) == descends(@all, at, given) }
 
     at = @all[at].parent else return false
